@@ -1,0 +1,139 @@
+// Parts of the space of inputs. A point has one value for each input, a block has one span for
+// each, and a zone has a whole set of values for each, as a row of the table does.
+import big { Integer }
+import ./values { Span, Values }
+
+pub data Block { spans: List<Span> }
+pub data Zone { cells: List<Values> }
+
+pub fn Block.has(self, point: [Int]) -> Bool {
+  point.size == @spans.size and every at in 0..point.size { @spans[at].has(point[at]) }
+}
+
+pub fn Zone.has(self, point: [Int]) -> Bool {
+  point.size == @cells.size and every at in 0..point.size { @cells[at].has(point[at]) }
+}
+
+// The number of ways to pick one value from each span.
+pub spec fn combinations(spans: [Span]) -> Int {
+  last = spans.last() else return 1
+  combinations(spans[..spans.size - 1]) * (last.high - last.low + 1)
+}
+
+// Two 32-bit inputs already have more combinations than an Int can hold.
+pub fn Block.count(self) -> Integer {
+  claim result.value() == combinations(@spans)
+
+  var product = Integer.from_int(1)
+  for at, span in @spans {
+    invariant product.value() == combinations(@spans[..at])
+
+    product = product.mul(width(span))
+  }
+
+  product
+}
+
+fn width(span: Span) -> Integer {
+  claim result.value() == span.high - span.low + 1
+
+  Integer.from_int(span.high).sub_int(span.low).add_int(1)
+}
+
+// Cuts a block in two across one input. The second part starts at `edge`.
+pub fn Block.split(self, input: Size, edge: Int) -> (Block, Block) {
+  require input < @spans.size and @spans[input].low < edge <= @spans[input].high
+  claim every point: List<Int> { @has(point) == (result.0.has(point) or result.1.has(point)) }
+  claim every point: List<Int> { not (result.0.has(point) and result.1.has(point)) }
+  claim combinations(result.0.spans) + combinations(result.1.spans) == combinations(@spans)
+
+  var below = copy @spans, above = copy @spans
+  below[input] = Span { low: @spans[input].low, high: edge - 1 }
+  above[input] = Span { low: edge, high: @spans[input].high }
+  proof parts_add_up(@spans, below, above, input)
+  (Block { spans: below }, Block { spans: above })
+}
+
+proof fn parts_add_up(whole: [Span], below: [Span], above: [Span], input: Int) {
+  require 0 <= input < whole.size and below.size == whole.size and above.size == whole.size
+  require every at in 0..whole.size {
+    at == input or (below[at] == whole[at] and above[at] == whole[at])
+  }
+
+  require below[input].low == whole[input].low and above[input].high == whole[input].high
+  require below[input].high + 1 == above[input].low
+  claim combinations(below) + combinations(above) == combinations(whole)
+
+  last = whole.size - 1
+  if input < last {
+    parts_add_up(whole[..last], below[..last], above[..last], input)
+  } else {
+    prove below[..last] == whole[..last] and above[..last] == whole[..last]
+  }
+}
+
+pub fn Block.zone(self) -> Zone {
+  claim every point: List<Int> { result.has(point) == @has(point) }
+
+  Zone { cells: @spans.map(span => Values.from(span)) }
+}
+
+pub fn Zone.covers(self, block: Block) -> Bool {
+  claim if result {
+    every point: List<Int> {
+      if block.has(point) { @has(point) }
+    }
+  }
+
+  @cells.size == block.spans.size
+    and every at in 0..@cells.size { @cells[at].covers(block.spans[at]) }
+}
+
+pub fn Zone.meets(self, block: Block) -> Bool {
+  claim every point: List<Int> {
+    if block.has(point) and @has(point) { result }
+  }
+
+  @cells.size == block.spans.size
+    and every at in 0..@cells.size { @cells[at].meets(block.spans[at]) }
+}
+
+pub fn Zone.is_empty(self) -> Bool { @cells.any(cell => cell.is_empty()) }
+
+pub fn Zone.count(self) -> Integer {
+  var product = Integer.from_int(1)
+  for cell in @cells {
+    var size = Integer.from_int(0)
+    for span in cell.spans { size = size.add(width(span)) }
+    product = product.mul(size)
+  }
+
+  product
+}
+
+// Returns a point that's in both zones, if there is one.
+pub fn Zone.shared_with(self, other: Zone) -> List<Int>? {
+  claim if result is some(point) { @has(point) and other.has(point) }
+  claim if result is none {
+    every point: List<Int> { not (@has(point) and other.has(point)) }
+  }
+
+  if @cells.size != other.cells.size { return none }
+  var shared = List<Int>()
+  for at, cell in @cells {
+    invariant shared.size == at
+    invariant every done in 0..at {
+      @cells[done].has(shared[done]) and other.cells[done].has(shared[done])
+    }
+
+    shared.push(try cell.shared_with(other.cells[at]))
+  }
+
+  shared
+}
+
+pub fn Zone.example(self) -> List<Int>? { @shared_with(self) }
+
+pub fn Zone.intersection(self, other: Zone) -> Zone {
+  Zone { cells: List.filled_by(@cells.size, at => @cells[at].intersection(other.cells[at])) }
+}
