@@ -1,0 +1,77 @@
+// What the rows of a table mean, and which of them contradict each other.
+import ./zones { Zone }
+
+// A row whose outcome hasn't been typed yet covers its inputs, but contradicts nothing.
+pub data Rule { zone: Zone, outcome: Text? }
+
+pub fn Rule.matches(self, point: [Int]) -> Bool { @zone.has(point) }
+
+pub fn Rule.disagrees_with(self, other: Rule) -> Bool {
+  @outcome is not none and other.outcome is not none and @outcome != other.outcome
+}
+
+// Two rules, by their positions, and a point that they give different outcomes for.
+pub data Conflict { first: Size, second: Size, example: List<Int> }
+
+pub spec fn clash_at(a: Rule, b: Rule, point: [Int]) -> Bool {
+  a.matches(point)
+    and b.matches(point)
+    and a.outcome is some(one)
+    and b.outcome is some(other)
+    and one != other
+}
+
+pub spec fn Conflict.is_real(self, rules: [Rule]) -> Bool {
+  @first < @second < rules.size and clash_at(rules[@first], rules[@second], @example)
+}
+
+pub fn find_conflicts(rules: [Rule]) -> List<Conflict> {
+  // Every conflict comes with inputs that match both of its rows, whose outcomes differ.
+  claim every conflict in result { conflict.is_real(rules) }
+
+  // No two rows contradict each other without being reported.
+  claim every second in 0..rules.size {
+    every first in 0..second { is_accounted_for(rules, result, first, second) }
+  }
+
+  var found = List<Conflict>()
+  for second, later in rules {
+    invariant every conflict in found { conflict.is_real(rules) }
+    invariant every b in 0..second {
+      every a in 0..b { is_accounted_for(rules, found, a, b) }
+    }
+
+    for first in 0..second {
+      invariant every conflict in found { conflict.is_real(rules) }
+      invariant every b in 0..second {
+        every a in 0..b { is_accounted_for(rules, found, a, b) }
+      }
+
+      invariant every a in 0..first { is_accounted_for(rules, found, a, second) }
+
+      if not rules[first].disagrees_with(later) { continue }
+      example = rules[first].zone.shared_with(later.zone) else continue
+      found.push(Conflict { first, second, example })
+    }
+  }
+
+  found
+}
+
+// The pair is either listed, or has no point at which it clashes.
+pub spec fn is_accounted_for(rules: [Rule], listed: [Conflict], first: Int, second: Int) -> Bool {
+  require 0 <= first < second < rules.size
+
+  (any conflict in listed { conflict.first == first and conflict.second == second })
+    or every point: List<Int> { not clash_at(rules[first], rules[second], point) }
+}
+
+// Returns the positions of the rules that match a point.
+pub fn matching(rules: [Rule], point: [Int]) -> List<Size> {
+  var found = List<Size>()
+  for at, rule in rules {
+    if rule.matches(point) { found.push(at) }
+  }
+
+  found
+}
