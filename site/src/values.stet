@@ -123,3 +123,15 @@ pub fn Values.complement(self, whole: Span) -> Values {
   spans.push(Span { low, high: whole.high })
   Values { spans }
 }
+
+// Returns each value of `whole` at which this set starts, or has just stopped, apart from the
+// first.
+pub fn Values.edges_in(self, whole: Span) -> List<Int> {
+  var edges = List<Int>()
+  for span in @spans {
+    if whole.low < span.low <= whole.high { edges.push(span.low) }
+    if whole.low <= span.high < whole.high { edges.push(span.high + 1) }
+  }
+
+  edges
+}

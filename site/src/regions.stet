@@ -1,0 +1,127 @@
+// Divides the possible inputs into regions, in each of which the table does just one thing.
+import big { Integer }
+import ./cuts
+import ./rules { Rule, clash_at }
+import ./zones { Block, combinations }
+
+pub type Verdict =
+  | gap            // No row matches.
+  | undecided      // Some rows match, but none of those has an outcome yet.
+  | decided(Text)  // The rows that match agree on this outcome.
+  | conflict       // Two rows match and disagree.
+
+pub data Region { block: Block, verdict: Verdict }
+
+pub spec fn is_true_at(verdict: Verdict, rules: [Rule], point: [Int]) -> Bool {
+  match verdict {
+    :gap => every rule in rules { not rule.matches(point) }
+    :undecided => (any rule in rules { rule.matches(point) }) and every rule in rules {
+      if rule.matches(point) { rule.outcome is none }
+    }
+    :decided(outcome) => (any rule in rules { rule.matches(point) and rule.outcome == outcome })
+      and every rule in rules {
+        if rule.matches(point) { rule.outcome is none or rule.outcome == outcome }
+      }
+    :conflict => any a in rules {
+      any b in rules { clash_at(a, b, point) }
+    }
+  }
+}
+
+pub spec fn Region.is_right(self, rules: [Rule]) -> Bool {
+  every point: List<Int> {
+    if @block.has(point) { is_true_at(@verdict, rules, point) }
+  }
+}
+
+// Returns none if that would take more than `max_cuts`. Finding a gap is as hard as SAT, so some
+// tables need more regions than a page can work out between two keys.
+pub fn divide(space: Block, rules: [Rule], max_cuts: Int = 20_000) -> List<Region>? {
+  claim if result is some(regions) { is_division(regions, space, rules) }
+
+  var cuts_left = max_cuts
+  divide_within(space, rules, edit cuts_left) catch TooDeep { none }
+}
+
+// Each point of the space is in exactly one region, whose verdict is true of it, and the regions'
+// sizes add up to that of the space.
+pub spec fn is_division(regions: [Region], space: Block, rules: [Rule]) -> Bool {
+  (every region in regions { region.is_right(rules) })
+    and regions.sum(region => combinations(region.block.spans)) == combinations(space.spans)
+    and every point: List<Int> {
+      regions.count(region => region.block.has(point)) == if space.has(point) { 1 } else { 0 }
+    }
+}
+
+fn divide_within(block: Block, rules: [Rule], edit cuts_left: Int) -> List<Region>? fails TooDeep {
+  max_depth 400
+  claim if succeeds and result is some(regions) { is_division(regions, block, rules) }
+
+  near = rules.filter(rule => rule.zone.meets(block))
+  if judge(block, near) is some(verdict) { return [Region { block, verdict }] }
+  if cuts_left <= 0 { return none }
+  cuts_left -= 1
+
+  cut = cuts.choose(block, near)
+  (below, above) = block.split(cut.input, cut.edge)
+  regions_below = try divide_within(below, near, edit cuts_left)
+  regions_above = try divide_within(above, near, edit cuts_left)
+  regions_below + regions_above
+}
+
+// Returns none unless it's plain that one verdict holds all over the block.
+fn judge(block: Block, rules: [Rule]) -> Verdict? {
+  claim if result is some(verdict) { Region { block, verdict }.is_right(rules) }
+
+  if rules.is_empty() { return :gap }
+  if rules.all(rule => rule.outcome is none) and rules.any(rule => rule.zone.covers(block)) {
+    return :undecided
+  }
+
+  lead = try rules.first_where(rule => rule.outcome is not none and rule.zone.covers(block))
+  if not rules.any(rule => rule.disagrees_with(lead)) { return :decided(try lead.outcome) }
+  if rules.any(rule => rule.disagrees_with(lead) and rule.zone.covers(block)) { return :conflict }
+  none
+}
+
+// `covered` includes `conflicting`, since a combination that has two rows does have a row.
+pub data Tally { total: Integer, covered: Integer, uncovered: Integer, conflicting: Integer }
+
+pub fn tally(regions: [Region], space: Block) -> Tally {
+  proved require regions.sum(region => combinations(region.block.spans))
+    == combinations(space.spans)
+
+  // Each count is worked out separately, and they add up exactly.
+  claim result.covered.value() + result.uncovered.value() == result.total.value()
+  claim result.total.value() == combinations(space.spans)
+  claim result.uncovered.value() == size_with(regions, :gap)
+  claim result.conflicting.value() == size_with(regions, :conflict)
+
+  var covered = Integer.from_int(0), uncovered = Integer.from_int(0)
+  var conflicting = Integer.from_int(0)
+  for at, region in regions {
+    invariant covered.value() + uncovered.value()
+      == regions[..at].sum(it => combinations(it.block.spans))
+    invariant uncovered.value() == size_with(regions[..at], :gap)
+    invariant conflicting.value() == size_with(regions[..at], :conflict)
+
+    count = region.block.count()
+    if region.verdict == :gap {
+      uncovered = uncovered.add(count)
+    } else {
+      covered = covered.add(count)
+    }
+
+    if region.verdict == :conflict { conflicting = conflicting.add(count) }
+  }
+
+  Tally { total: space.count(), covered, uncovered, conflicting }
+}
+
+spec fn size_with(regions: [Region], verdict: Verdict) -> Int {
+  regions.sum(region => if region.verdict == verdict {
+    combinations(region.block.spans)
+  } else {
+    0
+  })
+}
