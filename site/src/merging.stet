@@ -1,0 +1,88 @@
+// Combines two rules into one, where that makes no difference to any input.
+import ./rules { Rule }
+import ./zones { Zone }
+
+// Returns a zone that has exactly the points of both, if they differ in only one input, or one of
+// them lies inside the other.
+pub fn join(a: Zone, b: Zone) -> Zone? {
+  claim if result is some(both) {
+    every point: List<Int> { both.has(point) == (a.has(point) or b.has(point)) }
+  }
+
+  if a.cells.size != b.cells.size { return none }
+  if every at in 0..a.cells.size { a.cells[at].includes(b.cells[at]) } { return a }
+  if every at in 0..a.cells.size { b.cells[at].includes(a.cells[at]) } { return b }
+
+  input = try only_difference(a, b)
+  var cells = copy a.cells
+  cells[input] = a.cells[input].union(b.cells[input])
+  Zone { cells }
+}
+
+fn only_difference(a: Zone, b: Zone) -> Size? {
+  require a.cells.size == b.cells.size
+  claim if result is some(input) {
+    input < a.cells.size
+      and every at in 0..a.cells.size { at == input or a.cells[at] == b.cells[at] }
+  }
+
+  var found: Size? = none
+  for at, cell in a.cells {
+    invariant if found is some(input) { input < at }
+    invariant every done in 0..at { found == done or a.cells[done] == b.cells[done] }
+
+    if cell == b.cells[at] { continue }
+    if found is not none { return none }
+    found = at
+  }
+
+  found
+}
+
+pub spec fn gives(rules: [Rule], point: [Int], outcome: Text?) -> Bool {
+  any rule in rules { rule.matches(point) and rule.outcome == outcome }
+}
+
+// Every point gets the same outcomes from both tables. So a gap stays a gap, and a conflict stays a
+// conflict.
+pub spec fn mean_the_same(a: [Rule], b: [Rule]) -> Bool {
+  every point: List<Int> {
+    every outcome: Text? { gives(a, point, outcome) == gives(b, point, outcome) }
+  }
+}
+
+// Two rules, by their positions, and the one that can replace them.
+pub data Merge { first: Size, second: Size, rule: Rule }
+
+// A row that's still being typed is left alone.
+fn combine(a: Rule, b: Rule) -> Rule? {
+  if a.outcome is none or a.outcome != b.outcome { return none }
+  if a.zone.is_empty() or b.zone.is_empty() { return none }
+  Rule { zone: try join(a.zone, b.zone), outcome: a.outcome }
+}
+
+// Pairs each rule with the first earlier one that it can join, until it has `limit` pairs.
+pub fn find_merges(rules: [Rule], limit: Size) -> List<Merge> {
+  var found = List<Merge>()
+  for second, later in rules {
+    if found.size >= limit { break }
+    for first in 0..second {
+      rule = combine(rules[first], later) else continue
+      found.push(Merge { first, second, rule })
+      break
+    }
+  }
+
+  found
+}
+
+// The combined rule takes the place of the first. Returns none if the two can't be combined.
+pub fn merged(rules: [Rule], first: Size, second: Size) -> List<Rule>? {
+  claim if result is some(after) { mean_the_same(after, rules) and after.size == rules.size - 1 }
+
+  if not (first < second < rules.size) { return none }
+  var after = rules.list()
+  after[first] = try combine(rules[first], rules[second])
+  _ = after.remove(second)
+  after
+}
