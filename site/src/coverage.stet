@@ -1,0 +1,103 @@
+// How much of the space a table covers, and where its gaps are.
+import ./merging { join }
+import ./regions { Region, Tally, divide, tally }
+import ./rules { Rule }
+import ./zones { Block, Zone, combinations }
+
+// Regions that touch are usually close in the list, so a gap is only compared with this many
+// before it. That keeps thousands of gaps from taking a quadratic time.
+const look_back = 100
+
+pub data Gap { zone: Zone, example: List<Int> }
+pub data Coverage { tally: Tally, gaps: List<Gap> }
+
+pub spec fn has_no_row(rules: [Rule], point: [Int]) -> Bool {
+  every rule in rules { not rule.matches(point) }
+}
+
+// Returns none if the table is too intricate to divide into regions.
+pub fn measure(space: Block, rules: [Rule]) -> Coverage? {
+  // Every gap comes with possible inputs that match no row.
+  claim if result is some(found) {
+    every gap in found.gaps {
+      gap.zone.has(gap.example) and space.has(gap.example) and has_no_row(rules, gap.example)
+    }
+  }
+
+  // The gaps hold all the inputs that match no row, and no others. So none is missed, and a row
+  // that's made from a gap can't contradict another.
+  claim if result is some(found) {
+    every point: List<Int> {
+      (any gap in found.gaps { gap.zone.has(point) })
+        == (space.has(point) and has_no_row(rules, point))
+    }
+  }
+
+  // The covered and uncovered combinations add up exactly to all of them.
+  claim if result is some(found) {
+    found.tally.covered.value() + found.tally.uncovered.value() == found.tally.total.value()
+      and found.tally.total.value() == combinations(space.spans)
+  }
+
+  parts = try divide(space, rules)
+  Coverage { tally: tally(parts, space), gaps: with_examples(uncovered_zones(parts)) }
+}
+
+spec fn is_in(zones: [Zone], point: [Int]) -> Bool {
+  any zone in zones { zone.has(point) }
+}
+
+// Joins the uncovered regions where it can, so that it takes fewer rows to fill them.
+fn uncovered_zones(parts: [Region]) -> List<Zone> {
+  claim every point: List<Int> {
+    is_in(result, point) == any part in parts { part.verdict == :gap and part.block.has(point) }
+  }
+
+  var zones = List<Zone>()
+  for at, next in parts {
+    invariant every point: List<Int> {
+      is_in(zones, point)
+        == any part in parts[..at] { part.verdict == :gap and part.block.has(point) }
+    }
+
+    if next.verdict == :gap { absorb(edit zones, next.block.zone()) }
+  }
+
+  zones
+}
+
+fn absorb(edit zones: List<Zone>, added: Zone) {
+  claim every point: List<Int> {
+    is_in(zones, point) == (is_in(old zones, point) or added.has(point))
+  }
+
+  for at in reverse max(zones.size - look_back, 0)..zones.size {
+    invariant zones == old zones
+
+    both = join(zones[at], added) else continue
+    _ = zones.remove(at)
+    absorb(edit zones, both)
+    return
+  }
+
+  zones.push(added)
+}
+
+fn with_examples(zones: [Zone]) -> List<Gap> {
+  claim every gap in result { gap.zone.has(gap.example) }
+  claim every point: List<Int> {
+    (any gap in result { gap.zone.has(point) }) == is_in(zones, point)
+  }
+
+  var gaps = List<Gap>()
+  for at, zone in zones {
+    invariant every gap in gaps { gap.zone.has(gap.example) }
+    invariant every point: List<Int> {
+      (any gap in gaps { gap.zone.has(point) }) == is_in(zones[..at], point)
+    }
+
+    if zone.example() is some(example) { gaps.push(Gap { zone, example }) }
+  }
+
+  gaps
+}
