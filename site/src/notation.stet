@@ -1,0 +1,175 @@
+// Reads what people type in a column's heading and in its cells, and writes cells for them.
+import unicode
+import ./values { Span, Values }
+
+const digits = ascii_set("0123456789")
+
+// The values that an input can take.
+pub type Domain = numbers(Span) | choices(List<Text>)
+
+// Why some text can't be read, in words for the person who typed it.
+pub data Unreadable { reason: Text }
+
+pub fn Domain.span(self) -> Span {
+  match self {
+    :numbers(span) => span
+    :choices(names) => Span { low: 0, high: names.size - 1 }
+  }
+}
+
+// Reads a range such as "0..100", or a list of choices such as "off, eco, boost".
+pub fn read_domain(typed: Str) -> Domain fails Unreadable {
+  text = unicode.trim(typed)
+  if text.has(',') and not text.contains("..") { return :choices(read_names(text)) }
+  refuse_thousands_commas(text)
+  (low, high) = read_ends(in_ascii(text))
+    else fail Unreadable { reason: "Give a range such as 0..100, or choices such as on, off." }
+  :numbers(ordered_span(low, high))
+}
+
+fn read_names(text: Str) -> List<Text> fails Unreadable {
+  var names = List<Text>()
+  for name in items(text) {
+    // In a CSV file, a colon separates an input's name from its values.
+    if is_dash(name) or name.has(':') { fail Unreadable { reason: "“{name}” can't be a choice." } }
+    if position(names, name) is not none { fail Unreadable { reason: "“{name}” is listed twice." } }
+    names.push(name)
+  }
+
+  names
+}
+
+// Reads a dash, or a list of values and ranges, which may begin with "not".
+pub fn Domain.read_cell(self, typed: Str) -> Values fails Unreadable {
+  text = unicode.trim(typed)
+  if is_dash(text) { return Values.from(@span()) }
+
+  // The list is tried first, since a choice may be called something like "not ready".
+  @read_list(text) catch problem {
+    excluded = without_negation(text) else fail problem
+    rest = @read_list(excluded).complement(@span())
+    if rest.is_empty() { fail Unreadable { reason: "“{text}” leaves no values." } }
+    rest
+  }
+}
+
+fn without_negation(text: Str) -> Text? {
+  lower = text.lower_ascii()
+  sign = try ["not ", "!=", "/=", "<>", "≠", "!", "¬"].first_where(sign => lower.starts_with(sign))
+  text.bytes[sign.size..].utf8_lossy()
+}
+
+fn Domain.read_list(self, text: Str) -> Values fails Unreadable {
+  if self is :numbers(_) { refuse_thousands_commas(text) }
+  var listed = Values.empty()
+  for item in items(text) { listed = listed.plus(@read_item(item)) }
+  listed
+}
+
+fn Domain.read_item(self, item: Str) -> Span fails Unreadable {
+  match self {
+    :choices(names) => {
+      at = position(names, item)
+        else fail Unreadable { reason: "“{item}” isn't one of {names.join(", ")}." }
+      Span.only(at)
+    }
+    :numbers(whole) => {
+      (low, high) = read_range(in_ascii(item)) else fail Unreadable {
+        reason: "“{item}” isn't a whole number, or a range such as 3..7 or >= 5.",
+      }
+
+      span = ordered_span(low, high)
+      if not span.meets(whole) {
+        fail Unreadable { reason: "“{item}” is outside {@span_text(whole)}." }
+      }
+
+      Span { low: max(low, whole.low), high: min(high, whole.high) }
+    }
+  }
+}
+
+// Reads a number, a comparison or a range, and returns the least and the most that it allows.
+fn read_range(text: Str) -> (Int, Int)? {
+  (least, most) = (Int.min_value(), Int.max_value())
+  if number(text.strip_prefix("=") else text) is some(only) { return (only, only) }
+  if number_after("<=", text) is some(high) { return (least, high) }
+  if number_after(">=", text) is some(low) { return (low, most) }
+  if number_after("<", text) is some(limit) { return (least, try limit.checked_sub(1)) }
+  if number_after(">", text) is some(limit) { return (try limit.checked_add(1), most) }
+  read_ends(text)
+}
+
+// Reads "3..7", "3 to 7" or "3-7". Either end may be negative.
+fn read_ends(text: Str) -> (Int, Int)? {
+  for mark in ["..", " to "] {
+    if text.cut_text(mark) is (low, some(high)) { return (try number(low), try number(high)) }
+  }
+
+  sign = if text.starts_with("-") { "-" } else { "" }
+  (low, high) = (text.strip_prefix("-") else text).cut('-')
+  (try number("{sign}{low}"), try number(try high))
+}
+
+fn number(text: Str) -> Int? { text.trim().to_int() }
+
+fn number_after(sign: Str, text: Str) -> Int? { number(try text.strip_prefix(sign)) }
+
+fn ordered_span(low: Int, high: Int) -> Span fails Unreadable {
+  if low > high {
+    fail Unreadable { reason: "Put the smaller number first, as in {high}..{low}." }
+  }
+
+  Span { low, high }
+}
+
+// "1,500" could be one number or two, and a wrong guess would go unnoticed.
+fn refuse_thousands_commas(text: Str) fails Unreadable {
+  for at, piece in text.split(',').list() {
+    if at > 0 and piece.bytes.skip(0, digits) == 3 {
+      fail Unreadable {
+        reason: "Write a number without commas, and put a space after a list's commas.",
+      }
+    }
+  }
+}
+
+// Text that's pasted from a paper has these signs.
+fn in_ascii(text: Str) -> Text {
+  text.replace("≤", "<=").replace("≥", ">=").replace("−", "-").replace("–", "-").replace("…", "..")
+}
+
+fn is_dash(text: Str) -> Bool { text is "-" | "–" | "—" | "−" | "*" }
+
+// A trailing comma is ignored, so that a list stays readable while it's being typed.
+fn items(text: Str) -> List<Text> fails Unreadable {
+  var found = List<Text>()
+  for piece in text.split(',') {
+    item = unicode.trim(piece)
+    if not item.is_empty() { found.push(item) }
+  }
+
+  if found.is_empty() {
+    fail Unreadable { reason: "Type a value, or a dash for any value." }
+  }
+
+  found
+}
+
+fn position(names: [Text], name: Str) -> Size? {
+  if names.find_where(other => other == name) is some(at) { return at }
+  names.find_where(other => unicode.lower(other) == unicode.lower(name))
+}
+
+pub fn Domain.value_text(self, value: Int) -> Text { @span_text(Span.only(value)) }
+
+pub fn Domain.span_text(self, span: Span) -> Text {
+  match self {
+    :choices(names) => names[span.low..span.high + 1].join(", ")
+    :numbers(_) => if span.low == span.high { "{span.low}" } else { "{span.low}..{span.high}" }
+  }
+}
+
+pub fn Domain.cell_text(self, cell: Values) -> Text {
+  if cell.covers(@span()) { return "-" }
+  cell.spans.map(span => @span_text(span)).join(", ")
+}

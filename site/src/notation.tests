@@ -1,0 +1,57 @@
+// Returns the cell as the page would write it, or the reason that it can't be read.
+fn respelled(domain_text: Str, cell: Str) -> Text {
+  domain = read_domain(domain_text) catch problem { return problem.reason }
+  domain.cell_text(domain.read_cell(cell)) catch problem { problem.reason }
+}
+
+test "numbers and ranges" {
+  for (typed, meant) in [
+    (" — ", "-"), ("-5", "-5"), ("= 5", "5"), ("3 .. 7", "3..7"), ("3 to 7", "3..7"),
+    ("3–7", "3..7"), ("-7--3", "-7..-3"), ("−7..3", "-7..3"), ("<5", "-20..4"), ("≤ 5", "-20..5"),
+    (">5", "6..2000"), (">= 5", "5..2000"), ("9, 1..3,4,", "1..4, 9"), ("!= 0", "-20..-1, 1..2000"),
+    ("Not <0, 5", "0..4, 6..2000"), ("50..9999", "50..2000"), ("1, 500", "1, 500"), (">-99", "-"),
+  ] {
+    expect respelled("-20..2000", typed) == meant
+  }
+}
+
+test "choices" {
+  expect respelled("off, eco, boost", "Boost, off") == "off, boost"
+  expect respelled("off, eco, boost", "not eco") == "off, boost"
+  expect respelled("off, eco", "eco, off") == "-"
+  expect respelled("ready, not ready, off", "not ready") == "not ready"
+  expect respelled("100,200,400", "400,100") == "100, 400"
+}
+
+test "a mistake in a cell is explained" {
+  expect respelled("0..9", " ") == "Type a value, or a dash for any value."
+  expect respelled("0..9", "7..3") == "Put the smaller number first, as in 3..7."
+  expect respelled("0..9", "3, >9") == "“>9” is outside 0..9."
+  expect respelled("0..9", "not 0..9") == "“not 0..9” leaves no values."
+  expect respelled("0..9999", "1,500").starts_with("Write a number without commas")
+  expect respelled("on, off", "of") == "“of” isn't one of on, off."
+  for typed in ["1.5", "3..", "1...5", "5-", "99999999999999999999", ">9223372036854775807"] {
+    expect respelled("0..9", typed).starts_with("“{typed}” isn't a whole number")
+  }
+}
+
+test "a mistake in a heading is explained" {
+  for typed in ["", "0..", "5", "on", ">3", "0..3, 7..9"] {
+    expect respelled(typed, "-").starts_with("Give a range")
+  }
+
+  expect respelled("0..1,000", "-").starts_with("Write a number without commas")
+  expect respelled("on, On", "-") == "“On” is listed twice."
+  expect respelled("+, -", "-") == "“-” can't be a choice."
+}
+
+test "any cell that the page writes reads back the same" (first: Span, more: List<Span>) {
+  domain = read_domain("{Int.min_value()}..{Int.max_value()}")
+  var cell = Values.from(first)
+  for span in more { cell = cell.plus(span) }
+  expect domain.read_cell(domain.cell_text(cell)) == cell
+}
+
+test "no text makes a reader panic" (heading: Text, cell: Text) {
+  for domain in [heading, "-9..9", "a, b"] { expect not respelled(domain, cell).is_empty() }
+}
