@@ -51,6 +51,10 @@ fn read_row(row: Row, at: Size, domains: [Domain], edit slips: List<Slip>) -> Ru
 
 pub fn Reading.has_inputs(self) -> Bool { not @domains.is_empty() }
 
+pub fn Reading.has_slip(self, row: Size?, column: Size) -> Bool {
+  @slips.any(slip => slip.row == row and slip.column == column)
+}
+
 // All the possible inputs.
 pub fn Reading.space(self) -> Block { Block { spans: @domains.map(domain => domain.span()) } }
 

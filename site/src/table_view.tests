@@ -1,0 +1,66 @@
+import test_tabs { css, open_tab, wait }
+import ./page_helpers { open_example, typed_rows }
+
+with test_tabs
+
+test "a table is typed with Enter and the arrows" {
+  tab = open_tab("/")
+  tab.click("New")
+  tab.type("Level, row 1", "< 5")
+  tab.press("enter")
+  expect tab.is_focused("Switch, row 1")
+  tab.type("Switch, row 1", "-")
+  tab.type("Outcome, row 1", "fill")
+  tab.press("enter")
+  expect tab.is_focused("Level, row 2")
+  tab.press_in("Outcome, row 2", "enter")
+  expect typed_rows(tab) == ["< 5 | - | fill", " |  | "]
+  tab.press("up")
+  expect tab.is_focused("Outcome, row 1")
+  tab.press("down")
+  expect tab.is_focused("Outcome, row 2")
+}
+
+test "rows and inputs come and go, but the last input stays" {
+  tab = open_tab("/")
+  tab.click("Delete row 2")
+  tab.click("Delete input Humidity")
+  tab.click("Add input")
+  expect tab.is_focused("Name of input 3")
+  expect typed_rows(tab)[..2] == ["< 18 | home | - | heat", "19..25 | home | - | dry"]
+  tab.click("Delete input Input 3")
+  tab.click("Delete input Temperature")
+  expect typed_rows(tab)[0] == "home | heat" and tab.count(css("th button")) == 0
+}
+
+test "a run of typing in one field is one step for Undo" {
+  tab = open_tab("/")
+  tab.type("Action, row 1", "w")
+  tab.type("Action, row 1", "warm")
+  tab.type("Mode, row 1", "away")
+  tab.click("Undo")
+  expect typed_rows(tab)[0] == "< 18 | - | home | warm"
+  tab.click("Undo")
+  expect typed_rows(tab)[0] == "< 18 | - | home | heat" and tab.is_disabled("Undo")
+  tab.click("Redo")
+  expect typed_rows(tab)[0] == "< 18 | - | home | warm"
+}
+
+test "work survives a reload, and Undo brings it back after an example" {
+  tab = open_tab("/")
+  tab.type("Action, row 1", "warm")
+  tab.reload()
+  open_example(tab, "Two-out-of-three voter")
+  expect typed_rows(tab)[0] == "ok | ok | ok | run"
+  tab.click("Undo")
+  expect typed_rows(tab)[0] == "< 18 | - | home | warm"
+}
+
+test "two tabs share the table, and Undo in one can't erase the other's work" {
+  (first, second) = (open_tab("/"), open_tab("/"))
+  first.type("Action, row 1", "warm")
+  second.type("Action, row 2", "rest")
+  wait(1s)
+  expect first.value("Action, row 2") == "rest" and second.value("Action, row 1") == "warm"
+  expect first.is_disabled("Undo")
+}
