@@ -106,3 +106,46 @@ main {
 }
 
 .row-number { color: var(--muted-foreground); font: 0.8rem var(--mono) }
+
+/* Gaps and conflicts have patterns, so that they don't depend on color alone. */
+
+.fill.covered { background: var(--good-color) }
+
+.fill.gap {
+  background: repeating-linear-gradient(135deg, #e39b1b 0 1.5px, transparent 1.5px 6px) light-dark(#fff6e0, #33280f);
+}
+
+.fill.conflict {
+  background:
+    repeating-linear-gradient(45deg, #fff5 0 1px, transparent 1px 6px),
+    repeating-linear-gradient(135deg, #fff5 0 1px, transparent 1px 6px) #d1344a;
+}
+
+/* The summary and the findings */
+
+.report { grid-area: report; display: grid; grid-template-columns: minmax(0, 1fr); gap: 0.5rem; outline: 0 }
+
+.summary { display: grid; gap: 0.6rem; padding: 0.9rem 1rem }
+.summary h2 { display: flex; align-items: center; gap: 0.4rem; margin: 0; font: 700 1.5rem/1.2 var(--serif) }
+.summary.sound { border-color: var(--good-color); background: color-mix(in srgb, var(--good-color) 7%, var(--paper)) }
+.summary.sound h2 { color: var(--good-color) }
+
+.shares { display: flex; gap: 2px; height: 0.75rem }
+.shares span { min-width: 6px; border-radius: 3px }
+
+.sum { display: block; margin: 0 }
+.sum div { display: flex; flex-wrap: wrap; align-items: baseline; column-gap: 0.5rem }
+.sum div:last-child { margin-top: 0.2rem; padding-top: 0.2rem; border-top: 1px solid; font-weight: 600 }
+.sum dt { color: inherit; font: inherit }
+.sum dd { margin: 0 0 0 auto; font-variant-numeric: tabular-nums; overflow-wrap: anywhere; text-align: end }
+
+.finding { --tone: var(--foreground); display: grid; gap: 0.3rem; padding: 0.6rem 1rem 0.7rem; overflow-wrap: anywhere }
+.finding.is-gap { --tone: var(--gap-color) }
+.finding.is-conflict { --tone: var(--conflict-color) }
+.finding.is-slip { border-style: dashed; border-color: var(--muted-foreground) }
+.finding header { display: flex; flex-wrap: wrap; align-items: center; gap: 0.1rem 0.5rem }
+.finding h3 { margin: 0; color: var(--tone); font-size: 0.95rem }
+.finding p { margin: 0 }
+
+.witness { color: var(--muted-foreground); font-size: 0.8rem }
+.witness::before { content: "e.g. "; font-style: italic; white-space: pre }

@@ -1,6 +1,8 @@
 import site
 import widgets/toasts
 import widgets/tooltips
+import ./findings_view { Findings }
+import ./summary_view { Summary }
 import ./table_view { DecisionTable }
 import ./toolbar { Toolbar }
 
@@ -11,6 +13,7 @@ view Page() {
     <Toolbar/>
     <main>
       <DecisionTable/>
+      <aside class="report" aria-label="Findings" tabindex="-1"><Summary/><Findings/></aside>
     </main>
     <toasts.ToastList/>
     <tooltips.Tooltips/>

@@ -12,3 +12,6 @@ pub fn open_example(tab: BrowserTab, label: Str) {
   tab.click("Examples")
   tab.click(label)
 }
+
+// The headline, and then the covered, uncovered and total counts.
+pub fn summary(tab: BrowserTab) -> Text { tab.texts(css(".summary h2, .sum dd")).join(" ") }

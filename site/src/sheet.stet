@@ -28,13 +28,11 @@ pub fn Sheet.new(title: Str, take inputs: List<Input>, outcome_name: Str) -> She
   Sheet { title, inputs, outcome_name, rows: [] }
 }
 
-pub fn Sheet.input_name(self, input: Size) -> Text {
-  name = @inputs[input].name.trim()
-  if name.is_empty() { "Input {input + 1}" } else { name }
-}
-
-pub fn Sheet.outcome_heading(self) -> Text {
-  if @outcome_name.is_blank() { "Outcome" } else { @outcome_name.trim() }
+// What to call a column, even if it hasn't been named.
+pub fn Sheet.heading(self, column: Size) -> Text {
+  name = @inputs.get(column)?.name else @outcome_name
+  if not name.is_blank() { return name.trim() }
+  if column < @inputs.size { "Input {column + 1}" } else { "Outcome" }
 }
 
 pub fn Sheet.set_input_name(edit self, input: Size, name: Str) { @inputs[input].name = name }

@@ -75,7 +75,7 @@ fn column_at(field: Str) -> Size? { Size.of(try field.to_int()) }
 
 view InputHeading(column: Size) {
   input = editor.typed.inputs.get(column) else return
-  name = editor.typed.input_name(column)
+  name = editor.typed.heading(column)
 
   <th scope="col">
     <div class="heading">
@@ -128,15 +128,9 @@ view OutcomeHeading() {
 }
 
 view Cell(row: Size, column: Size, text: Text) {
-  live heading = if column < @outcome_column {
-    editor.typed.input_name(column)
-  } else {
-    editor.typed.outcome_heading()
-  }
-
   <input
     id="cell-{row}-{column}"
-    aria-label="{@heading}, row {row + 1}"
+    aria-label="{editor.typed.heading(column)}, row {row + 1}"
     placeholder="?"
     aria-invalid={editor.meaning.has_slip(row, column)}
     autocomplete="off"

@@ -1,0 +1,13 @@
+// What the page has found in the open table. It's all worked out again at each key.
+import ./coverage { measure }
+import ./editor
+import ./rules { find_conflicts }
+
+pub live measured = if editor.meaning.has_inputs() {
+  measure(editor.meaning.space(), editor.meaning.rules)
+} else {
+  none
+}
+
+pub live gaps = @measured?.gaps else []
+pub live conflicts = find_conflicts(editor.meaning.rules)

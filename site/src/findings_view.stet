@@ -1,0 +1,110 @@
+// The list of what's wrong with the table, with an example of each fault.
+import ./checks
+import ./coverage { Gap }
+import ./editor
+import ./reading { Slip }
+import ./rules { Conflict }
+import ./table_view { focus_cell }
+import ./wording { combinations_text }
+import ./zones { Zone }
+
+const page_size = 5
+
+pub view Findings() {
+  <ShortList items={editor.meaning.slips} plural="cells to finish">
+    view item(slip) { <SlipCard slip={slip}/> }
+  </ShortList>
+  <ShortList items={checks.conflicts} plural="conflicts">
+    view item(conflict) { <ConflictCard conflict={conflict}/> }
+  </ShortList>
+  <ShortList items={checks.gaps} plural="gaps">
+    view item(gap) { <GapCard gap={gap}/> }
+  </ShortList>
+}
+
+// One wrong dash can cause hundreds of findings, so each list starts short.
+view ShortList<T: Owned + Copy + Equal>(items: [T], plural: Str, item: view(T)) {
+  var limit = page_size
+
+  for at, shown in items[..min(@limit, items.size)] key at { item(shown) }
+  if items.size > @limit {
+    <button class="ghost small" on.click={@limit *= 4}>
+      "Show more {plural} ({(items.size - @limit).with_commas()} left)"
+    </button>
+  }
+}
+
+view SlipCard(slip: Slip) {
+  name = editor.typed.heading(slip.column)
+
+  <article class="panel finding is-slip">
+    <header>
+      if slip.row is some(row) {
+        <h3>
+          <button class="link" on.click={focus_cell(row, slip.column)}>
+            "Row {row + 1}, {name}"
+          </button>
+        </h3>
+        if slip.column < editor.typed.inputs.size { <small>"row left out for now"</small> }
+      } else {
+        <h3>
+          <button class="link" on.click={Window.focus("values-{slip.column}")}>
+            "Heading of {name}"
+          </button>
+        </h3>
+      }
+    </header>
+    <p>{slip.reason}</p>
+  </article>
+}
+
+view ConflictCard(conflict: Conflict) {
+  first = editor.meaning.rules.get(conflict.first) else return
+  second = editor.meaning.rules.get(conflict.second) else return
+
+  <article class="panel finding is-conflict">
+    <header>
+      <h3>"Conflict"</h3>
+      <small>{combinations_text(first.zone.intersection(second.zone).count())}</small>
+    </header>
+    <p>
+      "Row {conflict.first + 1} says " <b>{first.outcome else ""}</b>
+      ", but row {conflict.second + 1} says " <b>{second.outcome else ""}</b> "."
+    </p>
+    <Witness point={conflict.example}/>
+  </article>
+}
+
+view GapCard(gap: Gap) {
+  <article class="panel finding is-gap">
+    <header>
+      <h3>"Gap"</h3>
+      <small>{combinations_text(gap.zone.count())}</small>
+    </header>
+    <p>"No row covers {zone_text(gap.zone)}."</p>
+    <Witness point={gap.example}/>
+  </article>
+}
+
+view Witness(point: List<Int>) {
+  <p class="witness">{point_text(point)}</p>
+}
+
+fn zone_text(zone: Zone) -> Text {
+  var parts = List<Text>()
+  for input, text in editor.meaning.cell_texts(zone) {
+    if text != "-" {
+      parts.push("{editor.typed.heading(input)} {text.replace(", ", " or ")}")
+    }
+  }
+
+  if parts.is_empty() { "any input" } else { parts.join(", ") }
+}
+
+fn point_text(point: [Int]) -> Text {
+  List
+    .filled_by(point.size, input => {
+      "{editor.typed.heading(input)} = {editor.meaning.domains[input].value_text(point[input])}"
+    })
+    .join(", ")
+}

@@ -1,0 +1,70 @@
+import test_tabs { css, open_tab }
+import ./page_helpers { open_example, summary }
+
+with test_tabs
+
+// There are 51 × 101 × 3 combinations. The gaps have 1 × 101 and 10 × 101 of them.
+test "the thermostat's counts, conflict and gaps are as worked out by hand" {
+  tab = open_tab("/")
+  expect summary(tab) == "2 gaps and 1 conflict 14,342 + 1,111 = 15,453"
+  expect tab.is_visible("Rows disagree on 30 of those covered.")
+  expect tab.texts(css(".is-conflict :is(small, p, .witness)")) == [
+    "30 combinations",
+    "Row 3 says dry, but row 4 says cool.",
+    "Temperature = 25, Humidity = 71, Mode = home",
+  ]
+  expect tab.texts(css(".is-gap :is(small, p, .witness)")) == [
+    "101 combinations",
+    "No row covers Temperature 18, Mode home.",
+    "Temperature = 18, Humidity = 0, Mode = home",
+    "1,010 combinations",
+    "No row covers Temperature 31..40, Mode away.",
+    "Temperature = 31, Humidity = 0, Mode = away",
+  ]
+  expect (tab.attribute(css(".shares .gap"), "style") else "").contains("width: 7.18")
+}
+
+// There are 2^72 combinations, and the gap has (2^32 - 2001) × 256.
+test "the counts are exact beyond 64 bits" {
+  tab = open_tab("/")
+  open_example(tab, "Watchdog with 32-bit timers")
+  expect tab.texts(css(".sum dd"))
+    == ["4,722,366,481,770,134,098,176", "+ 1,099,511,115,520", "= 4,722,366,482,869,645,213,696"]
+}
+
+test "findings follow each key, and a half-typed row is left out" {
+  tab = open_tab("/")
+  tab.type("Temperature, row 1", "<=")
+  expect tab.attribute("Temperature, row 1", "aria-invalid") == "true"
+  expect summary(tab) == "2 gaps and 1 conflict 11,514 + 3,939 = 15,453"
+  tab.click("Row 1, Temperature")
+  expect tab.is_focused("Temperature, row 1")
+  tab.type("Temperature, row 1", "<= 18")
+  tab.type("Temperature, row 3", "19..24")
+  expect summary(tab) == "1 gap 14,443 + 1,010 = 15,453"
+}
+
+test "a half-typed heading stops the check, and a new choice opens a gap" {
+  tab = open_tab("/")
+  tab.type("Values of Mode", "home")
+  expect summary(tab) == "An input needs its values"
+  expect tab.texts(css(".finding h3")) == ["Heading of Mode"]
+  tab.type("Values of Mode", "home, away, off, night")
+  expect tab.texts(css(".sum dd")) == ["14,342", "+ 6,262", "= 20,604"]
+}
+
+test "a long list of conflicts is counted in full, and shown when asked for" {
+  tab = open_tab("/")
+  tab.type("Mode, row 8", "-")
+  tab.type("Action, row 8", "stop")
+  expect summary(tab) == "8 conflicts 15,453 + 0 = 15,453"
+  tab.click("Show more conflicts (3 left)")
+  expect tab.count(css(".is-conflict")) == 8
+}
+
+test "a table with no rows is one gap" {
+  tab = open_tab("/")
+  tab.click("New")
+  tab.click("Delete row 1")
+  expect summary(tab) == "1 gap 0 + 202 = 202" and tab.is_visible("No row covers any input.")
+}

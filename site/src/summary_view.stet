@@ -1,0 +1,54 @@
+// The verdict on the whole table, and its counts.
+import big { Integer }
+import icons { Icon }
+import ./checks
+import ./editor
+import ./regions { Tally }
+import ./wording { Standing, grouped }
+
+live standing = Standing {
+  gaps: checks.measured.map(found => found.gaps.size),
+  conflicts: checks.conflicts.size,
+  slips: editor.meaning.slips.size,
+}
+
+pub view Summary() {
+  <section class="panel summary" class.sound={@standing.is_sound()} aria-label="Summary">
+    <h2 aria-live="polite">
+      if @standing.is_sound() { <Icon name={icons.badge_check}/> }
+      if editor.meaning.has_inputs() { {@standing.headline()} } else { "An input needs its values" }
+    </h2>
+    if checks.measured is some(found) {
+      <Counts tally={found.tally}/>
+    } else if editor.meaning.has_inputs() {
+      <p class="hint">
+        "These rows cut the inputs into too many regions, so there may be gaps that aren't shown. "
+        "Conflicts are still all found. Try splitting the table in two."
+      </p>
+    }
+  </section>
+}
+
+view Counts(tally: Tally) {
+  <div class="shares" aria-hidden="true">
+    <Share kind="covered" count={tally.covered.sub(tally.conflicting)} total={tally.total}/>
+    <Share kind="conflict" count={tally.conflicting} total={tally.total}/>
+    <Share kind="gap" count={tally.uncovered} total={tally.total}/>
+  </div>
+  <dl class="sum">
+    <div><dt>"Covered"</dt><dd>{grouped(tally.covered)}</dd></div>
+    <div><dt>"Uncovered"</dt><dd>"+ {grouped(tally.uncovered)}"</dd></div>
+    <div><dt>"All combinations"</dt><dd>"= {grouped(tally.total)}"</dd></div>
+  </dl>
+  if not tally.conflicting.is_zero() {
+    <p class="hint">"Rows disagree on {grouped(tally.conflicting)} of those covered."</p>
+  }
+}
+
+view Share(kind: Literal, count: Integer, total: Integer) {
+  if count.is_zero() { return }
+
+  share = count.divide_to_float(total) else return
+
+  <span class="fill {kind}" style.width="{share * 100.0}%"></span>
+}

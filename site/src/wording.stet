@@ -1,0 +1,48 @@
+// Puts numbers and findings into words.
+import big { Integer }
+
+pub fn grouped(count: Integer) -> Text {
+  digits = count.decimal()
+  var text = ""
+  for at, digit in digits.bytes {
+    if at > 0 and (digits.size - at) % 3 == 0 { text.push(',') }
+    text.push(digit)
+  }
+
+  text
+}
+
+expect [0, 999, 1000, 123_456].map(n => grouped(Integer.from_int(n)))
+  == ["0", "999", "1,000", "123,456"]
+
+pub fn combinations_text(count: Integer) -> Text {
+  if count.to_int() == 1 { "1 combination" } else { "{grouped(count)} combinations" }
+}
+
+// Takes positions, which count from 0.
+pub fn rows_text(rows: [Size]) -> Text {
+  last = rows.last() else return "no row"
+  if rows.size == 1 { return "row {last + 1}" }
+  "rows {rows[..rows.size - 1].map(row => "{row + 1}").join(", ")} and {last + 1}"
+}
+
+expect rows_text([]) == "no row" and rows_text([2]) == "row 3"
+expect rows_text([0, 1, 4]) == "rows 1, 2 and 5"
+
+// `gaps` is none if the table was too intricate to look for them.
+pub data Standing { gaps: Size?, conflicts: Size, slips: Size }
+
+pub fn Standing.is_sound(self) -> Bool { @gaps == 0 and @conflicts == 0 and @slips == 0 }
+
+pub fn Standing.headline(self) -> Text {
+  if @is_sound() { return "Complete and consistent" }
+  gap_count = @gaps else return "Too intricate to check for gaps"
+  var parts = List<Text>()
+  if gap_count > 0 { parts.push(gap_count.with_noun("gap", "gaps")) }
+  if @conflicts > 0 { parts.push(@conflicts.with_noun("conflict", "conflicts")) }
+  if parts.is_empty() {
+    "{@slips.with_noun("cell", "cells")} to finish"
+  } else {
+    parts.join(" and ")
+  }
+}
