@@ -142,6 +142,7 @@ main {
 .finding { --tone: var(--foreground); display: grid; gap: 0.3rem; padding: 0.6rem 1rem 0.7rem; overflow-wrap: anywhere }
 .finding.is-gap { --tone: var(--gap-color) }
 .finding.is-conflict { --tone: var(--conflict-color) }
+.finding.is-merge { --tone: var(--merge-color) }
 .finding.is-slip { border-style: dashed; border-color: var(--muted-foreground) }
 .finding header { display: flex; flex-wrap: wrap; align-items: center; gap: 0.1rem 0.5rem }
 .finding h3 { margin: 0; color: var(--tone); font-size: 0.95rem }
@@ -149,3 +150,18 @@ main {
 
 .witness { color: var(--muted-foreground); font-size: 0.8rem }
 .witness::before { content: "e.g. "; font-style: italic; white-space: pre }
+
+.repair { margin-inline: auto -0.4rem }
+.repair kbd { font-size: 0.65rem }
+
+@media (hover: none) {
+  .repair kbd { display: none }
+}
+
+/* Help */
+
+.help h2 { font-family: var(--serif) }
+.help h3 { margin-block: 1rem 0.4rem }
+.help p { margin-block: 0.5rem }
+.notation { display: grid; grid-template-columns: auto 1fr; gap: 0.25rem 1rem; margin: 0 }
+.notation dd { margin: 0 }

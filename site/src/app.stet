@@ -2,6 +2,7 @@ import site
 import widgets/toasts
 import widgets/tooltips
 import ./findings_view { Findings }
+import ./keyboard
 import ./summary_view { Summary }
 import ./table_view { DecisionTable }
 import ./toolbar { Toolbar }
@@ -9,11 +10,13 @@ import ./toolbar { Toolbar }
 const config = site.Config { base: "./" }
 
 view Page() {
-  <div class="app">
+  <div class="app" on.keydown={keyboard.press(event)}>
     <Toolbar/>
     <main>
       <DecisionTable/>
-      <aside class="report" aria-label="Findings" tabindex="-1"><Summary/><Findings/></aside>
+      <aside id="findings" class="report" aria-label="Findings" tabindex="-1">
+        <Summary/><Findings/>
+      </aside>
     </main>
     <toasts.ToastList/>
     <tooltips.Tooltips/>

@@ -1,6 +1,7 @@
 // What the page has found in the open table. It's all worked out again at each key.
 import ./coverage { measure }
 import ./editor
+import ./merging { find_merges }
 import ./rules { find_conflicts }
 
 pub live measured = if editor.meaning.has_inputs() {
@@ -11,3 +12,4 @@ pub live measured = if editor.meaning.has_inputs() {
 
 pub live gaps = @measured?.gaps else []
 pub live conflicts = find_conflicts(editor.meaning.rules)
+pub live merges = find_merges(editor.meaning.rules, editor.meaning.rules.size)

@@ -1,8 +1,12 @@
 // The list of what's wrong with the table, with an example of each fault.
+import widgets/shortcuts { KeyCaps }
 import ./checks
 import ./coverage { Gap }
 import ./editor
+import ./keyboard
+import ./merging { Merge }
 import ./reading { Slip }
+import ./repairs
 import ./rules { Conflict }
 import ./table_view { focus_cell }
 import ./wording { combinations_text }
@@ -20,6 +24,12 @@ pub view Findings() {
   <ShortList items={checks.gaps} plural="gaps">
     view item(gap) { <GapCard gap={gap}/> }
   </ShortList>
+  <ShortList items={checks.merges} plural="merges">
+    view item(pair) { <MergeCard pair={pair}/> }
+  </ShortList>
+  if checks.merges.size > 1 {
+    <button class="small" on.click={repairs.merge_all()}>"Merge all"</button>
+  }
 }
 
 // One wrong dash can cause hundreds of findings, so each list starts short.
@@ -80,9 +90,34 @@ view GapCard(gap: Gap) {
     <header>
       <h3>"Gap"</h3>
       <small>{combinations_text(gap.zone.count())}</small>
+      <button
+        class="small repair"
+        aria-label="Make a row for {zone_text(gap.zone)}"
+        on.click={repairs.fill(gap)}
+      >
+        "Make a row"
+        if checks.gaps.first() == gap { <KeyCaps keys={keyboard.fill_keys}/> }
+      </button>
     </header>
     <p>"No row covers {zone_text(gap.zone)}."</p>
     <Witness point={gap.example}/>
+  </article>
+}
+
+view MergeCard(pair: Merge) {
+  rows = "{pair.first + 1} and {pair.second + 1}"
+
+  <article class="panel finding is-merge">
+    <header>
+      <h3>"Rows {rows} can be one"</h3>
+      <button class="small repair" aria-label="Merge rows {rows}" on.click={repairs.merge(pair)}>
+        "Merge"
+        if checks.merges.first() == pair { <KeyCaps keys={keyboard.merge_keys}/> }
+      </button>
+    </header>
+    <p>
+      "Together they say " <b>{pair.rule.outcome else ""}</b> " for {zone_text(pair.rule.zone)}."
+    </p>
   </article>
 }
 

@@ -10,7 +10,11 @@ pub Line is fields.Fields
 
 live outcome_column = editor.typed.inputs.size
 
-pub fn focus_cell(row: Size, column: Size) { Window.focus("cell-{row}-{column}") }
+pub fn focus_cell(row: Size, column: Size) {
+  // A long table draws only the rows that are in view.
+  Window.reveal_row("rows", "{row}")
+  Window.focus("cell-{row}-{column}")
+}
 
 pub fn add_row() {
   editor.change((edit it) => it.add_blank_row())
@@ -37,6 +41,7 @@ pub view DecisionTable() {
 
   <section class="panel sheet" aria-label="Table">
     <data_table.Table
+      id="rows"
       table={@grid}
       label="Decision table"
       cards={false}

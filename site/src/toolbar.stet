@@ -3,6 +3,7 @@ import widgets/menus
 import widgets/toasts
 import ./editor
 import ./examples { Example }
+import ./help_view { Help }
 import ./sheet { Sheet }
 
 fn open(next: Sheet) {
@@ -12,6 +13,8 @@ fn open(next: Sheet) {
 }
 
 pub view Toolbar() {
+  var shows_help = false
+
   <header class="toolbar">
     <h1><Icon name={icons.grid_2x2_check}/>"Decision Table Checker"</h1>
     <input
@@ -48,6 +51,8 @@ pub view Toolbar() {
           <menus.MenuItem on.click={open(example.sheet())}>{example.label}</menus.MenuItem>
         }
       </menus.Menu>
+      <button class="ghost" on.click={@shows_help = true}>"Help"</button>
     </div>
   </header>
+  if @shows_help { <Help on.close={@shows_help = false}/> }
 }

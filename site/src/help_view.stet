@@ -1,0 +1,36 @@
+import widgets/dialog
+import widgets/shortcuts
+import ./keyboard
+
+const notation: [(Str, Str)] = [
+  ("-", "Any value"),
+  ("7", "Just that number"),
+  ("3..7", "A range, with both ends included"),
+  (">= 5", "A comparison, by <, <=, > or >="),
+  ("eco, boost", "Any of these choices, numbers or ranges"),
+  ("not 0, 5..9", "Everything but these"),
+]
+
+pub view Help(on.close) {
+  <dialog.Dialog class="help" aria-label="How it works" on.close={on.close()}>
+    <header class="row">
+      <h2>"How it works"</h2>
+      <button class="end" on.click={on.close()}>"Close"</button>
+    </header>
+    <p>
+      "Each column is an input, with its possible values under its name. Each row is a situation "
+      "and the outcome that it requires. The order of the rows doesn't matter."
+    </p>
+    <p>
+      "A " <b>"gap"</b> " is where no row matches. A " <b>"conflict"</b>
+      " is where two rows match and their outcomes differ. Rows that agree may overlap."
+    </p>
+    <h3>"In a cell"</h3>
+    <dl class="notation">
+      for (typed, meant) in notation key typed { <dt><code>{typed}</code></dt><dd>{meant}</dd> }
+    </dl>
+    <h3>"Keys"</h3>
+    <p>"Enter goes to the next cell, and the up and down arrows change rows."</p>
+    <shortcuts.Sheet commands={keyboard.commands}/>
+  </dialog.Dialog>
+}

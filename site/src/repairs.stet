@@ -1,0 +1,46 @@
+// The changes that the page can make by itself: filling a gap, and merging rows.
+import widgets/toasts
+import ./checks
+import ./coverage { Gap }
+import ./editor
+import ./merging { Merge }
+import ./reading
+import ./sheet { Sheet }
+import ./table_view { focus_cell }
+
+// Only the person knows the outcome, so that's left blank, with the cursor in it.
+pub fn fill(gap: Gap) {
+  cells = editor.meaning.cell_texts(gap.zone)
+  editor.change((edit it) => it.add_row(cells))
+  focus_cell(editor.typed.rows.size - 1, cells.size)
+}
+
+pub fn fill_next() {
+  if checks.gaps.first() is some(gap) { fill(gap) } else { toasts.show("No gap has been found.") }
+}
+
+pub fn merge(pair: Merge) {
+  next = reading.merge_rows(editor.typed, pair.first, pair.second)
+    else panic("an offered merge can be made")
+  show_merged(next)
+  toasts.show("Merged row {pair.second + 1} into row {pair.first + 1}. No outcome has changed.")
+}
+
+pub fn merge_next() {
+  if checks.merges.first() is some(pair) { merge(pair) } else { say_nothing_merges() }
+}
+
+pub fn merge_all() {
+  if checks.merges.is_empty() { return say_nothing_merges() }
+  before = editor.typed.rows.size
+  show_merged(reading.merge_all(editor.typed))
+  toasts.show("Merged {before} rows into {editor.typed.rows.size}. No outcome has changed.")
+}
+
+// Rows move up under the cursor, so it's taken out of the table before the next key can go astray.
+fn show_merged(next: Sheet) {
+  editor.replace_with(next)
+  Window.focus("findings")
+}
+
+fn say_nothing_merges() { toasts.show("No two rows can be merged.") }

@@ -1,0 +1,67 @@
+import test_tabs { css, open_tab }
+import ./page_helpers { open_example, open_table, summary, typed_rows }
+
+with test_tabs
+
+test "the thermostat is mended from the keyboard" {
+  tab = open_tab("/")
+  tab.type("Temperature, row 3", "19..24")
+  tab.press("alt+g")
+  expect tab.is_focused("Action, row 9")
+  tab.press("alt+g")
+  tab.press("alt+g")
+  expect tab.is_visible("No gap has been found.")
+  expect typed_rows(tab)[8..] == ["18 | - | home | ", "31..40 | - | away | "]
+  expect summary(tab) == "2 cells to finish 15,453 + 0 = 15,453"
+
+  tab.type("Action, row 9", "heat")
+  tab.type("Action, row 10", "cool")
+  tab.press("alt+m")
+  expect not tab.is_focused("Action, row 9")
+  tab.press("alt+m")
+  tab.press("alt+m")
+  expect tab.is_visible("No two rows can be merged.")
+  expect typed_rows(tab)[0] == "-10..18 | - | home | heat"
+  expect typed_rows(tab)[5..]
+    == ["8..30 | - | away | idle", "- | - | off | idle", "31..40 | - | away | cool"]
+  expect summary(tab) == "Complete and consistent 15,453 + 0 = 15,453"
+}
+
+test "a gap's button fills that gap, and the Undo key works from the cell" {
+  tab = open_tab("/")
+  tab.click("Make a row for Temperature 31..40, Mode away")
+  expect typed_rows(tab)[8..] == ["31..40 | - | away | "]
+  tab.press("ctrl+z")
+  expect typed_rows(tab).size == 8
+  tab.press("ctrl+shift+z")
+  expect typed_rows(tab).size == 9
+}
+
+test "merging keeps a gap open, and merging all is one step for Undo" {
+  tab = open_tab("/")
+  open_example(tab, "Two-out-of-three voter")
+  tab.click("Merge rows 1 and 3")
+  expect typed_rows(tab)[0] == "ok | - | ok | run"
+  tab.press("alt+shift+m")
+  expect typed_rows(tab)[2] == "- | trip | trip | stop" and summary(tab) == "1 gap 7 + 1 = 8"
+  tab.click("Undo")
+  expect typed_rows(tab).size == 6
+}
+
+test "the cursor reaches a new row at the end of a long table" {
+  tab = open_table(["Code | Reply", "0..150"] + List.filled_by(150, code => "{code} | ok"))
+  tab.press("alt+g")
+  expect tab.is_focused("Reply, row 151")
+  tab.type("Reply, row 151", "stop")
+  tab.click("Merge all")
+  expect typed_rows(tab) == ["0..149 | ok", "150 | stop"]
+}
+
+test "the keys do nothing behind the help" {
+  tab = open_tab("/")
+  tab.click("Help")
+  expect tab.has_text(css("dialog"), "Turn a gap into a row")
+  tab.press("alt+g")
+  tab.click("Close")
+  expect typed_rows(tab).size == 8
+}
