@@ -105,7 +105,19 @@ main {
   .sheet :is(th, tbody tr):not(:hover, :focus-within) .quiet { opacity: 0 }
 }
 
-.row-number { color: var(--muted-foreground); font: 0.8rem var(--mono) }
+.row-number {
+  display: block;
+  min-width: 1.5rem;
+  min-height: 1.5rem;
+  padding: 0 0.25rem;
+  border-radius: 1rem;
+  color: var(--muted-foreground);
+  font: 0.8rem var(--mono);
+  text-align: center;
+}
+
+.row-number.in-conflict { background: #d1344a; color: #fff }
+.sheet tr:has(.matched) { --row-background: color-mix(in srgb, var(--merge-color) 11%, var(--paper)) }
 
 /* Gaps and conflicts have patterns, so that they don't depend on color alone. */
 
@@ -148,7 +160,18 @@ main {
 .finding h3 { margin: 0; color: var(--tone); font-size: 0.95rem }
 .finding p { margin: 0 }
 
-.witness { color: var(--muted-foreground); font-size: 0.8rem }
+.witness {
+  display: block;
+  margin-inline: -0.4rem;
+  padding: 0.25rem 0.4rem;
+  border-radius: 6px;
+  background: color-mix(in srgb, var(--tone) 8%, transparent);
+  font-size: 0.825rem;
+  text-align: start;
+  white-space: normal;
+}
+
+.witness:is(:hover, [aria-pressed="true"]) { box-shadow: inset 0 0 0 1px var(--tone) }
 .witness::before { content: "e.g. "; font-style: italic; white-space: pre }
 
 .repair { margin-inline: auto -0.4rem }
@@ -157,6 +180,20 @@ main {
 @media (hover: none) {
   .repair kbd { display: none }
 }
+
+/* Trying some inputs */
+
+.map { grid-area: map }
+
+.probe { display: flex; flex-wrap: wrap; align-items: center; gap: 0.4rem 0.8rem; padding: 0.6rem 1rem; border-top: 1px solid var(--border) }
+.probe :is(h3, label) { display: flex; align-items: center; gap: 0.4rem; margin: 0; font-size: 0.85rem }
+.probe label { color: var(--muted-foreground); font-weight: 400 }
+.probe :is(input, select) { field-sizing: content; width: auto; min-width: 3rem; height: 1.9rem; min-height: 0; padding-block: 0; color: var(--foreground) }
+.probe output::before { content: "→ " }
+.says-gap { color: var(--gap-color) }
+.says-conflict { color: var(--conflict-color) }
+
+.pin { width: 0.8rem; height: 0.8rem; border: 2px solid #fff; border-radius: 50%; background: #111; box-shadow: 0 0 0 1px #111 }
 
 /* Help */
 

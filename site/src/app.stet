@@ -3,6 +3,7 @@ import widgets/toasts
 import widgets/tooltips
 import ./findings_view { Findings }
 import ./keyboard
+import ./map_view { InputMap }
 import ./summary_view { Summary }
 import ./table_view { DecisionTable }
 import ./toolbar { Toolbar }
@@ -17,6 +18,7 @@ view Page() {
       <aside id="findings" class="report" aria-label="Findings" tabindex="-1">
         <Summary/><Findings/>
       </aside>
+      <InputMap/>
     </main>
     <toasts.ToastList/>
     <tooltips.Tooltips/>

@@ -12,4 +12,5 @@ pub live measured = if editor.meaning.has_inputs() {
 
 pub live gaps = @measured?.gaps else []
 pub live conflicts = find_conflicts(editor.meaning.rules)
+pub live rows_in_conflict = Set.of(@conflicts.map(it => it.first) + @conflicts.map(it => it.second))
 pub live merges = find_merges(editor.meaning.rules, editor.meaning.rules.size)

@@ -5,6 +5,7 @@ import ./coverage { Gap }
 import ./editor
 import ./keyboard
 import ./merging { Merge }
+import ./probe
 import ./reading { Slip }
 import ./repairs
 import ./rules { Conflict }
@@ -122,7 +123,14 @@ view MergeCard(pair: Merge) {
 }
 
 view Witness(point: List<Int>) {
-  <p class="witness">{point_text(point)}</p>
+  <button
+    class="plain witness"
+    aria-pressed={probe.point == point}
+    data-tip="Show these inputs in the table and on the map"
+    on.click={probe.move_to(point)}
+  >
+    {point_text(point)}
+  </button>
 }
 
 fn zone_text(zone: Zone) -> Text {

@@ -2,7 +2,9 @@
 import fields
 import icons { Icon }
 import extra/data_table
+import ./checks
 import ./editor
+import ./probe
 import ./sheet { Row }
 
 data Line { at: Size, row: Row }
@@ -57,7 +59,7 @@ pub view DecisionTable() {
       view cell(line, field) {
         match column_at(field) {
           some(column) => <Cell row={line.at} column={column} text={line.row.text_at(column)}/>
-          none if field == "number" => <span class="row-number">"{line.at + 1}"</span>
+          none if field == "number" => <RowNumber row={line.at}/>
           none => <DeleteRow row={line.at}/>
         }
       }
@@ -158,6 +160,23 @@ fn move_on_from(row: Size, column: Size) {
   } else if not editor.typed.rows[row].is_blank() {
     add_row()
   }
+}
+
+view RowNumber(row: Size) {
+  live example = editor.meaning.rules.get(row)?.zone.example()
+  live has_conflict = checks.rows_in_conflict.has(row)
+
+  <button
+    class="plain row-number"
+    class.in-conflict={@has_conflict}
+    class.matched={probe.rows.has(row)}
+    aria-label="Try row {row + 1}"
+    data-tip={if @has_conflict { "This row is in a conflict" } else { "Show on the map" }}
+    disabled={@example is none}
+    on.click={if @example is some(example) { probe.move_to(example) }}
+  >
+    "{row + 1}"
+  </button>
 }
 
 view DeleteRow(row: Size) {

@@ -4,11 +4,13 @@ import widgets/toasts
 import ./editor
 import ./examples { Example }
 import ./help_view { Help }
+import ./probe
 import ./sheet { Sheet }
 
 fn open(next: Sheet) {
   if next == editor.typed { return }
   editor.replace_with(next)
+  probe.reset()
   toasts.show("Opened “{next.title}”. Undo brings back the table that you had.")
 }
 

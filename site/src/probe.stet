@@ -1,0 +1,30 @@
+// The one combination of inputs that the person is looking at. The table marks the rows that match
+// it.
+import ./checks
+import ./editor
+import ./rules { matching }
+
+var chosen: List<Int>? = none
+
+// Until one is chosen, or if an edit makes it impossible, the first fault's example stands in.
+pub live point: List<Int> = if @chosen is some(chosen) and editor.meaning.space().has(chosen) {
+  chosen
+} else {
+  checks.conflicts.first()?.example
+    else checks.gaps.first()?.example
+    else editor.meaning.space().spans.map(span => span.low)
+}
+
+pub live rows = matching(editor.meaning.rules, @point)
+pub live outcomes = Set.of(@rows.filter_map(row => editor.meaning.rules[row].outcome)).keys()
+
+pub fn move_to(next: [Int]) { @chosen = next.list() }
+
+pub fn set_input(input: Size, value: Int) {
+  span = editor.meaning.domains[input].span()
+  var next = copy @point
+  next[input] = value.clamp(span.low, span.high)
+  @chosen = next
+}
+
+pub fn reset() { @chosen = none }

@@ -1,0 +1,36 @@
+import test_tabs { BrowserTab, css, open_tab }
+
+with test_tabs
+
+fn answer(tab: BrowserTab) -> Text { tab.texts(css(".probe output")).join("") }
+
+test "a conflict's example lights up both rows, and a gap's lights up none" {
+  tab = open_tab("/")
+  expect answer(tab) == "dry or cool, by rows 3 and 4"
+  expect tab.texts(css(".matched")) == ["3", "4"]
+  tab.click("e.g. Temperature = 31, Humidity = 0, Mode = away")
+  expect answer(tab) == "No row matches" and tab.value("Try Temperature") == "31"
+  expect tab.count(css(".matched")) == 0 and tab.texts(css(".in-conflict")) == ["3", "4"]
+}
+
+test "inputs can be tried by hand, but only possible ones" {
+  tab = open_tab("/")
+  tab.type("Try Mode", "away")
+  expect answer(tab) == "idle, by row 7"
+  tab.type("Try Temperature", "-99")
+  tab.press("enter")
+  expect answer(tab) == "heat, by row 5" and tab.value("Try Temperature") == "-10"
+}
+
+test "the inputs that are being tried give way if an edit rules them out" {
+  tab = open_tab("/")
+  tab.click("Try row 8")
+  expect answer(tab) == "idle, by row 8"
+  tab.type("Action, row 8", "")
+  expect answer(tab) == "No outcome yet, by row 8"
+  tab.type("Values of Mode", "home, away")
+  expect answer(tab) == "dry or cool, by rows 3 and 4"
+  tab.click("Try row 1")
+  tab.click("Delete input Humidity")
+  expect answer(tab) == "idle or dry, by rows 2 and 3"
+}
