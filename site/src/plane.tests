@@ -1,0 +1,41 @@
+import ./small_tables { RulePlan, Small, rules_from, small_space }
+
+fn plain_verdict(listed: [Rule], point: [Int]) -> Verdict {
+  matched = listed.filter(rule => rule.matches(point))
+  match Set.of(matched.filter_map(rule => rule.outcome)).keys() {
+    [] => if matched.is_empty() { :gap } else { :undecided }
+    [outcome] => :decided(outcome)
+    else => :conflict
+  }
+}
+
+test "each point of a slice is under one tile, which has its verdict" (
+  plans: List<RulePlan>,
+  held: Small,
+) {
+  domains = small_space().spans.map(span => Domain.numbers(span))
+  meaning = Reading { domains, rules: rules_from(plans), slips: [] }
+  (across, down) = (Axis(meaning, 2), Axis(meaning, 0))
+  tiles = Plane { across, down }.tiles(meaning.rules, [0, held, 0]) else panic("it's small")
+  for x in 0..4 {
+    for y in 0..4 {
+      over = tiles.filter(
+        tile => tile.columns.has(across.band_of(x)) and tile.lines.has(down.band_of(y))
+      )
+      expect over.map(tile => tile.verdict) == [plain_verdict(meaning.rules, [y, held, x])]
+    }
+  }
+}
+
+test "the bands around a value stop at the ends of the axis" {
+  whole = Span { low: 0, high: 49 }
+  axis = Axis {
+    input: 0,
+    domain: :numbers(whole),
+    bands: bands_between(whole, [30, 10, 40, 20, 10]),
+  }
+
+  expect axis.labels() == ["0..9", "10..19", "20..29", "30..39", "40..49"]
+  expect [0, 25, 49].map(value => axis.bands_around(value, 3)[0].low) == [0, 10, 20]
+  expect axis.bands_around(49, 9) == axis.bands
+}
