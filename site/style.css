@@ -66,6 +66,10 @@ main {
 /* A double rule sets the outcome apart, as it does in a printed table. */
 .sheet :is(th, td):nth-last-child(2) { border-inline-start: 3px double var(--border) }
 
+.sheet td:nth-last-child(2) { position: relative }
+.sheet td:nth-last-child(2) input { padding-left: 1.7rem; font-weight: 600 }
+.swatch { position: absolute; top: calc(50% - 0.4rem); left: 0.65rem; width: 0.8rem; height: 0.8rem; border-radius: 3px; box-shadow: inset 0 0 0 1px #8884; pointer-events: none }
+
 .sheet input {
   display: block;
   field-sizing: content;
@@ -119,8 +123,19 @@ main {
 .row-number.in-conflict { background: #d1344a; color: #fff }
 .sheet tr:has(.matched) { --row-background: color-mix(in srgb, var(--merge-color) 11%, var(--paper)) }
 
-/* Gaps and conflicts have patterns, so that they don't depend on color alone. */
+/* Outcomes have tints. Gaps and conflicts have patterns, so they don't depend on color alone. */
 
+.tint-0 { --hue: 305 }
+.tint-1 { --hue: 155 }
+.tint-2 { --hue: 205 }
+.tint-3 { --hue: 260 }
+.tint-4 { --hue: 115 }
+.tint-5 { --hue: 345 }
+.tint-6 { --hue: 50 }
+.tint-7 { --hue: 180 }
+
+.fill { background: light-dark(oklch(0.88 0.065 var(--hue)), oklch(0.42 0.07 var(--hue))) }
+.fill.undecided { background: var(--border); font-style: italic }
 .fill.covered { background: var(--good-color) }
 
 .fill.gap {
@@ -181,14 +196,57 @@ main {
   .repair kbd { display: none }
 }
 
-/* Trying some inputs */
+/* The map */
 
 .map { grid-area: map }
+.map > header { display: flex; flex-wrap: wrap; align-items: center; gap: 0.4rem 0.8rem; padding: 0.7rem 1rem }
+.map h2 { margin: 0 0.4rem 0 0; font: 700 1.2rem var(--serif) }
+.map :is(h3, label) { display: flex; align-items: center; gap: 0.4rem; margin: 0; font-size: 0.85rem }
+.map label { color: var(--muted-foreground); font-weight: 400 }
+.map :is(input, select) { field-sizing: content; width: auto; min-width: 3rem; height: 1.9rem; min-height: 0; padding-block: 0; color: var(--foreground) }
+
+.legend { display: flex; align-items: center; gap: 0.3rem; margin-left: auto }
+.legend > * { margin-left: 0.5rem }
+.legend .fill { width: 0.9rem; height: 0.9rem; border-radius: 3px }
+
+.slices { display: flex; flex-wrap: wrap; gap: 0.75rem 1.25rem; padding: 0 1rem 0.6rem }
+
+.plot {
+  display: grid;
+  flex: 999 1 24rem;
+  grid-template: "down tiles" 1fr ". across" auto / auto 1fr;
+  min-width: 0;
+  max-height: 32rem;
+  overflow: auto;
+}
+
+.plot ol { position: sticky; z-index: 1; display: grid; margin: 0; padding: 0; background: var(--paper); list-style: none }
+.plot li { margin: 0; padding: 0.3rem 0.4rem; color: var(--muted-foreground); font: 0.75rem var(--mono); white-space: nowrap }
+.plot .down { grid-area: down; left: 0; grid-auto-rows: 1fr; place-items: center end }
+.plot .across { grid-area: across; bottom: 0; grid-auto-columns: 1fr; grid-auto-flow: column; min-width: max-content; text-align: center }
+.plot .tiles { grid-area: tiles; min-height: 13rem }
+
+.tiles { position: relative; display: block }
+.tile { position: absolute; box-shadow: inset 0 0 0 0.5px var(--paper) }
+.plot .tile { border-radius: 6px; box-shadow: inset 0 0 0 1.5px var(--paper) }
+.tile button { display: grid; place-items: center; width: 100%; height: 100%; min-height: 0; padding: 0; overflow: hidden; outline-offset: -4px }
+.tile button:hover { background: #8882 }
+.tile span { max-width: 100%; padding-inline: 0.3rem; overflow: hidden; border-radius: 4px; font-size: 0.85rem; font-weight: 600; text-overflow: ellipsis; white-space: nowrap }
+.tile.gap span { background: var(--paper); color: var(--gap-color) }
+.tile.conflict span { background: var(--paper); color: var(--conflict-color) }
+.tiles .pin { position: absolute; margin: 0.4rem; pointer-events: none; transition: left 0.15s, top 0.15s }
+
+.held { display: grid; flex: 1 1 12rem; align-content: start; gap: 0.6rem; max-height: 32rem; padding: 0 4px; overflow-y: auto }
+.thumbnails { display: grid; grid-template-columns: repeat(auto-fill, minmax(5rem, 1fr)); gap: 0.4rem 0.6rem; align-items: start; margin-top: 0.4rem }
+.thumbnails button { display: block; padding: 0; background: none; color: var(--muted-foreground); font: 0.75rem var(--mono); overflow-wrap: anywhere; text-align: center; white-space: normal }
+.thumbnails .tiles { height: 3.2rem; margin-bottom: 0.35rem; overflow: hidden; border-radius: 4px; outline-offset: 1px }
+.thumbnails :hover .tiles { outline: 2px solid var(--border) }
+.thumbnails [aria-pressed="true"] { color: var(--foreground); font-weight: 700 }
+.thumbnails [aria-pressed="true"] .tiles { outline: 2px solid }
+
+/* Trying some inputs */
 
 .probe { display: flex; flex-wrap: wrap; align-items: center; gap: 0.4rem 0.8rem; padding: 0.6rem 1rem; border-top: 1px solid var(--border) }
-.probe :is(h3, label) { display: flex; align-items: center; gap: 0.4rem; margin: 0; font-size: 0.85rem }
-.probe label { color: var(--muted-foreground); font-weight: 400 }
-.probe :is(input, select) { field-sizing: content; width: auto; min-width: 3rem; height: 1.9rem; min-height: 0; padding-block: 0; color: var(--foreground) }
 .probe output::before { content: "→ " }
 .says-gap { color: var(--gap-color) }
 .says-conflict { color: var(--conflict-color) }

@@ -4,6 +4,7 @@ import ./checks
 import ./coverage { Gap }
 import ./editor
 import ./merging { Merge }
+import ./probe
 import ./reading
 import ./sheet { Sheet }
 import ./table_view { focus_cell }
@@ -12,6 +13,7 @@ import ./table_view { focus_cell }
 pub fn fill(gap: Gap) {
   cells = editor.meaning.cell_texts(gap.zone)
   editor.change((edit it) => it.add_row(cells))
+  probe.move_to(gap.example)
   focus_cell(editor.typed.rows.size - 1, cells.size)
 }
 

@@ -6,6 +6,7 @@ import ./checks
 import ./editor
 import ./probe
 import ./sheet { Row }
+import ./tiles_view { tint_of }
 
 data Line { at: Size, row: Row }
 pub Line is fields.Fields
@@ -135,6 +136,9 @@ view OutcomeHeading() {
 }
 
 view Cell(row: Size, column: Size, text: Text) {
+  if column == @outcome_column and tint_of(text.trim()) is some(tint) {
+    <span class="swatch fill tint-{tint}"></span>
+  }
   <input
     id="cell-{row}-{column}"
     aria-label="{editor.typed.heading(column)}, row {row + 1}"

@@ -1,0 +1,56 @@
+import test_tabs { BrowserTab, css, open_tab }
+
+with test_tabs
+
+// Each tile's words and the squares that it's drawn over, measured on the screen.
+fn drawn(tab: BrowserTab) -> List<Text> {
+  plot = tab.bounding_box(css(".plot .tiles"))
+  wide = plot.width / F64(tab.count(css(".across li")))
+  tall = plot.height / F64(max(tab.count(css(".down li")), 1))
+  var found = List<Text>()
+  for at, caption in tab.texts(css(".plot .tile")) {
+    box = tab.bounding_box(css(".plot .tile:nth-child({at + 1})"))
+    corner = "{((box.x - plot.x) / wide).to_fixed(0)},{((box.y - plot.y) / tall).to_fixed(0)}"
+    found.push(
+      "{corner} {(box.width / wide).to_fixed(0)}x{(box.height / tall).to_fixed(0)} {caption}"
+    )
+  }
+
+  found.sorted()
+}
+
+test "the map draws each region where its labels say" {
+  tab = open_tab("/")
+  expect tab.texts(css(".across li"))
+    == ["-10..7", "8..17", "18", "19..24", "25", "26..30", "31..40"]
+  expect tab.texts(css(".down li")) == ["0..70", "71..100"]
+  expect drawn(tab) == [
+    "0,0 2x2 heat", "2,0 1x2 gap", "3,0 1x1 idle", "3,1 1x1 dry", "4,0 1x1 cool",
+    "4,1 1x1 conflict", "5,0 2x2 cool",
+  ]
+  expect [1, 2, 3].map(n => tab.count(css(".thumbnails > :nth-child({n}) :is(.gap, .conflict)")))
+    == [2, 1, 0]
+  tab.click("Map Mode away")
+  expect drawn(tab) == ["0,0 1x2 heat", "1,0 5x2 idle", "6,0 1x2 gap"]
+}
+
+test "a click tries the square under the pointer, and the pin goes there" {
+  tab = open_tab("/")
+  tab.click("Map Mode away")
+  tab.point_at("idle: Temperature 8..30; Humidity 0..100", 100, 10)
+  tab.pointer_down()
+  tab.pointer_up()
+  expect tab.value("Try Temperature") == "18" and tab.value("Try Humidity") == "0"
+  pin = tab.attribute(css(".tiles .pin"), "style") else ""
+  expect pin.contains("left: 28.57") and pin.contains("top: 0%")
+}
+
+test "the axes swap, and survive the loss of their inputs" {
+  tab = open_tab("/")
+  tab.type("Down", "Mode")
+  tab.type("Across", "Mode")
+  expect tab.texts(css(".across li")) == ["home", "away", "off"] and tab.count(css(".down li")) == 7
+  tab.click("Delete input Mode")
+  tab.click("Delete input Temperature")
+  expect drawn(tab) == ["0,0 2x1 conflict"]
+}
