@@ -1,8 +1,11 @@
+import browser
 import icons { Icon }
+import uploads
 import widgets/menus
 import widgets/toasts
 import ./editor
 import ./examples { Example }
+import ./formats
 import ./help_view { Help }
 import ./probe
 import ./sheet { Sheet }
@@ -12,6 +15,34 @@ fn open(next: Sheet) {
   editor.replace_with(next)
   probe.reset()
   toasts.show("Opened “{next.title}”. Undo brings back the table that you had.")
+}
+
+action open_file(file: File) {
+  queue if running
+
+  name = Files.name(file)
+  text = await Files.read_text(file) else {
+    toasts.show("{name} couldn't be opened. It isn't UTF-8 text.", kind: :error)
+    return
+  }
+
+  open(formats.from_csv(name.strip_suffix(".csv") else name, text)) catch problem {
+    toasts.show("{name} couldn't be opened. {problem.reason}", kind: :error)
+  }
+}
+
+fn download() {
+  name = if editor.typed.title.is_blank() { "table" } else { editor.typed.title.trim() }
+
+  // Excel needs the byte-order mark to read the file as UTF-8.
+  Files.download(File(["\u{feff}{formats.to_csv(editor.typed)}"], "{name}.csv"))
+}
+
+action copy_latex() {
+  skip if running
+
+  is_copied = await Clipboard.write(formats.to_latex(editor.typed))
+  toasts.show(if is_copied { "Copied as LaTeX." } else { "This browser wouldn't copy it." })
 }
 
 pub view Toolbar() {
@@ -52,6 +83,19 @@ pub view Toolbar() {
         for example in Example.all {
           <menus.MenuItem on.click={open(example.sheet())}>{example.label}</menus.MenuItem>
         }
+      </menus.Menu>
+      <uploads.FileButton
+        class="ghost"
+        accept=".csv,.tsv"
+        multiple={false}
+        on.files={for file in value { open_file(file) }}
+      >
+        "Open"
+      </uploads.FileButton>
+      <menus.Menu class="ghost">
+        view label() { "Export" }
+        <menus.MenuItem on.click={download()}>"Download as CSV"</menus.MenuItem>
+        <menus.MenuItem on.click={copy_latex()}>"Copy as LaTeX"</menus.MenuItem>
       </menus.Menu>
       <button class="ghost" on.click={@shows_help = true}>"Help"</button>
     </div>

@@ -1,0 +1,89 @@
+// A table as CSV, to keep or to edit elsewhere, and as LaTeX, for a paper.
+import csv
+import ./notation { Unreadable }
+import ./sheet { Input, Sheet }
+
+// Each input's heading is its name and its values, as in "Mode: on, off".
+pub fn to_csv(typed: Sheet) -> Text {
+  // A spreadsheet would otherwise take "3-7" for a date.
+  var out = csv.Writer.for_people(',', List.filled(typed.inputs.size + 1, csv.ColumnFormat.words))
+  for input in typed.inputs { out.write_cell("{input.name}: {input.values}") }
+  out.write_cell(typed.outcome_name)
+  for row in typed.rows { out.write_row(row.cells + [row.outcome]) }
+  out.take_text()
+}
+
+pub fn from_csv(title: Str, text: Str) -> Sheet fails Unreadable {
+  raw = csv.rows(text, csv.guess_separator(text)) catch problem {
+    fail Unreadable { reason: "{problem}" }
+  }
+
+  lines = raw.map(line => line.map(cell => csv.unescape_formula(cell)))
+  headings = lines.first() else []
+  if headings.size < 2 {
+    fail Unreadable { reason: "It needs a column for each input, and then one for the outcome." }
+  }
+
+  count = headings.size - 1
+  var opened =
+    Sheet(title, headings[..count].map(heading => read_heading(heading)), headings[count])
+  for at, line in lines[1..] {
+    if line.size != headings.size {
+      fail Unreadable { reason: "Row {at + 1} should have {headings.size} cells." }
+    }
+
+    opened.add_row(line[..count], line[count])
+  }
+
+  opened
+}
+
+fn read_heading(heading: Str) -> Input {
+  (name, values) = heading.cut_last(':')
+  Input { name: name.trim(), values: (values else "").trim() }
+}
+
+pub fn to_latex(typed: Sheet) -> Text {
+  count = typed.inputs.size
+  var lines: List<Text> = [`\begin{tabular}{` + "l".repeat(count) + `||l}`]
+  lines.push(latex_line(List.filled_by(count + 1, column => typed.heading(column))))
+  lines.push(latex_line(typed.inputs.map(input => input.values) + [""]))
+  lines.push(`  \hline`)
+  for row in typed.rows {
+    if not row.is_blank() { lines.push(latex_line(row.cells + [row.outcome])) }
+  }
+
+  lines.push(`\end{tabular}`)
+  lines.join("\n")
+}
+
+fn latex_line(cells: [Text]) -> Text {
+  "  " + cells.map(cell => latex_cell(cell)).join(" & ") + ` \\`
+}
+
+fn latex_cell(cell: Str) -> Text {
+  if cell.trim() == "-" { return "--" }
+  var out = ""
+  for char in cell.trim().replace("<=", "≤").replace(">=", "≥").replace("!=", "≠").chars {
+    out.add(latex_char(char))
+  }
+
+  out
+}
+
+fn latex_char(char: Char) -> Text {
+  match char {
+    '&' | '%' | '$' | '#' | '_' | '{' | '}' => "\\{char}"
+    // At the start of a line, LaTeX would take * or [ as part of the line break before it.
+    '<' | '>' | '|' | '*' | '[' | ']' => "${char}$"
+    '≤' => `$\le$`
+    '≥' => `$\ge$`
+    '≠' => `$\ne$`
+    '¬' => `$\neg$`
+    '−' => "$-$"
+    '\\' => `\textbackslash{}`
+    '~' => `\textasciitilde{}`
+    '^' => `\textasciicircum{}`
+    else => "{char}"
+  }
+}

@@ -1,0 +1,27 @@
+import test_tabs { css, open_tab }
+import ./page_helpers { summary, typed_rows }
+
+with test_tabs
+
+test "a CSV file is opened, checked and exported again" {
+  tab = open_tab("/")
+  tab.add_file("Brakes.csv", "text/csv", "Speed: 0..9,Brake\n>3,on\n".bytes)
+  tab.type(css("input[type=file]"), "Brakes.csv")
+  expect tab.value("Title") == "Brakes" and summary(tab) == "1 gap 6 + 4 = 10"
+  tab.click("Export")
+  tab.click("Download as CSV")
+  [saved] = tab.downloads() else panic("there's one download")
+  expect saved.name == "Brakes.csv"
+  expect saved.body == "\u{feff}Speed: 0..9,Brake\r\n\">3\",\"on\"\r\n".bytes
+  tab.click("Export")
+  tab.click("Copy as LaTeX")
+  expect (tab.copied() else "").contains(`$>$3 & on \\`)
+}
+
+test "a broken file is explained, and leaves the table alone" {
+  tab = open_tab("/")
+  tab.add_file("bad.csv", "text/csv", "a,b\n1\n".bytes)
+  tab.type(css("input[type=file]"), "bad.csv")
+  expect tab.is_visible("bad.csv couldn't be opened. Row 1 should have 2 cells.")
+  expect typed_rows(tab).size == 8
+}
