@@ -97,7 +97,7 @@ view GapCard(gap: Gap) {
         on.click={repairs.fill(gap)}
       >
         "Make a row"
-        if checks.gaps.first() == gap { <KeyCaps keys={keyboard.fill_keys}/> }
+        if probe.next_gap == gap { <KeyCaps keys={keyboard.fill_keys}/> }
       </button>
     </header>
     <p>"No row covers {zone_text(gap.zone)}."</p>

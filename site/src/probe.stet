@@ -1,6 +1,7 @@
 // The one combination of inputs that the person is looking at. The table marks the rows that match
 // it.
 import ./checks
+import ./coverage { Gap }
 import ./editor
 import ./rules { matching }
 
@@ -17,6 +18,10 @@ pub live point: List<Int> = if @chosen is some(chosen) and editor.meaning.space(
 
 pub live rows = matching(editor.meaning.rules, @point)
 pub live outcomes = Set.of(@rows.filter_map(row => editor.meaning.rules[row].outcome)).keys()
+
+// The gap that the key fills: the one that's being looked at, or else the first.
+pub live next_gap: Gap? =
+  checks.gaps.first_where(gap => gap.zone.has(@point)) else checks.gaps.first()
 
 pub fn move_to(next: [Int]) { @chosen = next.list() }
 

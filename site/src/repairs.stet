@@ -18,7 +18,7 @@ pub fn fill(gap: Gap) {
 }
 
 pub fn fill_next() {
-  if checks.gaps.first() is some(gap) { fill(gap) } else { toasts.show("No gap has been found.") }
+  if probe.next_gap is some(gap) { fill(gap) } else { toasts.show("No gap has been found.") }
 }
 
 pub fn merge(pair: Merge) {

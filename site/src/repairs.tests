@@ -65,3 +65,12 @@ test "the keys do nothing behind the help" {
   tab.click("Close")
   expect typed_rows(tab).size == 8
 }
+
+test "the key fills the gap that was picked on the map" {
+  tab = open_tab("/")
+  tab.click("Map Mode away")
+  tab.click("gap: Temperature 31..40; Humidity 0..100")
+  expect tab.texts(css(".is-gap:has(kbd) small")) == ["1,010 combinations"]
+  tab.press("alt+g")
+  expect typed_rows(tab)[8..] == ["31..40 | - | away | "]
+}
