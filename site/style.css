@@ -46,6 +46,10 @@ main {
 .hint { margin-block: 0; color: var(--muted-foreground); font-size: 0.8rem }
 .hint code { margin-inline: 0.15rem; white-space: nowrap }
 
+@media (width >= 66rem) {
+  main.many-inputs { grid-template-areas: "sheet sheet" "map report" }
+}
+
 @media (width < 66rem) {
   .app { padding-inline: 0.6rem }
   main { grid-template: "sheet" "report" "map" / minmax(0, 1fr) }
@@ -56,7 +60,11 @@ main {
 .sheet { grid-area: sheet; overflow: hidden }
 .sheet > div { max-height: 70vh; border: 0; border-radius: 0 }
 .sheet > footer { --gap: 0.25rem; padding: 0.35rem 0.6rem; border-top: 1px solid var(--border) }
-.sheet table { table-layout: auto }
+
+/* The columns fit what's typed in them, in place of the widths that data_table sets. */
+.sheet table { table-layout: auto; width: 100% !important; min-width: 0 !important }
+.sheet col { width: auto !important }
+
 .sheet tr { --row-background: var(--paper) }
 .sheet :is(th, td) { height: auto; padding: 0 0.15rem }
 .sheet th { padding-block: 0.35rem; background: color-mix(in srgb, var(--desk) 50%, var(--paper)) }
@@ -87,6 +95,7 @@ main {
 }
 
 .sheet input:hover { background: color-mix(in srgb, currentColor 5%, transparent) }
+.sheet input:focus { outline: 2px solid var(--merge-color) }
 .sheet .heading { display: flex; align-items: center }
 .sheet .heading .name { flex: 1 0 auto; min-width: 4rem }
 .sheet .name { height: 1.6rem; color: var(--foreground); font: 600 0.9rem var(--font-sans) }
@@ -173,7 +182,8 @@ main {
 .finding.is-slip { border-style: dashed; border-color: var(--muted-foreground) }
 .finding header { display: flex; flex-wrap: wrap; align-items: center; gap: 0.1rem 0.5rem }
 .finding h3 { margin: 0; color: var(--tone); font-size: 0.95rem }
-.finding p { margin: 0 }
+.finding p { margin: 0; text-wrap: wrap }
+.finding small { color: var(--muted-foreground) }
 
 .witness {
   display: block;
@@ -260,3 +270,14 @@ main {
 .help p { margin-block: 0.5rem }
 .notation { display: grid; grid-template-columns: auto 1fr; gap: 0.25rem 1rem; margin: 0 }
 .notation dd { margin: 0 }
+
+/* Phones */
+
+@media (width < 36rem) {
+  .toolbar .row button { padding-inline: 0.45rem }
+  .sheet input { padding-inline: 0.25rem }
+  .sheet .heading .name { min-width: 0 }
+  .slices { padding-inline: 0.5rem }
+  .plot li { padding-inline: 0.1rem; font-size: 0.65rem }
+  .tile span { padding-inline: 1px; font-size: 0.65rem }
+}

@@ -1,6 +1,7 @@
 import site
 import widgets/toasts
 import widgets/tooltips
+import ./editor
 import ./findings_view { Findings }
 import ./keyboard
 import ./map_view { InputMap }
@@ -10,10 +11,13 @@ import ./toolbar { Toolbar }
 
 const config = site.Config { base: "./" }
 
+// A wider table takes the whole width of the page, and the findings go under it.
+const max_inputs_beside_findings = 5
+
 view Page() {
   <div class="app" on.keydown={keyboard.press(event)}>
     <Toolbar/>
-    <main>
+    <main class.many-inputs={editor.typed.inputs.size > max_inputs_beside_findings}>
       <DecisionTable/>
       <aside id="findings" class="report" aria-label="Findings" tabindex="-1">
         <Summary/><Findings/>

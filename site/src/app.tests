@@ -1,0 +1,65 @@
+import random
+import test_tabs { css, open_tab }
+import ./page_helpers { open_table, summary, typed_rows }
+
+with test_tabs
+
+// Ten inputs, and rows whose ranges have nothing to do with each other.
+fn tangle() -> List<Text> {
+  var rng = random.new(1)
+  var lines: List<Text> = ["|".repeat(10), List.filled(10, "0..999").join("|")]
+  for row in 0..150 {
+    var line = ""
+    for _ in 0..10 { line.add("{rng.below(400)}..{600 + rng.below(400)}|") }
+    lines.push("{line}{row % 2}")
+  }
+
+  lines
+}
+
+test "a table that's too intricate is never called complete, and still shows its conflicts" {
+  set_time_limit(120s)
+  tab = open_table(tangle())
+  expect summary(tab) == "Too intricate to check for gaps"
+
+  // Each of the 75 odd rows overlaps each of the 75 even ones.
+  expect tab.count(css(".is-conflict")) == 5 and tab.is_visible("Show more conflicts (5,620 left)")
+}
+
+test "an input can take every 64-bit value" {
+  tab = open_table([
+    "N | Sign",
+    "{Int.min_value()}..{Int.max_value()}",
+    "< {Int.max_value()} | fine",
+  ])
+  expect summary(tab) == "1 gap 18,446,744,073,709,551,615 + 1 = 18,446,744,073,709,551,616"
+  expect tab.value("Try N") == "9223372036854775807"
+  tab.press("alt+g")
+  expect typed_rows(tab)[1] == "9223372036854775807 | "
+}
+
+test "the table can still be edited when the browser's storage is full" {
+  tab = open_tab("/")
+  tab.set_storage_full(true)
+  tab.type("Temperature, row 3", "19..24")
+  tab.type("Temperature, row 1", "<= 18")
+  expect summary(tab) == "1 gap 14,443 + 1,010 = 15,453"
+}
+
+test "a saved table that has been damaged gives way to the example" {
+  tab = open_tab("/")
+  tab.store(:local, "decision-table", `{"title":"","inputs":[],"outcome_name":"","rows":[]}`)
+  tab.reload()
+  expect tab.value("Title") == "Thermostat"
+}
+
+test "the page fits a phone" {
+  tab = open_tab("/")
+  tab.resize(360, 740)
+  expect not tab.overflows_horizontally(css("html"))
+}
+
+test "random use never panics" {
+  set_time_limit(120s)
+  open_tab("/").run_random_steps(150)
+}
