@@ -148,7 +148,9 @@ main {
 .fill.covered { background: var(--good-color) }
 
 .fill.gap {
-  background: repeating-linear-gradient(135deg, #e39b1b 0 1.5px, transparent 1.5px 6px) light-dark(#fff6e0, #33280f);
+  background:
+    repeating-linear-gradient(135deg, #e39b1bb0 0 12.5%, transparent 12.5% 50%) 0 0 / 8px 8px
+    light-dark(#fff6e0, #33280f);
 }
 
 .fill.conflict {
@@ -234,6 +236,7 @@ main {
 .plot li { margin: 0; padding: 0.3rem 0.4rem; color: var(--muted-foreground); font: 0.75rem var(--mono); white-space: nowrap }
 .plot .down { grid-area: down; left: 0; grid-auto-rows: 1fr; place-items: center end }
 .plot .across { grid-area: across; bottom: 0; grid-auto-columns: 1fr; grid-auto-flow: column; min-width: max-content; text-align: center }
+.plot.crowded .across li { justify-self: center; padding-inline: 0.4rem; padding-block: 0.1rem; writing-mode: vertical-rl; text-align: start }
 .plot .tiles { grid-area: tiles; min-height: 13rem }
 
 .tiles { position: relative; display: block }

@@ -1,4 +1,5 @@
-import test_tabs { BrowserTab, css, open_tab }
+import test_tabs { BrowserTab, css, open_tab, wait }
+import ./page_helpers { open_table }
 
 with test_tabs
 
@@ -53,4 +54,11 @@ test "the axes swap, and survive the loss of their inputs" {
   tab.click("Delete input Mode")
   tab.click("Delete input Temperature")
   expect drawn(tab) == ["0,0 2x1 conflict"]
+}
+
+test "a large map scrolls to the fault" {
+  tab = open_table(["Code | Reply", "0..150"] + List.filled_by(150, code => "{code} | ok"))
+  wait(1s)
+  (frame, gap) = (tab.bounding_box(css(".plot")), tab.bounding_box("gap: Code 150"))
+  expect frame.x < gap.x < frame.x + frame.width
 }

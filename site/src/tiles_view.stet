@@ -1,4 +1,5 @@
 // Draws a slice of the inputs, either large or as a thumbnail.
+import page
 import ./editor
 import ./plane { Axis, Plane, Tile }
 import ./probe
@@ -7,6 +8,9 @@ import ./values { Span }
 
 // style.css has this many, from tint-0 on.
 const tint_count = 8
+
+// With more bands than this across, their labels are turned on their sides.
+const max_level_labels = 9
 
 live outcomes = Set.of(editor.meaning.rules.filter_map(rule => rule.outcome)).keys()
 
@@ -18,7 +22,24 @@ pub fn tint_of(outcome: Str) -> Int? {
 pub view Plot(shown: Plane) {
   live tiles = shown.tiles(editor.meaning.rules, probe.point)
 
-  <div class="plot">
+  live pin_left = pin_percent(shown.across)
+  live pin_top = shown.down.map(axis => pin_percent(axis)) else 0.0
+
+  // A map with many bands scrolls.
+  task keep_pin_in_view {
+    restart on @pin_left, @pin_top
+
+    _ = await Window.next_frame()
+    frame = page.rect("#plot") else return
+    whole = page.rect("#plot .tiles") else return
+    Window.scroll(
+      "plot",
+      centered(@pin_left, whole.width, frame.width),
+      centered(@pin_top, whole.height, frame.height),
+    )
+  }
+
+  <div id="plot" class="plot" class.crowded={shown.width() > max_level_labels}>
     <ol class="down">
       for at, label in (shown.down?.labels() else []) key at { <li>{label}</li> }
     </ol>
@@ -37,11 +58,7 @@ pub view Plot(shown: Plane) {
           </button>
         </Placed>
       }
-      <span
-        class="pin"
-        style.left="{pin_percent(shown.across)}%"
-        style.top="{shown.down.map(axis => pin_percent(axis)) else 0.0}%"
-      ></span>
+      <span class="pin" style.left="{@pin_left}%" style.top="{@pin_top}%"></span>
     </div>
     <ol class="across">
       for at, label in shown.across.labels() key at { <li>{label}</li> }
@@ -81,6 +98,11 @@ fn percent(part: Int, whole: Int) -> F64 { F64(part) * 100.0 / F64(whole) }
 // The pin sits in the top left corner of its square, where it's clear of the caption.
 fn pin_percent(axis: Axis) -> F64 {
   percent(axis.band_of(probe.point[axis.input]), axis.bands.size)
+}
+
+// How far to scroll, to bring a place on the map to the middle of its frame.
+fn centered(place: F64, whole: F64, frame: F64) -> Int {
+  (whole * place / 100.0 - frame / 2.0).to_int_clamped(0, 1 << 24)
 }
 
 fn pick(shown: Plane, tile: Tile, click: PointerEvent) {
