@@ -26,6 +26,12 @@ test "a table that's too intricate is never called complete, and still shows its
   expect tab.count(css(".is-conflict")) == 5 and tab.is_visible("Show more conflicts (5,620 left)")
 }
 
+test "six rows that all overlap in ten inputs are still counted" {
+  set_time_limit(120s)
+  tab = open_table(tangle()[..8])
+  expect summary(tab).ends_with("= 1" + ",000".repeat(10))
+}
+
 test "an input can take every 64-bit value" {
   tab = open_table([
     "N | Sign",

@@ -36,7 +36,7 @@ pub spec fn Region.is_right(self, rules: [Rule]) -> Bool {
 
 // Returns none if that would take more than `max_cuts`. Finding a gap is as hard as SAT, so some
 // tables need more regions than a page can work out between two keys.
-pub fn divide(space: Block, rules: [Rule], max_cuts: Int = 20_000) -> List<Region>? {
+pub fn divide(space: Block, rules: [Rule], max_cuts: Int = 60_000) -> List<Region>? {
   claim if result is some(regions) { is_division(regions, space, rules) }
 
   var cuts_left = max_cuts
