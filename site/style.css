@@ -20,8 +20,22 @@ html, body { background: var(--desk) }
 
 .app { max-width: 96rem; margin-inline: auto; padding: 0 1.25rem 2rem }
 
-.toolbar { display: flex; flex-wrap: wrap; align-items: center; gap: 0.25rem 0.75rem; padding-block: 0.7rem }
-.toolbar h1 { display: flex; align-items: center; gap: 0.5rem; margin: 0; font: 700 1.15rem var(--serif) }
+.toolbar {
+  display: flex;
+  flex-wrap: wrap;
+  align-items: center;
+  gap: 0.25rem 0.75rem;
+  padding-block: 0.7rem;
+}
+
+.toolbar h1 {
+  display: flex;
+  align-items: center;
+  gap: 0.5rem;
+  margin: 0;
+  font: 700 1.15rem var(--serif);
+}
+
 .toolbar .row { --gap: 0 }
 
 .toolbar .title {
@@ -69,14 +83,28 @@ main {
 .sheet :is(th, td) { height: auto; padding: 0 0.15rem }
 .sheet th { padding-block: 0.35rem; background: color-mix(in srgb, var(--desk) 50%, var(--paper)) }
 .sheet th small { display: block; padding-inline: 0.5rem; font-weight: 400; line-height: 1.5rem }
-.sheet :is(th, td):is(:first-child, :last-child):not([colspan]) { width: 1%; padding-inline: 0.4rem }
+
+.sheet :is(th, td):is(:first-child, :last-child):not([colspan]) {
+  width: 1%;
+  padding-inline: 0.4rem;
+}
 
 /* A double rule sets the outcome apart, as it does in a printed table. */
 .sheet :is(th, td):nth-last-child(2) { border-inline-start: 3px double var(--border) }
 
 .sheet td:nth-last-child(2) { position: relative }
 .sheet td:nth-last-child(2) input { padding-left: 1.7rem; font-weight: 600 }
-.swatch { position: absolute; top: calc(50% - 0.4rem); left: 0.65rem; width: 0.8rem; height: 0.8rem; border-radius: 3px; box-shadow: inset 0 0 0 1px #8884; pointer-events: none }
+
+.swatch {
+  position: absolute;
+  top: calc(50% - 0.4rem);
+  left: 0.65rem;
+  width: 0.8rem;
+  height: 0.8rem;
+  border-radius: 3px;
+  box-shadow: inset 0 0 0 1px #8884;
+  pointer-events: none;
+}
 
 .sheet input {
   display: block;
@@ -112,7 +140,13 @@ main {
   text-decoration: none;
 }
 
-.sheet .quiet { width: 1.6rem; min-width: 0; height: 1.6rem; min-height: 0; color: var(--muted-foreground) }
+.sheet .quiet {
+  width: 1.6rem;
+  min-width: 0;
+  height: 1.6rem;
+  min-height: 0;
+  color: var(--muted-foreground);
+}
 
 @media (hover: hover) {
   .sheet :is(th, tbody tr):not(:hover, :focus-within) .quiet { opacity: 0 }
@@ -130,7 +164,10 @@ main {
 }
 
 .row-number.in-conflict { background: #d1344a; color: #fff }
-.sheet tr:has(.matched) { --row-background: color-mix(in srgb, var(--merge-color) 11%, var(--paper)) }
+
+.sheet tr:has(.matched) {
+  --row-background: color-mix(in srgb, var(--merge-color) 11%, var(--paper));
+}
 
 /* Outcomes have tints. Gaps and conflicts have patterns, so they don't depend on color alone. */
 
@@ -161,11 +198,29 @@ main {
 
 /* The summary and the findings */
 
-.report { grid-area: report; display: grid; grid-template-columns: minmax(0, 1fr); gap: 0.5rem; outline: 0 }
+.report {
+  grid-area: report;
+  display: grid;
+  grid-template-columns: minmax(0, 1fr);
+  gap: 0.5rem;
+  outline: 0;
+}
 
 .summary { display: grid; gap: 0.6rem; padding: 0.9rem 1rem }
-.summary h2 { display: flex; align-items: center; gap: 0.4rem; margin: 0; font: 700 1.5rem/1.2 var(--serif) }
-.summary.sound { border-color: var(--good-color); background: color-mix(in srgb, var(--good-color) 7%, var(--paper)) }
+
+.summary h2 {
+  display: flex;
+  align-items: center;
+  gap: 0.4rem;
+  margin: 0;
+  font: 700 1.5rem/1.2 var(--serif);
+}
+
+.summary.sound {
+  border-color: var(--good-color);
+  background: color-mix(in srgb, var(--good-color) 7%, var(--paper));
+}
+
 .summary.sound h2 { color: var(--good-color) }
 
 .shares { display: flex; gap: 2px; height: 0.75rem }
@@ -173,11 +228,31 @@ main {
 
 .sum { display: block; margin: 0 }
 .sum div { display: flex; flex-wrap: wrap; align-items: baseline; column-gap: 0.5rem }
-.sum div:last-child { margin-top: 0.2rem; padding-top: 0.2rem; border-top: 1px solid; font-weight: 600 }
-.sum dt { color: inherit; font: inherit }
-.sum dd { margin: 0 0 0 auto; font-variant-numeric: tabular-nums; overflow-wrap: anywhere; text-align: end }
 
-.finding { --tone: var(--foreground); display: grid; gap: 0.3rem; padding: 0.6rem 1rem 0.7rem; overflow-wrap: anywhere }
+.sum div:last-child {
+  margin-top: 0.2rem;
+  padding-top: 0.2rem;
+  border-top: 1px solid;
+  font-weight: 600;
+}
+
+.sum dt { color: inherit; font: inherit }
+
+.sum dd {
+  margin: 0 0 0 auto;
+  font-variant-numeric: tabular-nums;
+  overflow-wrap: anywhere;
+  text-align: end;
+}
+
+.finding {
+  --tone: var(--foreground);
+  display: grid;
+  gap: 0.3rem;
+  padding: 0.6rem 1rem 0.7rem;
+  overflow-wrap: anywhere;
+}
+
 .finding.is-gap { --tone: var(--gap-color) }
 .finding.is-conflict { --tone: var(--conflict-color) }
 .finding.is-merge { --tone: var(--merge-color) }
@@ -211,11 +286,36 @@ main {
 /* The map */
 
 .map { grid-area: map }
-.map > header { display: flex; flex-wrap: wrap; align-items: center; gap: 0.4rem 0.8rem; padding: 0.7rem 1rem }
+
+.map > header {
+  display: flex;
+  flex-wrap: wrap;
+  align-items: center;
+  gap: 0.4rem 0.8rem;
+  padding: 0.7rem 1rem;
+}
+
 .map h2 { margin: 0 0.4rem 0 0; font: 700 1.2rem var(--serif) }
-.map :is(h3, label) { display: flex; align-items: center; gap: 0.4rem; margin: 0; font-size: 0.85rem }
+
+.map :is(h3, label) {
+  display: flex;
+  align-items: center;
+  gap: 0.4rem;
+  margin: 0;
+  font-size: 0.85rem;
+}
+
 .map label { color: var(--muted-foreground); font-weight: 400 }
-.map :is(input, select) { field-sizing: content; width: auto; min-width: 3rem; height: 1.9rem; min-height: 0; padding-block: 0; color: var(--foreground) }
+
+.map :is(input, select) {
+  field-sizing: content;
+  width: auto;
+  min-width: 3rem;
+  height: 1.9rem;
+  min-height: 0;
+  padding-block: 0;
+  color: var(--foreground);
+}
 
 .legend { display: flex; align-items: center; gap: 0.3rem; margin-left: auto }
 .legend > * { margin-left: 0.5rem }
@@ -232,39 +332,147 @@ main {
   overflow: auto;
 }
 
-.plot ol { position: sticky; z-index: 1; display: grid; margin: 0; padding: 0; background: var(--paper); list-style: none }
-.plot li { margin: 0; padding: 0.3rem 0.4rem; color: var(--muted-foreground); font: 0.75rem var(--mono); white-space: nowrap }
+.plot ol {
+  position: sticky;
+  z-index: 1;
+  display: grid;
+  margin: 0;
+  padding: 0;
+  background: var(--paper);
+  list-style: none;
+}
+
+.plot li {
+  margin: 0;
+  padding: 0.3rem 0.4rem;
+  color: var(--muted-foreground);
+  font: 0.75rem var(--mono);
+  white-space: nowrap;
+}
+
 .plot .down { grid-area: down; left: 0; grid-auto-rows: 1fr; place-items: center end }
-.plot .across { grid-area: across; bottom: 0; grid-auto-columns: 1fr; grid-auto-flow: column; min-width: max-content; text-align: center }
-.plot.crowded .across li { justify-self: center; padding-inline: 0.4rem; padding-block: 0.1rem; writing-mode: vertical-rl; text-align: start }
+
+.plot .across {
+  grid-area: across;
+  bottom: 0;
+  grid-auto-columns: 1fr;
+  grid-auto-flow: column;
+  min-width: max-content;
+  text-align: center;
+}
+
+.plot.crowded .across li {
+  justify-self: center;
+  padding-inline: 0.4rem;
+  padding-block: 0.1rem;
+  writing-mode: vertical-rl;
+  text-align: start;
+}
+
 .plot .tiles { grid-area: tiles; min-height: 13rem }
 
 .tiles { position: relative; display: block }
 .tile { position: absolute; box-shadow: inset 0 0 0 0.5px var(--paper) }
 .plot .tile { border-radius: 6px; box-shadow: inset 0 0 0 1.5px var(--paper) }
-.tile button { display: grid; place-items: center; width: 100%; height: 100%; min-height: 0; padding: 0; overflow: hidden; outline-offset: -4px }
+
+.tile button {
+  display: grid;
+  place-items: center;
+  width: 100%;
+  height: 100%;
+  min-height: 0;
+  padding: 0;
+  overflow: hidden;
+  outline-offset: -4px;
+}
+
 .tile button:hover { background: #8882 }
-.tile span { max-width: 100%; padding-inline: 0.3rem; overflow: hidden; border-radius: 4px; font-size: 0.85rem; font-weight: 600; text-overflow: ellipsis; white-space: nowrap }
+
+.tile span {
+  max-width: 100%;
+  padding-inline: 0.3rem;
+  overflow: hidden;
+  border-radius: 4px;
+  font-size: 0.85rem;
+  font-weight: 600;
+  text-overflow: ellipsis;
+  white-space: nowrap;
+}
+
 .tile.gap span { background: var(--paper); color: var(--gap-color) }
 .tile.conflict span { background: var(--paper); color: var(--conflict-color) }
-.tiles .pin { position: absolute; margin: 0.4rem; pointer-events: none; transition: left 0.15s, top 0.15s }
 
-.held { display: grid; flex: 1 1 12rem; align-content: start; gap: 0.6rem; max-height: 32rem; padding: 0 4px; overflow-y: auto }
-.thumbnails { display: grid; grid-template-columns: repeat(auto-fill, minmax(5rem, 1fr)); gap: 0.4rem 0.6rem; align-items: start; margin-top: 0.4rem }
-.thumbnails button { display: block; padding: 0; background: none; color: var(--muted-foreground); font: 0.75rem var(--mono); overflow-wrap: anywhere; text-align: center; white-space: normal }
-.thumbnails .tiles { height: 3.2rem; margin-bottom: 0.35rem; overflow: hidden; border-radius: 4px; outline-offset: 1px }
+.tiles .pin {
+  position: absolute;
+  margin: 0.4rem;
+  pointer-events: none;
+  transition: left 0.15s, top 0.15s;
+}
+
+.held {
+  display: grid;
+  flex: 1 1 12rem;
+  align-content: start;
+  gap: 0.6rem;
+  max-height: 32rem;
+  padding: 0 4px;
+  overflow-y: auto;
+}
+
+.thumbnails {
+  display: grid;
+  grid-template-columns: repeat(auto-fill, minmax(5rem, 1fr));
+  gap: 0.4rem 0.6rem;
+  align-items: start;
+  margin-top: 0.4rem;
+}
+
+.thumbnails button {
+  display: block;
+  padding: 0;
+  background: none;
+  color: var(--muted-foreground);
+  font: 0.75rem var(--mono);
+  overflow-wrap: anywhere;
+  text-align: center;
+  white-space: normal;
+}
+
+.thumbnails .tiles {
+  height: 3.2rem;
+  margin-bottom: 0.35rem;
+  overflow: hidden;
+  border-radius: 4px;
+  outline-offset: 1px;
+}
+
 .thumbnails :hover .tiles { outline: 2px solid var(--border) }
 .thumbnails [aria-pressed="true"] { color: var(--foreground); font-weight: 700 }
 .thumbnails [aria-pressed="true"] .tiles { outline: 2px solid }
 
 /* Trying some inputs */
 
-.probe { display: flex; flex-wrap: wrap; align-items: center; gap: 0.4rem 0.8rem; padding: 0.6rem 1rem; border-top: 1px solid var(--border) }
+.probe {
+  display: flex;
+  flex-wrap: wrap;
+  align-items: center;
+  gap: 0.4rem 0.8rem;
+  padding: 0.6rem 1rem;
+  border-top: 1px solid var(--border);
+}
+
 .probe output::before { content: "→ " }
 .says-gap { color: var(--gap-color) }
 .says-conflict { color: var(--conflict-color) }
 
-.pin { width: 0.8rem; height: 0.8rem; border: 2px solid #fff; border-radius: 50%; background: #111; box-shadow: 0 0 0 1px #111 }
+.pin {
+  width: 0.8rem;
+  height: 0.8rem;
+  border: 2px solid #fff;
+  border-radius: 50%;
+  background: #111;
+  box-shadow: 0 0 0 1px #111;
+}
 
 /* Help */
 
