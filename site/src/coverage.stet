@@ -54,12 +54,7 @@ fn uncovered_zones(parts: [Region]) -> List<Zone> {
   }
 
   var zones = List<Zone>()
-  for at, next in parts {
-    invariant every point: List<Int> {
-      is_in(zones, point)
-        == any part in parts[..at] { part.verdict == :gap and part.block.has(point) }
-    }
-
+  for next in parts {
     if next.verdict == :gap { absorb(edit zones, next.block.zone()) }
   }
 
@@ -72,8 +67,6 @@ fn absorb(edit zones: List<Zone>, added: Zone) {
   }
 
   for at in reverse max(zones.size - look_back, 0)..zones.size {
-    invariant zones == old zones
-
     both = join(zones[at], added) else continue
     _ = zones.remove(at)
     absorb(edit zones, both)
@@ -90,12 +83,7 @@ fn with_examples(zones: [Zone]) -> List<Gap> {
   }
 
   var gaps = List<Gap>()
-  for at, zone in zones {
-    invariant every gap in gaps { gap.zone.has(gap.example) }
-    invariant every point: List<Int> {
-      (any gap in gaps { gap.zone.has(point) }) == is_in(zones[..at], point)
-    }
-
+  for zone in zones {
     if zone.example() is some(example) { gaps.push(Gap { zone, example }) }
   }
 

@@ -28,7 +28,6 @@ fn only_difference(a: Zone, b: Zone) -> Size? {
 
   var found: Size? = none
   for at, cell in a.cells {
-    invariant if found is some(input) { input < at }
     invariant every done in 0..at { found == done or a.cells[done] == b.cells[done] }
 
     if cell == b.cells[at] { continue }

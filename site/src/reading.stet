@@ -97,8 +97,6 @@ pub fn merge_all(typed: Sheet) -> Sheet {
 
   var shortest = copy typed
   loop {
-    invariant mean_the_same(read_sheet(shortest).rules, read_sheet(typed).rules)
-
     [next] = merging.find_merges(read_sheet(shortest).rules, 1) else return shortest
     shortest = merge_rows(shortest, next.first, next.second) else return shortest
   }

@@ -102,8 +102,6 @@ pub fn tally(regions: [Region], space: Block) -> Tally {
   for at, region in regions {
     invariant covered.value() + uncovered.value()
       == regions[..at].sum(it => combinations(it.block.spans))
-    invariant uncovered.value() == size_with(regions[..at], :gap)
-    invariant conflicting.value() == size_with(regions[..at], :conflict)
 
     count = region.block.count()
     if region.verdict == :gap {

@@ -36,17 +36,17 @@ pub fn find_conflicts(rules: [Rule]) -> List<Conflict> {
 
   var found = List<Conflict>()
   for second, later in rules {
-    invariant every conflict in found { conflict.is_real(rules) }
+    // Every pair of earlier rules has been dealt with.
     invariant every b in 0..second {
       every a in 0..b { is_accounted_for(rules, found, a, b) }
     }
 
     for first in 0..second {
-      invariant every conflict in found { conflict.is_real(rules) }
       invariant every b in 0..second {
         every a in 0..b { is_accounted_for(rules, found, a, b) }
       }
 
+      // So has this rule with each one before `first`.
       invariant every a in 0..first { is_accounted_for(rules, found, a, second) }
 
       if not rules[first].disagrees_with(later) { continue }

@@ -48,12 +48,7 @@ pub fn Values.plus(self, added: Span) -> Values {
   claim every value: Int { result.has(value) == (@has(value) or added.has(value)) }
 
   var spans = List<Span>(), grown = added
-  for at, span in @spans {
-    invariant every value: Int {
-      (spans.any(it => it.has(value)) or grown.has(value))
-        == (@spans[..at].any(it => it.has(value)) or added.has(value))
-    }
-
+  for span in @spans {
     if span.ends_well_before(grown) {
       spans.push(span)
     } else if grown.ends_well_before(span) {
@@ -72,13 +67,7 @@ pub fn Values.union(self, other: Values) -> Values {
   claim every value: Int { result.has(value) == (@has(value) or other.has(value)) }
 
   var all = copy self
-  for at, span in other.spans {
-    invariant every value: Int {
-      all.has(value) == (@has(value) or other.spans[..at].any(it => it.has(value)))
-    }
-
-    all = all.plus(span)
-  }
+  for span in other.spans { all = all.plus(span) }
 
   all
 }

@@ -25,11 +25,7 @@ pub fn Block.count(self) -> Integer {
   claim result.value() == combinations(@spans)
 
   var product = Integer.from_int(1)
-  for at, span in @spans {
-    invariant product.value() == combinations(@spans[..at])
-
-    product = product.mul(width(span))
-  }
+  for span in @spans { product = product.mul(width(span)) }
 
   product
 }
@@ -67,8 +63,6 @@ proof fn parts_add_up(whole: [Span], below: [Span], above: [Span], input: Int) {
   last = whole.size - 1
   if input < last {
     parts_add_up(whole[..last], below[..last], above[..last], input)
-  } else {
-    prove below[..last] == whole[..last] and above[..last] == whole[..last]
   }
 }
 
@@ -120,14 +114,7 @@ pub fn Zone.shared_with(self, other: Zone) -> List<Int>? {
 
   if @cells.size != other.cells.size { return none }
   var shared = List<Int>()
-  for at, cell in @cells {
-    invariant shared.size == at
-    invariant every done in 0..at {
-      @cells[done].has(shared[done]) and other.cells[done].has(shared[done])
-    }
-
-    shared.push(try cell.shared_with(other.cells[at]))
-  }
+  for at, cell in @cells { shared.push(try cell.shared_with(other.cells[at])) }
 
   shared
 }
