@@ -21,7 +21,9 @@ test "the thermostat's counts, conflict and gaps are as worked out by hand" {
     "No row covers Temperature 31..40, Mode away.",
     "Temperature = 31, Humidity = 0, Mode = away",
   ]
-  expect (tab.attribute(css(".shares .gap"), "style") else "").contains("width: 7.18")
+  for (kind, percent) in [("covered", "92.61"), ("conflict", "0.19"), ("gap", "7.18")] {
+    expect (tab.attribute(css(".shares .{kind}"), "style") else "").contains("width: {percent}")
+  }
 }
 
 // There are 2^72 combinations, and the gap has (2^32 - 2001) × 256.

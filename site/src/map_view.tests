@@ -44,6 +44,11 @@ test "a click tries the square under the pointer, and the pin goes there" {
   expect tab.value("Try Temperature") == "18" and tab.value("Try Humidity") == "0"
   pin = tab.attribute(css(".tiles .pin"), "style") else ""
   expect pin.contains("left: 28.57") and pin.contains("top: 0%")
+
+  tab.point_at("idle: Temperature 8..30; Humidity 0..100", 100, 130)
+  tab.pointer_down()
+  tab.pointer_up()
+  expect tab.value("Try Humidity") == "71"
 }
 
 test "the axes swap, and survive the loss of their inputs" {
@@ -61,4 +66,10 @@ test "a large map scrolls to the fault" {
   wait(1s)
   (frame, gap) = (tab.bounding_box(css(".plot")), tab.bounding_box("gap: Code 150"))
   expect frame.x < gap.x < frame.x + frame.width
+}
+
+test "an outcome has a tint of its own, on the map and in the table" {
+  tab = open_tab("/")
+  expect tab.texts(css(".plot .tint-2")) == ["dry"]
+  expect tab.texts(css("tr:has(.tint-2) .row-number")) == ["3"]
 }

@@ -1,4 +1,5 @@
 import test_tabs { BrowserTab, css, open_tab }
+import ./page_helpers { open_example }
 
 with test_tabs
 
@@ -33,4 +34,12 @@ test "the inputs that are being tried give way if an edit rules them out" {
   tab.click("Try row 1")
   tab.click("Delete input Humidity")
   expect answer(tab) == "idle or dry, by rows 2 and 3"
+}
+
+test "a filled gap is looked at, until another table is opened at its own first fault" {
+  tab = open_tab("/")
+  tab.press("alt+g")
+  expect answer(tab) == "No outcome yet, by row 9"
+  open_example(tab, "Reactor safety injection")
+  expect answer(tab) == "inject or blocked, by rows 2 and 3"
 }

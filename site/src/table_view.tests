@@ -64,3 +64,13 @@ test "two tabs share the table, and Undo in one can't erase the other's work" {
   expect first.value("Action, row 2") == "rest" and second.value("Action, row 1") == "warm"
   expect first.is_disabled("Undo")
 }
+
+test "typing in the same field after an Undo is a new step" {
+  tab = open_tab("/")
+  tab.type("Action, row 1", "warm")
+  tab.press("ctrl+z")
+  tab.type("Action, row 1", "burn")
+  expect tab.is_disabled("Redo")
+  tab.press("ctrl+z")
+  expect tab.value("Action, row 1") == "heat"
+}
