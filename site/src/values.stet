@@ -15,10 +15,21 @@ pub fn Span.meets(self, other: Span) -> Bool { @low <= other.high and other.low 
 // Whether some number lies after this span and before the other.
 fn Span.ends_well_before(self, other: Span) -> Bool { @high < other.low and @high + 1 < other.low }
 
-// The spans are kept in order and apart, so there's only one way to write each set.
 pub type Values { pub readonly spans: List<Span> }
+  // No value is counted twice, and there's only one way to write each set.
+  claim are_in_order_and_apart(@spans)
 
-pub fn Values.empty() -> Values { Values { spans: [] } }
+pub spec fn are_in_order_and_apart(spans: [Span]) -> Bool {
+  every later in 0..spans.size {
+    every earlier in 0..later { spans[earlier].high + 1 < spans[later].low }
+  }
+}
+
+pub fn Values.empty() -> Values {
+  claim every value: Int { not result.has(value) }
+
+  Values { spans: [] }
+}
 
 pub fn Values.from(span: Span) -> Values {
   claim every value: Int { result.has(value) == span.has(value) }
@@ -89,21 +100,62 @@ pub fn Values.shared_with(self, other: Values) -> Int? {
 }
 
 pub fn Values.intersection(self, other: Values) -> Values {
+  claim every value: Int { result.has(value) == (@has(value) and other.has(value)) }
+
   var spans = List<Span>()
-  for mine in @spans {
-    for theirs in other.spans {
-      if not mine.meets(theirs) { continue }
-      spans.push(Span { low: max(mine.low, theirs.low), high: min(mine.high, theirs.high) })
+  for at, mine in @spans {
+    invariant are_in_order_and_apart(spans)
+    invariant every span in spans { at > 0 and span.high <= @spans[at - 1].high }
+    invariant every value: Int {
+      is_among(spans, value) == (is_among(@spans[..at], value) and other.has(value))
     }
+
+    spans.extend(other.within(mine).spans)
   }
 
   Values { spans }
 }
 
+fn Values.within(self, whole: Span) -> Values {
+  claim every value: Int { result.has(value) == (@has(value) and whole.has(value)) }
+  claim every span in result.spans { whole.covers(span) }
+
+  var spans = List<Span>()
+  for at, span in @spans {
+    invariant are_in_order_and_apart(spans)
+    invariant every kept in spans {
+      at > 0 and kept.high <= @spans[at - 1].high and whole.covers(kept)
+    }
+
+    invariant every value: Int {
+      is_among(spans, value) == (is_among(@spans[..at], value) and whole.has(value))
+    }
+
+    if not span.meets(whole) { continue }
+    spans.push(Span { low: max(span.low, whole.low), high: min(span.high, whole.high) })
+  }
+
+  Values { spans }
+}
+
+spec fn is_among(spans: [Span], value: Int) -> Bool {
+  any span in spans { span.low <= value <= span.high }
+}
+
 // Returns the values of `whole` that aren't in this set.
 pub fn Values.complement(self, whole: Span) -> Values {
+  claim every value: Int { result.has(value) == (whole.has(value) and not @has(value)) }
+
+  inside = @within(whole).spans
   var spans = List<Span>(), low = whole.low
-  for span in @intersection(Values.from(whole)).spans {
+  for at, span in inside {
+    invariant low == if at == 0 { whole.low } else { inside[at - 1].high + 1 }
+    invariant whole.has(low) and are_in_order_and_apart(spans)
+    invariant every kept in spans { kept.high + 1 < low }
+    invariant every value: Int {
+      is_among(spans, value) == (whole.low <= value < low and not is_among(inside, value))
+    }
+
     if low < span.low { spans.push(Span { low, high: span.low - 1 }) }
     if span.high == whole.high { return Values { spans } }
     low = span.high + 1
