@@ -41,6 +41,8 @@ pub fn Values.is_empty(self) -> Bool { @spans.is_empty() }
 
 pub fn Values.has(self, value: Int) -> Bool { @spans.any(span => span.has(value)) }
 
+pub spec fn Values.size(self) -> Int { @spans.sum(span => span.high - span.low + 1) }
+
 pub fn Values.covers(self, other: Span) -> Bool { @spans.any(span => span.covers(other)) }
 
 pub fn Values.meets(self, other: Span) -> Bool { @spans.any(span => span.meets(other)) }

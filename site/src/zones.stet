@@ -20,6 +20,23 @@ pub spec fn combinations(spans: [Span]) -> Int {
   combinations(spans[..spans.size - 1]) * (last.high - last.low + 1)
 }
 
+// The number of ways to pick one value from each cell.
+pub spec fn Zone.size(self) -> Int { product_of_sizes(@cells) }
+
+pub spec fn product_of_sizes(cells: [Values]) -> Int {
+  last = cells.last() else return 1
+  product_of_sizes(cells[..cells.size - 1]) * last.size()
+}
+
+// The zone has a cell for each input, and each cell has only values that its input can take.
+pub spec fn Block.holds(self, zone: Zone) -> Bool {
+  zone.cells.size == @spans.size and every at in 0..@spans.size {
+    every value: Int {
+      if zone.cells[at].has(value) { @spans[at].has(value) }
+    }
+  }
+}
+
 // Two 32-bit inputs already have more combinations than an Int can hold.
 pub fn Block.count(self) -> Integer {
   claim result.value() == combinations(@spans)
@@ -95,6 +112,8 @@ pub fn Zone.meets(self, block: Block) -> Bool {
 pub fn Zone.is_empty(self) -> Bool { @cells.any(cell => cell.is_empty()) }
 
 pub fn Zone.count(self) -> Integer {
+  claim result.value() == @size()
+
   var product = Integer.from_int(1)
   for cell in @cells {
     var size = Integer.from_int(0)
@@ -122,5 +141,8 @@ pub fn Zone.shared_with(self, other: Zone) -> List<Int>? {
 pub fn Zone.example(self) -> List<Int>? { @shared_with(self) }
 
 pub fn Zone.intersection(self, other: Zone) -> Zone {
+  require @cells.size == other.cells.size
+  claim every point: List<Int> { result.has(point) == (@has(point) and other.has(point)) }
+
   Zone { cells: List.filled_by(@cells.size, at => @cells[at].intersection(other.cells[at])) }
 }
