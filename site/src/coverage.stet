@@ -1,7 +1,8 @@
 // How much of the space a table covers, and where its gaps are.
+import ./counting { block_is_counted, points_of }
 import ./merging { join }
-import ./regions { Region, Tally, divide, tally }
-import ./rules { Rule }
+import ./regions { Region, Tally, divide, tally, verdict_is_counted }
+import ./rules { Rule, has_clash, has_no_row }
 import ./zones { Block, Zone, combinations }
 
 // Regions that touch are usually close in the list, so a gap is only compared with this many
@@ -10,10 +11,6 @@ const look_back = 100
 
 pub data Gap { zone: Zone, example: List<Int> }
 pub data Coverage { tally: Tally, gaps: List<Gap> }
-
-pub spec fn has_no_row(rules: [Rule], point: [Int]) -> Bool {
-  every rule in rules { not rule.matches(point) }
-}
 
 // Returns none if the table is too intricate to divide into regions.
 pub fn measure(space: Block, rules: [Rule]) -> Coverage? {
@@ -39,7 +36,19 @@ pub fn measure(space: Block, rules: [Rule]) -> Coverage? {
       and found.tally.total.value() == combinations(space.spans)
   }
 
+  // Each count is what you'd get by trying the combinations one at a time.
+  spec points = points_of(space)
+  claim if result is some(found) {
+    found.tally.total.value() == points.size
+      and found.tally.covered.value() == points.count(it => not has_no_row(rules, it.values))
+      and found.tally.uncovered.value() == points.count(it => has_no_row(rules, it.values))
+      and found.tally.conflicting.value() == points.count(it => has_clash(rules, it.values))
+  }
+
   parts = try divide(space, rules)
+  proof block_is_counted(space, space)
+  proof verdict_is_counted(parts, space, rules, :gap)
+  proof verdict_is_counted(parts, space, rules, :conflict)
   Coverage { tally: tally(parts, space), gaps: with_examples(uncovered_zones(parts)) }
 }
 

@@ -21,6 +21,16 @@ pub spec fn clash_at(a: Rule, b: Rule, point: [Int]) -> Bool {
     and one != other
 }
 
+pub spec fn has_no_row(rules: [Rule], point: [Int]) -> Bool {
+  every rule in rules { not rule.matches(point) }
+}
+
+pub spec fn has_clash(rules: [Rule], point: [Int]) -> Bool {
+  any a in rules {
+    any b in rules { clash_at(a, b, point) }
+  }
+}
+
 pub spec fn Conflict.is_real(self, rules: [Rule]) -> Bool {
   @first < @second < rules.size and clash_at(rules[@first], rules[@second], @example)
 }

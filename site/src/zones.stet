@@ -115,13 +115,18 @@ pub fn Zone.count(self) -> Integer {
   claim result.value() == @size()
 
   var product = Integer.from_int(1)
-  for cell in @cells {
-    var size = Integer.from_int(0)
-    for span in cell.spans { size = size.add(width(span)) }
-    product = product.mul(size)
-  }
+  for cell in @cells { product = product.mul(count_in(cell)) }
 
   product
+}
+
+fn count_in(cell: Values) -> Integer {
+  claim result.value() == cell.size()
+
+  var sum = Integer.from_int(0)
+  for span in cell.spans { sum = sum.add(width(span)) }
+
+  sum
 }
 
 // Returns a point that's in both zones, if there is one.
