@@ -1,7 +1,7 @@
 // How much of the space a table covers, and where its gaps are.
-import ./counting { block_is_counted, points_of }
+import ./counting { block_is_counted, points_of, sizes_add_up, zone_is_counted }
 import ./merging { join }
-import ./regions { Region, Tally, divide, tally, verdict_is_counted }
+import ./regions { Region, Tally, divide, one_region_says_so, tally, verdict_is_counted }
 import ./rules { Rule, has_clash, has_no_row }
 import ./zones { Block, Zone, combinations }
 
@@ -45,25 +45,78 @@ pub fn measure(space: Block, rules: [Rule]) -> Coverage? {
       and found.tally.conflicting.value() == points.count(it => has_clash(rules, it.values))
   }
 
+  // No two gaps overlap. Each one's count is right, and together they make the uncovered count.
+  claim if result is some(found) {
+    (every point: List<Int> { found.gaps.count(gap => gap.zone.has(point)) <= 1 })
+      and (every gap in found.gaps {
+        gap.zone.size() == points.count(it => gap.zone.has(it.values))
+      })
+      and found.gaps.sum(gap => gap.zone.size()) == found.tally.uncovered.value()
+  }
+
   parts = try divide(space, rules)
   proof block_is_counted(space, space)
   proof verdict_is_counted(parts, space, rules, :gap)
   proof verdict_is_counted(parts, space, rules, :conflict)
-  Coverage { tally: tally(parts, space), gaps: with_examples(uncovered_zones(parts)) }
+  prove every point: List<Int> {
+    gap_regions_at(parts, point) == Int(space.has(point) and has_no_row(rules, point))
+  } by {
+    one_region_says_so(parts, space, rules, :gap, point)
+  }
+
+  gaps = with_examples(uncovered_zones(parts))
+  proof gaps_are_counted(gaps, space, rules)
+  Coverage { tally: tally(parts, space), gaps }
 }
 
-spec fn is_in(zones: [Zone], point: [Int]) -> Bool {
-  any zone in zones { zone.has(point) }
+proof fn gaps_are_counted(gaps: [Gap], space: Block, rules: [Rule]) {
+  require every gap in gaps { gap.zone.has(gap.example) }
+  require every point: List<Int> {
+    gaps.count(gap => gap.zone.has(point)) == Int(space.has(point) and has_no_row(rules, point))
+  }
+
+  spec points = points_of(space)
+  claim every gap in gaps {
+    gap.zone.size() == points.count(it => gap.zone.has(it.values))
+  }
+
+  claim gaps.sum(gap => gap.zone.size()) == points.count(it => has_no_row(rules, it.values))
+
+  prove every gap in gaps {
+    gap.zone.size() == points.count(it => gap.zone.has(it.values))
+  } by {
+    zone_is_counted(gap.zone, space, gap.example)
+  }
+
+  sizes_add_up(
+    gaps,
+    points,
+    gap => gap.zone.size(),
+    (gap, it) => gap.zone.has(it.values),
+    it => has_no_row(rules, it.values),
+  )
+}
+
+spec fn zones_at(zones: [Zone], point: [Int]) -> Int { zones.count(zone => zone.has(point)) }
+
+spec fn gap_regions_at(parts: [Region], point: [Int]) -> Int {
+  parts.count(part => part.verdict == :gap and part.block.has(point))
 }
 
 // Joins the uncovered regions where it can, so that it takes fewer rows to fill them.
 fn uncovered_zones(parts: [Region]) -> List<Zone> {
   claim every point: List<Int> {
-    is_in(result, point) == any part in parts { part.verdict == :gap and part.block.has(point) }
+    if gap_regions_at(parts, point) <= 1 { zones_at(result, point) == gap_regions_at(parts, point) }
   }
 
   var zones = List<Zone>()
-  for next in parts {
+  for at, next in parts {
+    invariant every point: List<Int> {
+      if gap_regions_at(parts[..at], point) <= 1 {
+        zones_at(zones, point) == gap_regions_at(parts[..at], point)
+      }
+    }
+
     if next.verdict == :gap { absorb(edit zones, next.block.zone()) }
   }
 
@@ -71,8 +124,10 @@ fn uncovered_zones(parts: [Region]) -> List<Zone> {
 }
 
 fn absorb(edit zones: List<Zone>, added: Zone) {
+  // A point that was in no zone, or just one, is in as many afterward.
   claim every point: List<Int> {
-    is_in(zones, point) == (is_in(old zones, point) or added.has(point))
+    before = zones_at(old zones, point) + Int(added.has(point))
+    if before <= 1 { zones_at(zones, point) == before }
   }
 
   for at in reverse max(zones.size - look_back, 0)..zones.size {
@@ -88,7 +143,7 @@ fn absorb(edit zones: List<Zone>, added: Zone) {
 fn with_examples(zones: [Zone]) -> List<Gap> {
   claim every gap in result { gap.zone.has(gap.example) }
   claim every point: List<Int> {
-    (any gap in result { gap.zone.has(point) }) == is_in(zones, point)
+    result.count(gap => gap.zone.has(point)) == zones_at(zones, point)
   }
 
   var gaps = List<Gap>()
