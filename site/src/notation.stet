@@ -1,5 +1,6 @@
 // Reads what people type in a column's heading and in its cells, and writes cells for them.
 import unicode
+import ./grammar { is_range, is_range_at, number_behind, number_in, term_allows }
 import ./values { Span, Values }
 
 const digits = ascii_set("0123456789")
@@ -90,17 +91,26 @@ fn Domain.read_item(self, item: Str) -> Span fails Unreadable {
 
 // Reads a number, a comparison or a range, and returns the least and the most that it allows.
 fn read_range(text: Str) -> (Int, Int)? {
+  claim if result is some((low, high)) {
+    every value: Int { term_allows(text, value) == (low <= value <= high) }
+  }
+
+  proof grammar.range_is_nothing_else(text)
   (least, most) = (Int.min_value(), Int.max_value())
   if number(text.strip_prefix("=") else text) is some(only) { return (only, only) }
   if number_after("<=", text) is some(high) { return (least, high) }
   if number_after(">=", text) is some(low) { return (low, most) }
   if number_after("<", text) is some(limit) { return (least, try limit.checked_sub(1)) }
   if number_after(">", text) is some(limit) { return (try limit.checked_add(1), most) }
-  read_ends(text)
+  (low, high) = try read_ends(text)
+  proof grammar.range_has_one_reading(text, low, high)
+  (low, high)
 }
 
 // Reads "3..7", "3 to 7" or "3-7". Either end may be negative.
 fn read_ends(text: Str) -> (Int, Int)? {
+  claim if result is some((low, high)) { is_range(text, low, high) }
+
   for mark in ["..", " to "] {
     if text.cut_text(mark) is (low, some(high)) { return (try number(low), try number(high)) }
   }
@@ -110,7 +120,11 @@ fn read_ends(text: Str) -> (Int, Int)? {
   (try number("{sign}{low}"), try number(try high))
 }
 
-fn number(text: Str) -> Int? { text.trim().to_int() }
+fn number(text: Str) -> Int? {
+  claim if result is some(n) { number_in(text) == some(n) }
+
+  text.trim().to_int()
+}
 
 fn number_after(sign: Str, text: Str) -> Int? { number(try text.strip_prefix(sign)) }
 
