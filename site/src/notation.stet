@@ -1,34 +1,55 @@
 // Reads what people type in a column's heading and in its cells, and writes cells for them.
 import unicode
-import ./grammar { is_range, is_range_at, number_behind, number_in, term_allows }
+import ./grammar {
+  cell_allows, heading_gives, is_possible, is_range, is_spelling_of, item_allows, items_among,
+  items_in, list_allows, lists_choices, negation_size, number_in, term_allows, with_plain_signs,
+}
 import ./values { Span, Values }
 
 const digits = ascii_set("0123456789")
 
 // The values that an input can take.
-pub type Domain = numbers(Span) | choices(List<Text>)
+pub type Domain = numbers(Span) | choices(Choices)
+
+pub type Choices { pub readonly names: List<Text> }
+  claim @names.size >= 1
+
+  // Whatever is typed names one choice at most.
+  claim are_distinct(@names)
+
+pub spec fn are_distinct(names: [Text]) -> Bool {
+  every later in 0..names.size {
+    every earlier in 0..later { not is_spelling_of(names[earlier], names[later]) }
+  }
+}
 
 // Why some text can't be read, in words for the person who typed it.
 pub data Unreadable { reason: Text }
 
 pub fn Domain.span(self) -> Span {
+  claim every value: Int { result.has(value) == is_possible(self, value) }
+
   match self {
     :numbers(span) => span
-    :choices(names) => Span { low: 0, high: names.size - 1 }
+    :choices(choices) => Span { low: 0, high: choices.names.size - 1 }
   }
 }
 
 // Reads a range such as "0..100", or a list of choices such as "off, eco, boost".
 pub fn read_domain(typed: Str) -> Domain fails Unreadable {
+  claim if succeeds { heading_gives(typed, result) }
+
   text = unicode.trim(typed)
-  if text.has(',') and not text.contains("..") { return :choices(read_names(text)) }
+  if text.has(',') and not text.contains("..") { return :choices(read_choices(text)) }
   refuse_thousands_commas(text)
   (low, high) = read_ends(in_ascii(text))
     else fail Unreadable { reason: "Give a range such as 0..100, or choices such as on, off." }
   :numbers(ordered_span(low, high))
 }
 
-fn read_names(text: Str) -> List<Text> fails Unreadable {
+fn read_choices(text: Str) -> Choices fails Unreadable {
+  claim if succeeds { result.names == items_in(text) }
+
   var names = List<Text>()
   for name in items(text) {
     // In a CSV file, a colon separates an input's name from its values.
@@ -37,30 +58,48 @@ fn read_names(text: Str) -> List<Text> fails Unreadable {
     names.push(name)
   }
 
-  names
+  Choices { names }
 }
 
 // Reads a dash, or a list of values and ranges, which may begin with "not".
 pub fn Domain.read_cell(self, typed: Str) -> Values fails Unreadable {
+  claim if succeeds {
+    every value: Int { result.has(value) == cell_allows(self, typed, value) }
+  }
+
   text = unicode.trim(typed)
   if is_dash(text) { return Values.from(@span()) }
 
-  // The list is tried first, since a choice may be called something like "not ready".
-  @read_list(text) catch problem {
-    excluded = without_negation(text) else fail problem
+  // A choice may be called something like "not ready".
+  if without_negation(text) is some(excluded) and not @has_all_choices(text) {
     rest = @read_list(excluded).complement(@span())
     if rest.is_empty() { fail Unreadable { reason: "“{text}” leaves no values." } }
-    rest
+    return rest
   }
+
+  @read_list(text)
 }
 
 fn without_negation(text: Str) -> Text? {
+  claim (result is not none) == (negation_size(text) > 0)
+  claim if result is some(rest) { rest == text.bytes[negation_size(text)..].utf8_lossy() }
+
   lower = text.lower_ascii()
   sign = try ["not ", "!=", "/=", "<>", "≠", "!", "¬"].first_where(sign => lower.starts_with(sign))
   text.bytes[sign.size..].utf8_lossy()
 }
 
+fn Domain.has_all_choices(self, text: Str) -> Bool fails Unreadable {
+  claim if succeeds { result == lists_choices(self, text) }
+
+  self is :choices(choices) and items(text).all(item => position(choices.names, item) is not none)
+}
+
 fn Domain.read_list(self, text: Str) -> Values fails Unreadable {
+  claim if succeeds {
+    every value: Int { result.has(value) == list_allows(self, text, value) }
+  }
+
   if self is :numbers(_) { refuse_thousands_commas(text) }
   var listed = Values.empty()
   for item in items(text) { listed = listed.plus(@read_item(item)) }
@@ -68,10 +107,14 @@ fn Domain.read_list(self, text: Str) -> Values fails Unreadable {
 }
 
 fn Domain.read_item(self, item: Str) -> Span fails Unreadable {
+  claim if succeeds {
+    every value: Int { result.has(value) == item_allows(self, item, value) }
+  }
+
   match self {
-    :choices(names) => {
-      at = position(names, item)
-        else fail Unreadable { reason: "“{item}” isn't one of {names.join(", ")}." }
+    :choices(choices) => {
+      at = position(choices.names, item)
+        else fail Unreadable { reason: "“{item}” isn't one of {choices.names.join(", ")}." }
       Span.only(at)
     }
     :numbers(whole) => {
@@ -149,6 +192,8 @@ fn refuse_thousands_commas(text: Str) fails Unreadable {
 
 // Text that's pasted from a paper has these signs.
 fn in_ascii(text: Str) -> Text {
+  claim result == with_plain_signs(text)
+
   text.replace("≤", "<=").replace("≥", ">=").replace("−", "-").replace("–", "-").replace("…", "..")
 }
 
@@ -156,8 +201,12 @@ fn is_dash(text: Str) -> Bool { text is "-" | "–" | "—" | "−" | "*" }
 
 // A trailing comma is ignored, so that a list stays readable while it's being typed.
 fn items(text: Str) -> List<Text> fails Unreadable {
+  claim if succeeds { result == items_in(text) and result.size >= 1 }
+
   var found = List<Text>()
   for piece in text.split(',') {
+    invariant found + items_among(_rest.remaining()) == items_in(text)
+
     item = unicode.trim(piece)
     if not item.is_empty() { found.push(item) }
   }
@@ -170,6 +219,11 @@ fn items(text: Str) -> List<Text> fails Unreadable {
 }
 
 fn position(names: [Text], name: Str) -> Size? {
+  claim if result is some(at) { at < names.size and is_spelling_of(name, names[at]) }
+  claim if result is none {
+    every other in names { not is_spelling_of(name, other) }
+  }
+
   if names.find_where(other => other == name) is some(at) { return at }
   names.find_where(other => unicode.lower(other) == unicode.lower(name))
 }
@@ -178,7 +232,7 @@ pub fn Domain.value_text(self, value: Int) -> Text { @span_text(Span.only(value)
 
 pub fn Domain.span_text(self, span: Span) -> Text {
   match self {
-    :choices(names) => names[span.low..span.high + 1].join(", ")
+    :choices(choices) => choices.names[span.low..span.high + 1].join(", ")
     :numbers(_) => if span.low == span.high { "{span.low}" } else { "{span.low}..{span.high}" }
   }
 }

@@ -20,6 +20,8 @@ test "choices" {
   expect respelled("off, eco, boost", "not eco") == "off, boost"
   expect respelled("off, eco", "eco, off") == "-"
   expect respelled("ready, not ready, off", "not ready") == "not ready"
+  expect respelled("ready, not ready, off", "not ready, off") == "not ready, off"
+  expect respelled("ready, not ready, off", "not not ready") == "ready, off"
   expect respelled("100,200,400", "400,100") == "100, 400"
 }
 

@@ -13,7 +13,7 @@ pub data Axis { input: Size, domain: Domain, bands: List<Span> }
 pub fn Axis.new(meaning: Reading, input: Size) -> Axis {
   domain = meaning.domains[input]
   bands = match domain {
-    :choices(names) => List.filled_by(names.size, at => Span.only(at))
+    :choices(choices) => List.filled_by(choices.names.size, at => Span.only(at))
     :numbers(whole) =>
       bands_between(whole, meaning.rules.flat_map(rule => rule.zone.cells[input].edges_in(whole)))
   }

@@ -35,9 +35,9 @@ view InputField(input: Size, domain: Domain) {
         value={current}
         on.change={probe.set_input(input, value)}
       />
-      :choices(names) => {
+      :choices(choices) => {
         <select aria-label="Try {name}" value={current} on.change={probe.set_input(input, value)}>
-          for at, choice in names key at { <option value="{at}">{choice}</option> }
+          for at, choice in choices.names key at { <option value="{at}">{choice}</option> }
         </select>
       }
     }
