@@ -1,4 +1,5 @@
-import ./small_tables { RulePlan, Small, rules_from, small_space }
+import ./reading { read_sheet }
+import ./small_tables { RulePlan, Small, rules_from, sheet_from }
 
 fn plain_verdict(listed: [Rule], point: [Int]) -> Verdict {
   matched = listed.filter(rule => rule.matches(point))
@@ -13,8 +14,8 @@ test "each point of a slice is under one tile, which has its verdict" (
   plans: List<RulePlan>,
   held: Small,
 ) {
-  domains = small_space().spans.map(span => Domain.numbers(span))
-  meaning = Reading { domains, rules: rules_from(plans), slips: [] }
+  meaning = read_sheet(sheet_from(plans))
+  expect meaning.rules == rules_from(plans)
   (across, down) = (Axis(meaning, 2), Axis(meaning, 0))
   tiles = Plane { across, down }.tiles(meaning.rules, [0, held, 0]) else panic("it's small")
   for x in 0..4 {

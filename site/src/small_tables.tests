@@ -1,5 +1,6 @@
 // Generated tables with three inputs, which are small enough to check at every point.
 import ./rules { Rule }
+import ./sheet { Input, Sheet }
 import ./values { Span, Values }
 import ./zones { Block, Zone }
 
@@ -25,4 +26,20 @@ pub fn rule_of(a: CellPlan, b: CellPlan, c: CellPlan, take outcome: Text?) -> Ru
 
 pub fn rules_from(plans: [RulePlan]) -> List<Rule> {
   plans.map(plan => rule_of(plan.a, plan.b, plan.c, plan.is_on.map(is_on => "{is_on}")))
+}
+
+// The same table, as someone would type it.
+pub fn sheet_from(plans: [RulePlan]) -> Sheet {
+  var typed = Sheet("Small", List.filled(3, Input { name: "", values: "0..3" }), "")
+  for plan in plans {
+    cells = [plan.a, plan.b, plan.c].map(cell => match cell {
+      :anything => "-"
+      :between(a, b) => "{min(a, b)}..{max(a, b)}"
+      :either(a, b) => "{a}, {b}"
+    })
+
+    typed.add_row(cells, plan.is_on.map(is_on => "{is_on}") else "")
+  }
+
+  typed
 }
