@@ -1,5 +1,5 @@
 // Combines two rules into one, where that makes no difference to any input.
-import ./rules { Rule }
+import ./rules { Rule, gives }
 import ./zones { Zone }
 
 // Returns a zone that has exactly the points of both, if they differ in only one input, or one of
@@ -36,10 +36,6 @@ fn only_difference(a: Zone, b: Zone) -> Size? {
   }
 
   found
-}
-
-pub spec fn gives(rules: [Rule], point: [Int], outcome: Text?) -> Bool {
-  any rule in rules { rule.matches(point) and rule.outcome == outcome }
 }
 
 // Every point gets the same outcomes from both tables. So a gap stays a gap, and a conflict stays a

@@ -3,7 +3,7 @@
 import ./checks
 import ./coverage { Gap }
 import ./editor
-import ./rules { matching }
+import ./rules { matching, outcomes_at }
 
 var chosen: List<Int>? = none
 
@@ -16,8 +16,10 @@ pub live point: List<Int> = if @chosen is some(chosen) and editor.meaning.space(
     else editor.meaning.space().spans.map(span => span.low)
 }
 
+tested claim editor.meaning.space().has(@point)
+
 pub live rows = matching(editor.meaning.rules, @point)
-pub live outcomes = Set.of(@rows.filter_map(row => editor.meaning.rules[row].outcome)).keys()
+pub live outcomes = outcomes_at(editor.meaning.rules, @point)
 
 // The gap that the key fills: the one that's being looked at, or else the first.
 pub live next_gap: Gap? =

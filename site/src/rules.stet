@@ -21,6 +21,10 @@ pub spec fn clash_at(a: Rule, b: Rule, point: [Int]) -> Bool {
     and one != other
 }
 
+pub spec fn gives(rules: [Rule], point: [Int], outcome: Text?) -> Bool {
+  any rule in rules { rule.matches(point) and rule.outcome == outcome }
+}
+
 pub spec fn has_no_row(rules: [Rule], point: [Int]) -> Bool {
   every rule in rules { not rule.matches(point) }
 }
@@ -78,9 +82,39 @@ pub spec fn is_accounted_for(rules: [Rule], listed: [Conflict], first: Int, seco
 
 // Returns the positions of the rules that match a point.
 pub fn matching(rules: [Rule], point: [Int]) -> List<Size> {
+  claim result
+    == range_list(0, rules.size).filter(at => 0 <= at < rules.size and rules[at].matches(point))
+
   var found = List<Size>()
   for at, rule in rules {
     if rule.matches(point) { found.push(at) }
+  }
+
+  found
+}
+
+// Returns what the table says for a point, with each outcome once.
+pub fn outcomes_at(rules: [Rule], point: [Int]) -> List<Text> {
+  claim every outcome: Text { result.has(outcome) == gives(rules, point, outcome) }
+
+  // "Try" shows a conflict just where there is one.
+  claim (result.size > 1) == has_clash(rules, point)
+
+  var outcomes = Set<Text>()
+  for at, rule in rules {
+    invariant every outcome: Text { outcomes.has(outcome) == gives(rules[..at], point, outcome) }
+
+    if rule.matches(point) and rule.outcome is some(outcome) { _ = outcomes.add(outcome) }
+  }
+
+  found = outcomes.keys()
+  prove every outcome: Text { found.has(outcome) == gives(rules, point, outcome) }
+  prove if found.size > 1 {
+    found[0] != found[1] and gives(rules, point, found[0]) and gives(rules, point, found[1])
+  }
+
+  prove every rule in rules {
+    if rule.matches(point) and rule.outcome is some(outcome) { found.has(outcome) }
   }
 
   found
