@@ -1,16 +1,13 @@
 // What the page has found in the open table. It's all worked out again at each key.
-import ./coverage { measure }
 import ./editor
 import ./merging { find_merges }
-import ./rules { find_conflicts }
+import ./report { examine }
 
-pub live measured = if editor.meaning.has_inputs() {
-  measure(editor.meaning.space(), editor.meaning.rules)
-} else {
-  none
-}
+live found = examine(editor.meaning)
 
+pub live standing = @found.standing
+pub live measured = @found.coverage
 pub live gaps = @measured?.gaps else []
-pub live conflicts = find_conflicts(editor.meaning.rules)
+pub live conflicts = @found.conflicts
 pub live rows_in_conflict = Set.of(@conflicts.map(it => it.first) + @conflicts.map(it => it.second))
 pub live merges = find_merges(editor.meaning.rules, editor.meaning.rules.size)

@@ -8,6 +8,7 @@ import ./merging { Merge }
 import ./probe
 import ./reading { Slip }
 import ./repairs
+import ./report
 import ./rules { Conflict }
 import ./table_view { focus_cell }
 import ./wording { combinations_text }
@@ -76,7 +77,7 @@ view ConflictCard(conflict: Conflict) {
   <article class="panel finding is-conflict">
     <header>
       <h3>"Conflict"</h3>
-      <small>{combinations_text(first.zone.intersection(second.zone).count())}</small>
+      <small>{combinations_text(report.count_of(conflict, editor.meaning))}</small>
     </header>
     <p>
       "Row {conflict.first + 1} says " <b>{first.outcome else ""}</b>

@@ -4,19 +4,17 @@ import icons { Icon }
 import ./checks
 import ./editor
 import ./regions { Tally }
-import ./wording { Standing, grouped }
-
-live standing = Standing {
-  gaps: checks.measured.map(found => found.gaps.size),
-  conflicts: checks.conflicts.size,
-  slips: editor.meaning.slips.size,
-}
+import ./wording { grouped }
 
 pub view Summary() {
-  <section class="panel summary" class.sound={@standing.is_sound()} aria-label="Summary">
+  <section class="panel summary" class.sound={checks.standing.is_sound()} aria-label="Summary">
     <h2 aria-live="polite">
-      if @standing.is_sound() { <Icon name={icons.badge_check}/> }
-      if editor.meaning.has_inputs() { {@standing.headline()} } else { "An input needs its values" }
+      if checks.standing.is_sound() { <Icon name={icons.badge_check}/> }
+      if editor.meaning.has_inputs() {
+        {checks.standing.headline()}
+      } else {
+        "An input needs its values"
+      }
     </h2>
     if checks.measured is some(found) {
       <Counts tally={found.tally}/>

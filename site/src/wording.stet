@@ -35,6 +35,8 @@ pub data Standing { gaps: Size?, conflicts: Size, slips: Size }
 pub fn Standing.is_sound(self) -> Bool { @gaps == 0 and @conflicts == 0 and @slips == 0 }
 
 pub fn Standing.headline(self) -> Text {
+  claim (result == "Complete and consistent") == @is_sound()
+
   if @is_sound() { return "Complete and consistent" }
   gap_count = @gaps else return "Too intricate to check for gaps"
   var parts = List<Text>()

@@ -1,0 +1,136 @@
+// All that's wrong with a table, and the verdict on it. This is where the proofs meet.
+import big { Integer }
+import unicode
+import ./counting { points_of, zone_is_counted }
+import ./coverage { Coverage, measure }
+import ./grammar { cell_allows }
+import ./reading { Reading, read_sheet }
+import ./rules { Conflict, Rule, clash_at, find_conflicts, has_clash, has_no_row }
+import ./sheet { Row, Sheet }
+import ./wording { Standing }
+
+// `coverage` is none if a heading can't be read, or the table is too intricate.
+pub data Report { coverage: Coverage?, conflicts: List<Conflict>, standing: Standing }
+
+pub fn examine(meaning: Reading) -> Report {
+  // Every example is among the inputs' possible values.
+  claim every conflict in result.conflicts {
+    conflict.is_real(meaning.rules) and meaning.is_possible(conflict.example)
+  }
+
+  claim every gap in result.coverage?.gaps else [] {
+    has_no_row(meaning.rules, gap.example) and meaning.is_possible(gap.example)
+  }
+
+  // A table is called sound if it is, and its gaps could be looked for. No other is.
+  claim result.standing.is_sound() == (result.coverage is not none and is_flawless(meaning))
+  claim if result.coverage is not none { meaning.has_inputs() }
+
+  // The headline counts what's listed.
+  claim result.standing.conflicts == result.conflicts.size
+  claim result.standing.gaps == result.coverage?.gaps.size
+  claim result.standing.slips == meaning.slips.size
+
+  coverage = if meaning.has_inputs() { measure(meaning.space(), meaning.rules) } else { none }
+  conflicts = find_conflicts(meaning.rules)
+  standing = Standing {
+    gaps: coverage?.gaps.size,
+    conflicts: conflicts.size,
+    slips: meaning.slips.size,
+  }
+
+  prove if conflicts.size > 0 {
+    has_clash(meaning.rules, conflicts[0].example) and meaning.is_possible(conflicts[0].example)
+  }
+
+  prove if coverage is some(found) and found.gaps.size > 0 {
+    has_no_row(meaning.rules, found.gaps[0].example) and meaning.is_possible(found.gaps[0].example)
+  }
+
+  Report { coverage, conflicts, standing }
+}
+
+pub spec fn is_flawless(meaning: Reading) -> Bool {
+  meaning.slips.is_empty() and every point: List<Int> {
+    if meaning.is_possible(point) {
+      not has_no_row(meaning.rules, point) and not has_clash(meaning.rules, point)
+    }
+  }
+}
+
+// If the page says "Complete and consistent", then going by the text as it was typed, any possible
+// inputs match some row, and all the rows that they match give the same outcome.
+pub proof fn headline_can_be_trusted(typed: Sheet, point: List<Int>) {
+  claim if read_sheet(typed) returns meaning
+      and examine(meaning) returns found
+      and found.standing.headline() == "Complete and consistent"
+      and meaning.is_possible(point) {
+    has_one_outcome(typed, meaning, point)
+  }
+
+  if read_sheet(typed) returns meaning
+      and meaning.is_true_to(typed)
+      and is_flawless(meaning)
+      and meaning.is_possible(point) {
+    rows_agree_with_rules(typed, meaning, point)
+  }
+}
+
+spec fn has_one_outcome(typed: Sheet, meaning: Reading, point: [Int]) -> Bool {
+  any row in typed.rows {
+    outcome = unicode.trim(row.outcome)
+    applies(meaning, row, point) and not outcome.is_empty() and every other in typed.rows {
+      if applies(meaning, other, point) { unicode.trim(other.outcome) == outcome }
+    }
+  }
+}
+
+proof fn rows_agree_with_rules(typed: Sheet, meaning: Reading, point: List<Int>) {
+  require meaning.is_true_to(typed) and is_flawless(meaning) and meaning.is_possible(point)
+  claim has_one_outcome(typed, meaning, point)
+
+  rules = meaning.rules
+  prove every at in 0..rules.size {
+    rules[at].matches(point) == applies(meaning, typed.rows[at], point)
+      and if rules[at].matches(point) {
+        rules[at].outcome == unicode.trim(typed.rows[at].outcome)
+          and not unicode.trim(typed.rows[at].outcome).is_empty()
+      }
+  }
+
+  prove not has_no_row(rules, point) and not has_clash(rules, point)
+  if rules.find_where(rule => rule.matches(point)) is some(first) {
+    prove every at in 0..rules.size {
+      if applies(meaning, typed.rows[at], point) {
+        not clash_at(rules[first], rules[at], point)
+          and unicode.trim(typed.rows[at].outcome) == unicode.trim(typed.rows[first].outcome)
+      }
+    }
+  }
+}
+
+spec fn applies(meaning: Reading, row: Row, point: [Int]) -> Bool {
+  not row.is_blank()
+    and point.size == meaning.domains.size
+    and row.cells.size == point.size
+    and every at in 0..point.size { cell_allows(meaning.domains[at], row.cells[at], point[at]) }
+}
+
+// This is worked out only for the conflicts that are shown, since there may be thousands.
+pub fn count_of(conflict: Conflict, meaning: Reading) -> Integer {
+  require conflict.first < conflict.second < meaning.rules.size
+
+  // It's the number of possible combinations on which the two rows disagree.
+  claim if conflict.is_real(meaning.rules) {
+    result.value() == points_of(meaning.space()).count(point => {
+      clash_at(meaning.rules[conflict.first], meaning.rules[conflict.second], point.values)
+    })
+  }
+
+  shared = meaning.rules[conflict.first].zone.intersection(meaning.rules[conflict.second].zone)
+  proof if conflict.is_real(meaning.rules) {
+    zone_is_counted(shared, meaning.space(), conflict.example)
+  }
+
+  shared.count()
+}

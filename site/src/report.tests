@@ -1,0 +1,63 @@
+import ./rules { matching }
+import ./typed_tables { Line, Lines, all_inputs, typed_from }
+
+fn is_uncovered(lines: [Line], point: [Int]) -> Bool { not lines.any(line => line.matches(point)) }
+
+fn is_contradicted(lines: [Line], point: [Int]) -> Bool {
+  lines.any(a => lines.any(b => a.clashes_with(b, point)))
+}
+
+test "only mistakes are marked, and each row matches what its text says" (lines: Lines) {
+  meaning = read_sheet(typed_from(lines))
+  expect meaning.rules.size == lines.size
+  for row, line in lines {
+    expect meaning.has_slip(row, 0) == line.has_bad_level() and not meaning.has_slip(row, 1)
+    expect meaning.has_slip(row, 2) == (line.outcome == :missing)
+    for point in all_inputs() {
+      expect matching(meaning.rules, point).has(row) == line.matches(point)
+    }
+  }
+}
+
+test "the counts and the verdict agree with trying every combination" (lines: Lines) {
+  found = examine(read_sheet(typed_from(lines)))
+  counts = found.coverage?.tally else panic("a small table can be measured")
+  uncovered = all_inputs().count(point => is_uncovered(lines, point))
+  conflicting = all_inputs().count(point => is_contradicted(lines, point))
+  expect "{counts.covered} {counts.uncovered} {counts.conflicting} {counts.total}"
+    == "{15 - uncovered} {uncovered} {conflicting} 15"
+
+  is_finished = lines.all(line => line.outcome != :missing and not line.has_bad_level())
+  expect found.standing.is_sound() == (is_finished and uncovered == 0 and conflicting == 0)
+}
+
+test "each conflict is listed once, with its count and a possible example" (lines: Lines) {
+  meaning = read_sheet(typed_from(lines))
+  conflicts = examine(meaning).conflicts
+  for second, b in lines {
+    for first, a in lines[..second] {
+      clashes = all_inputs().filter(point => a.clashes_with(b, point))
+      listed = conflicts.filter(it => it.first == first and it.second == second)
+      expect listed.size == min(clashes.size, 1)
+      for conflict in listed {
+        expect clashes.has(conflict.example)
+        expect count_of(conflict, meaning).to_int() == clashes.size
+      }
+    }
+  }
+}
+
+test "rows that disagree only on impossible inputs aren't in conflict" {
+  var typed = typed_from([])
+  typed.add_row(["not 0..2", "-"], "heat")
+  typed.add_row([">= 0", "-"], "cool")
+  expect examine(read_sheet(typed)).standing.headline() == "Complete and consistent"
+}
+
+test "a table whose heading can't be read is never called sound" {
+  var typed = typed_from([])
+  typed.add_row(["-", "-"], "heat")
+  typed.set_input_values(0, "0..")
+  found = examine(read_sheet(typed))
+  expect found.coverage is none and not found.standing.is_sound()
+}
