@@ -1,4 +1,4 @@
-// Turns a typed table into rules, and merges its rows.
+// Turns a typed table into rules, fills its gaps and merges its rows.
 import unicode
 import ./grammar { cell_allows, heading_gives, is_possible }
 import ./merging { mean_the_same, merged }
@@ -160,12 +160,42 @@ pub fn Reading.cell_texts(self, zone: Zone) -> List<Text> {
   List.filled_by(@domains.size, at => @domains[at].cell_text(zone.cells[at]))
 }
 
+// Returns the table with a row added for a gap. Only the person knows its outcome, so that's left
+// blank. The new text is read back, and this returns none if it says anything else.
+pub fn with_row_for(typed: Sheet, gap: Zone) -> Sheet? {
+  // The new row matches just the gap, and the other rows say what they did.
+  claim if result is some(after) {
+    read_sheet(after).rules == read_sheet(typed).rules + [Rule { zone: gap, outcome: none }]
+  }
+
+  claim if result is some(after) {
+    after.inputs == typed.inputs and typed.rows.is_prefix_of(after.rows)
+  }
+
+  before = read_sheet(typed)
+  var after = copy typed
+  after.add_row(before.cell_texts(gap))
+  if read_sheet(after).rules == before.rules + [Rule { zone: gap, outcome: none }] {
+    after
+  } else {
+    none
+  }
+}
+
 // Returns the table with two rows made one, or none if they can't be. The new text is read back and
 // compared with the merged rules, so the claim doesn't depend on how a cell is written.
 pub fn merge_rows(typed: Sheet, first: Size, second: Size) -> Sheet? {
   // Merging rows never changes any outcome.
   claim if result is some(after) {
     mean_the_same(read_sheet(after).rules, read_sheet(typed).rules)
+  }
+
+  // Nothing that was typed is lost, outside those two rows.
+  claim if result is some(after) {
+    first < second < typed.rows.size
+      and after.inputs == typed.inputs
+      and after.rows.size == typed.rows.size - 1
+      and after.rows.without(first) == typed.rows.without(second).without(first)
   }
 
   before = read_sheet(typed)
@@ -191,6 +221,7 @@ fn rewritten(typed: Sheet, before: Reading, first: Size, second: Size, zone: Zon
 // Merges rows until no two can be. Another order might end with fewer.
 pub fn merge_all(typed: Sheet) -> Sheet {
   claim mean_the_same(read_sheet(result).rules, read_sheet(typed).rules)
+  claim result.inputs == typed.inputs
 
   var shortest = copy typed
   loop {

@@ -9,12 +9,12 @@ import ./reading
 import ./sheet { Sheet }
 import ./table_view { focus_cell }
 
-// Only the person knows the outcome, so that's left blank, with the cursor in it.
+// The cursor goes to the outcome, which is left blank.
 pub fn fill(gap: Gap) {
-  cells = editor.meaning.cell_texts(gap.zone)
-  editor.change((edit it) => it.add_row(cells))
+  next = reading.with_row_for(editor.typed, gap.zone) else panic("a gap can be written as a row")
+  editor.replace_with(next)
   probe.move_to(gap.example)
-  focus_cell(editor.typed.rows.size - 1, cells.size)
+  focus_cell(editor.typed.rows.size - 1, next.inputs.size)
 }
 
 pub fn fill_next() {
