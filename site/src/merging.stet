@@ -49,6 +49,16 @@ pub spec fn mean_the_same(a: [Rule], b: [Rule]) -> Bool {
 // Two rules, by their positions, and the one that can replace them.
 pub data Merge { first: Size, second: Size, rule: Rule }
 
+pub spec fn Merge.is_faithful(self, rules: [Rule]) -> Bool {
+  @first < @second < rules.size
+    and @rule.outcome is not none
+    and rules[@first].outcome == @rule.outcome
+    and rules[@second].outcome == @rule.outcome
+    and every point: List<Int> {
+      @rule.matches(point) == (rules[@first].matches(point) or rules[@second].matches(point))
+    }
+}
+
 // A row that's still being typed is left alone.
 fn combine(a: Rule, b: Rule) -> Rule? {
   if a.outcome is none or a.outcome != b.outcome { return none }
@@ -58,6 +68,9 @@ fn combine(a: Rule, b: Rule) -> Rule? {
 
 // Pairs each rule with the first earlier one that it can join, until it has `limit` pairs.
 pub fn find_merges(rules: [Rule], limit: Size) -> List<Merge> {
+  // What an offer says about its two rows is true.
+  claim every merge in result { merge.is_faithful(rules) }
+
   var found = List<Merge>()
   for second, later in rules {
     if found.size >= limit { break }

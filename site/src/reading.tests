@@ -1,7 +1,8 @@
 import ./coverage { Gap, measure }
-import ./rules { matching }
+import ./merging { find_merges }
+import ./rules { matching, outcomes_at }
 import ./sheet { Input }
-import ./typed_tables { Lines, all_inputs, typed_from }
+import ./typed_tables { Line, Lines, all_inputs, typed_from }
 import ./values { Span }
 
 fn fan(lines: [[Str; 3]]) -> Sheet {
@@ -94,4 +95,52 @@ test "a row isn't added if its text would say something else" {
   typed = fan([])
   beyond = Block { spans: [Span { low: 5, high: 20 }, Span.only(0)] }
   expect with_row_for(typed, beyond.zone()) is none
+}
+
+// They have the same outcome, and either differ in one input or lie one inside the other.
+fn can_merge(a: Line, b: Line) -> Bool {
+  if a.outcome == :missing or a.outcome != b.outcome { return false }
+  if a.has_bad_level() or b.has_bad_level() { return false }
+  in_a = all_inputs().filter(point => a.matches(point))
+  in_b = all_inputs().filter(point => b.matches(point))
+  in_a.all(point => in_b.has(point))
+    or in_b.all(point => in_a.has(point))
+    or any input in 0..2 { values_of(in_a, input) == values_of(in_b, input) }
+}
+
+fn values_of(points: [List<Int>], input: Size) -> List<Int> {
+  Set.of(points.map(point => point[input])).keys().sorted()
+}
+
+fn expect_same_outcomes(typed: Sheet, lines: [Line]) {
+  after = read_sheet(typed).rules
+  for point in all_inputs() {
+    matched = lines.filter(line => line.matches(point))
+    wanted = ["cool", "heat"].filter(name => matched.any(line => line.outcome.name == name))
+    expect outcomes_at(after, point).sorted().join(" ") == wanted.join(" ")
+    expect matching(after, point).is_empty() == matched.is_empty()
+  }
+}
+
+test "rows merge, and are offered, just when README.md says that they can" (lines: Lines) {
+  typed = typed_from(lines)
+  offered = find_merges(read_sheet(typed).rules, lines.size)
+  for second, b in lines {
+    expect offered.first_where(it => it.second == second)?.first
+      == lines[..second].find_where(a => can_merge(a, b))
+
+    for first, a in lines[..second] {
+      after = merge_rows(typed, first, second)
+      expect (after is not none) == can_merge(a, b)
+      if after is some(shorter) { expect_same_outcomes(shorter, lines) }
+    }
+  }
+}
+
+test "merging everything leaves nothing to merge, and every mistake to mend" (lines: Lines) {
+  typed = typed_from(lines)
+  shortest = merge_all(typed)
+  expect_same_outcomes(shortest, lines)
+  expect find_merges(read_sheet(shortest).rules, 1).is_empty()
+  expect read_sheet(shortest).slips.size == read_sheet(typed).slips.size
 }
