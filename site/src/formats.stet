@@ -7,16 +7,25 @@ import ./sheet { Input, Sheet }
 pub fn to_csv(typed: Sheet) -> Text {
   // A spreadsheet would otherwise take "3-7" for a date.
   var out = csv.Writer.for_people(',', List.filled(typed.inputs.size + 1, csv.ColumnFormat.words))
-  for input in typed.inputs { out.write_cell("{input.name}: {input.values}") }
+  for input in typed.inputs { out.write_cell(heading_text(input)) }
   out.write_cell(typed.outcome_name)
   for row in typed.rows { out.write_row(row.cells + [row.outcome]) }
   out.take_text()
 }
 
 pub fn from_csv(title: Str, text: Str) -> Sheet fails Unreadable {
-  raw = csv.rows(text, csv.guess_separator(text)) catch problem {
-    fail Unreadable { reason: "{problem}" }
-  }
+  // A guess can be misled by cells such as "open; on", so it's kept for other programs' files.
+  as_downloaded(title, text) else read_table(title, text, csv.guess_separator(text))
+}
+
+// Returns none unless the text is just what this page would write.
+fn as_downloaded(title: Str, text: Str) -> Sheet? {
+  opened = read_table(title, text, ',') catch _ { return none }
+  if to_csv(opened) == text { opened } else { none }
+}
+
+fn read_table(title: Str, text: Str, separator: csv.Separator) -> Sheet fails Unreadable {
+  raw = csv.rows(text, separator) catch problem { fail Unreadable { reason: "{problem}" } }
 
   lines = raw.map(line => line.map(cell => csv.unescape_formula(cell)))
   headings = lines.first() else []
@@ -38,9 +47,21 @@ pub fn from_csv(title: Str, text: Str) -> Sheet fails Unreadable {
   opened
 }
 
+// The name ends at the last colon that has no backslash before it. So a colon among the values is
+// given one, and a name that ends in one is given a space.
+fn heading_text(input: Input) -> Text {
+  name = input.name.trim()
+  space = if name.ends_with(`\`) { " " } else { "" }
+  "{name}{space}: {input.values.trim().replace(":", `\:`)}"
+}
+
 fn read_heading(heading: Str) -> Input {
-  (name, values) = heading.cut_last(':')
-  Input { name: name.trim(), values: (values else "").trim() }
+  for at in reverse 0..heading.size {
+    if heading[at] != ':' or (at > 0 and heading[at - 1] == '\\') { continue }
+    return Input { name: heading[..at].trim(), values: heading[at + 1..].replace(`\:`, ":").trim() }
+  }
+
+  Input { name: heading.trim(), values: "" }
 }
 
 pub fn to_latex(typed: Sheet) -> Text {

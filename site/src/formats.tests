@@ -12,6 +12,77 @@ test "so does whatever is typed in a cell" (cell: Text, outcome: Text) {
   expect from_csv(typed.title, to_csv(typed)) == typed
 }
 
+// Only the spaces at the ends of an input's name and values may be lost.
+fn expect_round_trip(typed: Sheet) {
+  opened = from_csv(typed.title, to_csv(typed))
+  expect opened.inputs
+    == typed.inputs.map(input => Input { name: input.name.trim(), values: input.values.trim() })
+  expect opened.outcome_name == typed.outcome_name and opened.rows == typed.rows
+}
+
+test "so do any names and headings" (first: Input, more: List<Input>, last: Text, row: Text?) {
+  var typed = Sheet("T", [first] + more, last)
+  if row is some(text) { typed.add_row(typed.inputs.map(_ => text), text) }
+  expect_round_trip(typed)
+}
+
+// Each of these means something in a heading, in CSV or to a spreadsheet.
+const awkward = ["", "a", ":", ": ", `\`, `\:`, ",", ";", "|", "\t", "\n", `"`, "'", "=", "-1"]
+
+test "and so does every pair of awkward signs, wherever it's typed" {
+  for first in awkward {
+    for second in awkward {
+      for (name, values, last) in [
+        (first, second, ""),
+        ("a", first, second),
+        (second, "b", first),
+      ] {
+        expect_round_trip(Sheet("T", [Input { name, values }], last))
+      }
+
+      both = first + second
+      var typed = Sheet("T", List.filled(2, Input { name: both, values: both }), both)
+      typed.add_row([first, second], both)
+      expect_round_trip(typed)
+    }
+  }
+}
+
+test "a colon among the values isn't taken for the end of the name" {
+  typed = from_lines("T", ["Start: local | Out", "8:00, 9:00"])
+  expect to_csv(typed).starts_with(`"Start: local: 8\:00, 9\:00"`)
+  expect from_csv("T", to_csv(typed)) == typed
+}
+
+test "a sign that's on every line isn't taken for the separator" {
+  sign = each(";", "|", "\t")
+  var typed = from_lines("T", ["Level | Out", "0..9"])
+  typed.outcome_name = "valve{sign} pump"
+  typed.add_row(["1"], "open{sign} on")
+  expect_round_trip(typed)
+
+  blank = Input { name: "", values: "" }
+  inputs: List<Input> = [
+    blank,
+    Input { ..blank, values: "{sign}\r" },
+    Input { ..blank, name: "{sign}\r" },
+  ]
+  expect_round_trip(Sheet("T", inputs, ""))
+}
+
+// With bars and only one input, this would also be the page's own file of another table.
+test "another program's separator is found, though every line has a comma" {
+  for separator in [";", "\t"] {
+    expect from_csv("T", "Mode: a, b|Out\r\na, b|on\r\n".replace("|", separator))
+      == from_lines("T", ["Mode | Out", "a, b", "a, b | on"])
+  }
+
+  for separator in [";", "\t", "|"] {
+    expect from_csv("T", "Mode: a, b|N: 0..9|Out\r\na, b|1|on\r\n".replace("|", separator))
+      == from_lines("T", ["Mode | N | Out", "a, b | 0..9", "a, b | 1 | on"])
+  }
+}
+
 test "another program's file opens with its values left to fill in" {
   expect from_csv("T", "Speed;Brake\n>3;on\n") == from_lines("T", ["Speed | Brake", "", ">3 | on"])
 }
