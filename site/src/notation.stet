@@ -40,8 +40,13 @@ pub fn read_domain(typed: Str) -> Domain fails Unreadable {
   claim if succeeds { heading_gives(typed, result) }
 
   text = unicode.trim(typed)
+
+  // Otherwise "0-1,000" would be two choices.
+  if text.contains("..") or read_ends(in_ascii(text.replace(",", ""))) is not none {
+    refuse_thousands_commas(text)
+  }
+
   if text.has(',') and not text.contains("..") { return :choices(read_choices(text)) }
-  refuse_thousands_commas(text)
   (low, high) = read_ends(in_ascii(text))
     else fail Unreadable { reason: "Give a range such as 0..100, or choices such as on, off." }
   :numbers(ordered_span(low, high))

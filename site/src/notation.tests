@@ -23,6 +23,7 @@ test "choices" {
   expect respelled("ready, not ready, off", "not ready, off") == "not ready, off"
   expect respelled("ready, not ready, off", "not not ready") == "ready, off"
   expect respelled("100,200,400", "400,100") == "100, 400"
+  expect respelled("0-99, 100", "100") == "100" and respelled("0-9,100-200", "0-9") == "0-9"
 }
 
 test "a mistake in a cell is explained" {
@@ -42,9 +43,21 @@ test "a mistake in a heading is explained" {
     expect respelled(typed, "-").starts_with("Give a range")
   }
 
-  expect respelled("0..1,000", "-").starts_with("Write a number without commas")
+  for typed in ["0..1,000", "0-1,000", "0 to 1,000", "0…1,000", "−1,000–1,000,000"] {
+    expect respelled(typed, "-").starts_with("Write a number without commas")
+  }
+
   expect respelled("on, On", "-") == "“On” is listed twice."
   expect respelled("+, -", "-") == "“-” can't be a choice."
+}
+
+test "a heading's range is read in each spelling" (whole: Span) {
+  mark = each("..", " .. ", "…", "-", " - ", "–", " to ")
+  expect read_domain(" {whole.low}{mark}{whole.high} ") == :numbers(whole)
+}
+
+test "a comma means “or”, even between two comparisons" {
+  expect respelled("0..9", "< 3, > 7") == "0..2, 8..9" and respelled("0..9", "> 3, < 7") == "-"
 }
 
 test "any cell that the page writes reads back the same" (first: Span, more: List<Span>) {
