@@ -233,7 +233,15 @@ fn position(names: [Text], name: Str) -> Size? {
   names.find_where(other => unicode.lower(other) == unicode.lower(name))
 }
 
-pub fn Domain.value_text(self, value: Int) -> Text { @span_text(Span.only(value)) }
+pub fn Domain.value_text(self, value: Int) -> Text {
+  // An example is shown as the value that it is.
+  claim match self {
+    :numbers(_) => parsed_int(result) == some(value)
+    :choices(choices) => choices.names.get(value) == result
+  }
+
+  @span_text(Span.only(value))
+}
 
 pub fn Domain.span_text(self, span: Span) -> Text {
   match self {

@@ -26,6 +26,10 @@ pub fn examine(meaning: Reading) -> Report {
   claim result.standing.is_sound() == (result.coverage is not none and is_flawless(meaning))
   claim if result.coverage is not none { meaning.has_inputs() }
 
+  // So what's claimed of these two is true of the report.
+  claim result.conflicts == find_conflicts(meaning.rules)
+  claim if meaning.has_inputs() { result.coverage == measure(meaning.space(), meaning.rules) }
+
   // The headline counts what's listed.
   claim result.standing.conflicts == result.conflicts.size
   claim result.standing.gaps == result.coverage?.gaps.size

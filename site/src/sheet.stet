@@ -15,7 +15,12 @@ pub type Sheet {
 
 pub Sheet is Json
 
-pub fn Row.is_blank(self) -> Bool { @outcome.is_blank() and @cells.all(cell => cell.is_blank()) }
+pub fn Row.is_blank(self) -> Bool {
+  // A blank row is ignored without a word, so nothing may be typed anywhere in it.
+  claim result == every column in 0..=@cells.size { (@cells.get(column) else @outcome).is_blank() }
+
+  @outcome.is_blank() and @cells.all(cell => cell.is_blank())
+}
 
 // The outcome is the column after the last input.
 pub fn Row.text_at(self, column: Size) -> Text {

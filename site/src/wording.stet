@@ -15,6 +15,10 @@ pub fn grouped(count: Integer) -> Text {
 expect [0, 999, 1000, 123_456].map(n => grouped(Integer.from_int(n)))
   == ["0", "999", "1,000", "123,456"]
 
+test "a count is written as any other number is" (count: Size) {
+  expect grouped(Integer.from_int(count)) == count.with_commas()
+}
+
 pub fn combinations_text(count: Integer) -> Text {
   if count.to_int() == 1 { "1 combination" } else { "{grouped(count)} combinations" }
 }
