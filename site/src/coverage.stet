@@ -5,6 +5,8 @@ import ./regions { Region, Tally, divide, one_region_says_so, tally, verdict_is_
 import ./rules { Rule, has_clash, has_no_row }
 import ./zones { Block, Zone, combinations }
 
+part proofs/coverage
+
 // Regions that touch are usually close in the list, so a gap is only compared with this many
 // before it. That keeps thousands of gaps from taking a quadratic time.
 const look_back = 100
@@ -67,34 +69,6 @@ pub fn measure(space: Block, rules: [Rule]) -> Coverage? {
   gaps = with_examples(uncovered_zones(parts))
   proof gaps_are_counted(gaps, space, rules)
   Coverage { tally: tally(parts, space), gaps }
-}
-
-proof fn gaps_are_counted(gaps: [Gap], space: Block, rules: [Rule]) {
-  require every gap in gaps { gap.zone.has(gap.example) }
-  require every point: List<Int> {
-    gaps.count(gap => gap.zone.has(point)) == Int(space.has(point) and has_no_row(rules, point))
-  }
-
-  spec points = points_of(space)
-  claim every gap in gaps {
-    gap.zone.size() == points.count(it => gap.zone.has(it.values))
-  }
-
-  claim gaps.sum(gap => gap.zone.size()) == points.count(it => has_no_row(rules, it.values))
-
-  prove every gap in gaps {
-    gap.zone.size() == points.count(it => gap.zone.has(it.values))
-  } by {
-    zone_is_counted(gap.zone, space, gap.example)
-  }
-
-  sizes_add_up(
-    gaps,
-    points,
-    gap => gap.zone.size(),
-    (gap, it) => gap.zone.has(it.values),
-    it => has_no_row(rules, it.values),
-  )
 }
 
 spec fn zones_at(zones: [Zone], point: [Int]) -> Int { zones.count(zone => zone.has(point)) }

@@ -5,6 +5,8 @@ import ./cuts
 import ./rules { Rule, has_clash, has_no_row }
 import ./zones { Block, combinations }
 
+part proofs/regions
+
 pub type Verdict =
   | gap            // No row matches.
   | undecided      // Some rows match, but none of those has an outcome yet.
@@ -121,62 +123,4 @@ pub spec fn size_with(regions: [Region], verdict: Verdict) -> Int {
   } else {
     0
   })
-}
-
-// Adding up the regions that have a verdict is the same as counting the points that it's true of.
-pub proof fn verdict_is_counted(regions: [Region], space: Block, rules: [Rule], verdict: Verdict) {
-  require is_division(regions, space, rules)
-  claim size_with(regions, verdict)
-    == points_of(space).count(point => is_true_at(verdict, rules, point.values))
-
-  points = points_of(space)
-  prove every region in regions {
-    (if region.verdict == verdict { combinations(region.block.spans) } else { 0 })
-      == points.count(point => region.verdict == verdict and region.block.has(point.values))
-  } by {
-    prove every point: List<Int> {
-      if region.block.has(point) { space.has(point) }
-    }
-
-    block_is_counted(region.block, space)
-  }
-
-  prove every point in points {
-    regions.count(region => region.verdict == verdict and region.block.has(point.values))
-      == Int(is_true_at(verdict, rules, point.values))
-  } by {
-    one_region_says_so(regions, space, rules, verdict, point.values)
-  }
-
-  sizes_add_up(
-    regions,
-    points,
-    region => if region.verdict == verdict { combinations(region.block.spans) } else { 0 },
-    (region, point) => region.verdict == verdict and region.block.has(point.values),
-    point => is_true_at(verdict, rules, point.values),
-  )
-}
-
-pub proof fn one_region_says_so(
-  regions: [Region],
-  space: Block,
-  rules: [Rule],
-  verdict: Verdict,
-  point: List<Int>,
-) {
-  require is_division(regions, space, rules)
-  claim regions.count(region => region.verdict == verdict and region.block.has(point))
-    == Int(space.has(point) and is_true_at(verdict, rules, point))
-
-  prove every region in regions {
-    if region.block.has(point) {
-      (region.verdict == verdict) == is_true_at(verdict, rules, point)
-    }
-  } by {
-    only_one_verdict_is_true(region.verdict, verdict, rules, point)
-  }
-}
-
-proof fn only_one_verdict_is_true(a: Verdict, b: Verdict, rules: [Rule], point: List<Int>) {
-  claim if is_true_at(a, rules, point) and is_true_at(b, rules, point) { a == b }
 }

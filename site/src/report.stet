@@ -9,6 +9,8 @@ import ./rules { Conflict, Rule, clash_at, find_conflicts, has_clash, has_no_row
 import ./sheet { Row, Sheet }
 import ./wording { Standing }
 
+part proofs/report
+
 // `coverage` is none if a heading can't be read, or the table is too intricate.
 pub data Report { coverage: Coverage?, conflicts: List<Conflict>, standing: Standing }
 
@@ -85,30 +87,6 @@ spec fn has_one_outcome(typed: Sheet, meaning: Reading, point: [Int]) -> Bool {
     outcome = unicode.trim(row.outcome)
     applies(meaning, row, point) and not outcome.is_empty() and every other in typed.rows {
       if applies(meaning, other, point) { unicode.trim(other.outcome) == outcome }
-    }
-  }
-}
-
-proof fn rows_agree_with_rules(typed: Sheet, meaning: Reading, point: List<Int>) {
-  require meaning.is_true_to(typed) and is_flawless(meaning) and meaning.is_possible(point)
-  claim has_one_outcome(typed, meaning, point)
-
-  rules = meaning.rules
-  prove every at in 0..rules.size {
-    rules[at].matches(point) == applies(meaning, typed.rows[at], point)
-      and if rules[at].matches(point) {
-        rules[at].outcome == unicode.trim(typed.rows[at].outcome)
-          and not unicode.trim(typed.rows[at].outcome).is_empty()
-      }
-  }
-
-  prove not has_no_row(rules, point) and not has_clash(rules, point)
-  if rules.find_where(rule => rule.matches(point)) is some(first) {
-    prove every at in 0..rules.size {
-      if applies(meaning, typed.rows[at], point) {
-        not clash_at(rules[first], rules[at], point)
-          and unicode.trim(typed.rows[at].outcome) == unicode.trim(typed.rows[first].outcome)
-      }
     }
   }
 }
