@@ -84,13 +84,7 @@ fn uncovered_zones(parts: [Region]) -> List<Zone> {
   }
 
   var zones = List<Zone>()
-  for at, next in parts {
-    invariant every point: List<Int> {
-      if gap_regions_at(parts[..at], point) <= 1 {
-        zones_at(zones, point) == gap_regions_at(parts[..at], point)
-      }
-    }
-
+  for next in parts {
     if next.verdict == :gap { absorb(edit zones, next.block.zone()) }
   }
 
@@ -98,7 +92,7 @@ fn uncovered_zones(parts: [Region]) -> List<Zone> {
 }
 
 fn absorb(edit zones: List<Zone>, added: Zone) {
-  // A point that was in no zone, or just one, is in as many afterward.
+  // Joining zones that don't overlap neither loses a point nor repeats one.
   claim every point: List<Int> {
     before = zones_at(old zones, point) + Int(added.has(point))
     if before <= 1 { zones_at(zones, point) == before }

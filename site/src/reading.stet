@@ -21,7 +21,7 @@ pub type Reading {
   claim every rule in @rules { keeps_within(rule.zone, @domains) }
 
 // The zone has a cell for each input, and only values that the input can take.
-pub spec fn keeps_within(zone: Zone, domains: [Domain]) -> Bool {
+spec fn keeps_within(zone: Zone, domains: [Domain]) -> Bool {
   zone.cells.size == domains.size and every at in 0..domains.size {
     every value: Int {
       if zone.cells[at].has(value) { is_possible(domains[at], value) }

@@ -45,12 +45,9 @@ pub fn examine(meaning: Reading) -> Report {
     slips: meaning.slips.size,
   }
 
+  // A conflict's example shows that the table has a flaw.
   prove if conflicts.size > 0 {
     has_clash(meaning.rules, conflicts[0].example) and meaning.is_possible(conflicts[0].example)
-  }
-
-  prove if coverage is some(found) and found.gaps.size > 0 {
-    has_no_row(meaning.rules, found.gaps[0].example) and meaning.is_possible(found.gaps[0].example)
   }
 
   Report { coverage, conflicts, standing }

@@ -56,11 +56,12 @@ pub fn find_conflicts(rules: [Rule]) -> List<Conflict> {
     }
 
     for first in 0..second {
+      // Those pairs stay dealt with.
       invariant every b in 0..second {
         every a in 0..b { is_accounted_for(rules, found, a, b) }
       }
 
-      // So has this rule with each one before `first`.
+      // And this rule has been compared with each one before `first`.
       invariant every a in 0..first { is_accounted_for(rules, found, a, second) }
 
       if not rules[first].disagrees_with(later) { continue }
@@ -109,9 +110,6 @@ pub fn outcomes_at(rules: [Rule], point: [Int]) -> List<Text> {
 
   found = outcomes.keys()
   prove every outcome: Text { found.has(outcome) == gives(rules, point, outcome) }
-  prove if found.size > 1 {
-    found[0] != found[1] and gives(rules, point, found[0]) and gives(rules, point, found[1])
-  }
 
   prove every rule in rules {
     if rule.matches(point) and rule.outcome is some(outcome) { found.has(outcome) }

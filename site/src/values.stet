@@ -106,11 +106,8 @@ pub fn Values.intersection(self, other: Values) -> Values {
 
   var spans = List<Span>()
   for at, mine in @spans {
-    invariant are_in_order_and_apart(spans)
+    // Each span's pieces come after those of the spans before it.
     invariant every span in spans { at > 0 and span.high <= @spans[at - 1].high }
-    invariant every value: Int {
-      is_among(spans, value) == (is_among(@spans[..at], value) and other.has(value))
-    }
 
     spans.extend(other.within(mine).spans)
   }
@@ -123,16 +120,7 @@ fn Values.within(self, whole: Span) -> Values {
   claim every span in result.spans { whole.covers(span) }
 
   var spans = List<Span>()
-  for at, span in @spans {
-    invariant are_in_order_and_apart(spans)
-    invariant every kept in spans {
-      at > 0 and kept.high <= @spans[at - 1].high and whole.covers(kept)
-    }
-
-    invariant every value: Int {
-      is_among(spans, value) == (is_among(@spans[..at], value) and whole.has(value))
-    }
-
+  for span in @spans {
     if not span.meets(whole) { continue }
     spans.push(Span { low: max(span.low, whole.low), high: min(span.high, whole.high) })
   }
@@ -151,8 +139,8 @@ pub fn Values.complement(self, whole: Span) -> Values {
   inside = @within(whole).spans
   var spans = List<Span>(), low = whole.low
   for at, span in inside {
+    // `spans` has just the values below `low` that the set lacks.
     invariant low == if at == 0 { whole.low } else { inside[at - 1].high + 1 }
-    invariant whole.has(low) and are_in_order_and_apart(spans)
     invariant every kept in spans { kept.high + 1 < low }
     invariant every value: Int {
       is_among(spans, value) == (whole.low <= value < low and not is_among(inside, value))

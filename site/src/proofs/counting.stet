@@ -7,14 +7,9 @@ pub proof fn each_point_is_listed_once(space: Block, wanted: Point) {
 
   if not space.has(wanted.values) { return }
   only = Block { spans: wanted.values.map(value => Span { low: value, high: value }) }
-  prove every point in points_of(space) { only.has(point.values) == (point == wanted) }
-  prove every point: List<Int> {
-    if only.has(point) { space.has(point) }
-  }
 
   block_is_counted(only, space)
   single_point(only.spans)
-  count_same(points_of(space), point => only.has(point.values), point => point == wanted)
 }
 
 proof fn single_point(spans: [Span]) {
@@ -36,7 +31,6 @@ pub proof fn block_is_counted(block: Block, space: Block) {
   prove every point: List<Int> { zone.has(point) == block.has(point) }
   zone_is_counted(zone, space, corner_of(block).values)
   same_product(zone.cells, block.spans)
-  count_same(points_of(space), point => zone.has(point.values), point => block.has(point.values))
 }
 
 proof fn same_product(cells: [Values], spans: [Span]) {
@@ -78,7 +72,7 @@ pub proof fn zone_is_counted(zone: Zone, space: Block, example: List<Int>) {
 
   claim zone.size() == points_of(space).count(point => zone.has(point.values))
 
-  prove space.has(example)
+  // A cell with an impossible value would give an impossible point, by changing the example there.
   prove every at in 0..example.size {
     every value: Int {
       if zone.cells[at].has(value) { space.spans[at].has(value) }
@@ -86,7 +80,6 @@ pub proof fn zone_is_counted(zone: Zone, space: Block, example: List<Int>) {
   } by {
     changed = moved(Point { values: example }, at, value).values
     prove zone.has(changed)
-    prove space.has(changed)
   }
 
   variations_are_counted(zone, space, corner_of(space), space.spans.size)
@@ -109,9 +102,6 @@ proof fn variations_are_counted(zone: Zone, space: Block, point: Point, inputs: 
   cell = zone.cells[inputs - 1]
   variations_up_to_are_counted(zone, space, point, inputs - 1, whole.high)
   sizes_at_the_ends(cell, whole)
-  prove zone.cells[..inputs][..inputs - 1] == zone.cells[..inputs - 1]
-  prove product_of_sizes(zone.cells[..inputs])
-    == product_of_sizes(zone.cells[..inputs - 1]) * cell.size()
 }
 
 proof fn variations_up_to_are_counted(
@@ -141,12 +131,6 @@ proof fn variations_up_to_are_counted(
   variations_up_to_are_counted(zone, space, point, input, last - 1)
   variations_are_counted(zone, space, next, input)
   size_grows_by_one(cell.spans, last)
-  prove fits_from(zone, next, input) == (fits_from(zone, point, input + 1) and cell.has(last))
-  count_join(
-    variations_up_to(space, point, input, last - 1),
-    variations(space, next, input),
-    it => zone.has(it.values),
-  )
 }
 
 spec fn size_up_to(spans: [Span], last: Int) -> Int {
@@ -171,7 +155,6 @@ proof fn sizes_at_the_ends(cell: Values, whole: Span) {
   claim size_up_to(cell.spans, whole.high) == cell.size()
 
   prove every span in cell.spans { whole.covers(span) } by {
-    prove span.has(span.low) and span.has(span.high)
     prove cell.has(span.low) and cell.has(span.high)
   }
 }

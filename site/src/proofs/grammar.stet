@@ -18,7 +18,6 @@ pub proof fn range_has_one_reading(text: [u8], low: Int, high: Int) {
           if is_range_at(text, other, other_end, a, b) { other == start and other_end == end }
         }
       } by {
-        prove text[start] == text[start..end][0] and text[other] == text[other..other_end][0]
         prove end - start < 4 or text[start + 1] == text[start..end][1]
         prove other_end - other < 4 or text[other + 1] == text[other..other_end][1]
         if start < other { mark_ends_number(text, start, end, low, high, other) }
@@ -43,8 +42,6 @@ pub proof fn range_is_nothing_else(text: [u8]) {
         }
       }
     } by {
-      shape_of_number(text[..start])
-      prove text[0] == text[..start][0]
       mark_ends_number(text, start, end, low, high, text.size)
     }
   }

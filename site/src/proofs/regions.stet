@@ -12,10 +12,6 @@ pub proof fn verdict_is_counted(regions: [Region], space: Block, rules: [Rule], 
     (if region.verdict == verdict { combinations(region.block.spans) } else { 0 })
       == points.count(point => region.verdict == verdict and region.block.has(point.values))
   } by {
-    prove every point: List<Int> {
-      if region.block.has(point) { space.has(point) }
-    }
-
     block_is_counted(region.block, space)
   }
 
@@ -50,11 +46,5 @@ pub proof fn one_region_says_so(
     if region.block.has(point) {
       (region.verdict == verdict) == is_true_at(verdict, rules, point)
     }
-  } by {
-    only_one_verdict_is_true(region.verdict, verdict, rules, point)
   }
-}
-
-proof fn only_one_verdict_is_true(a: Verdict, b: Verdict, rules: [Rule], point: List<Int>) {
-  claim if is_true_at(a, rules, point) and is_true_at(b, rules, point) { a == b }
 }
