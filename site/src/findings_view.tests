@@ -1,5 +1,5 @@
 import test_tabs { css, open_tab }
-import ./page_helpers { open_example, summary }
+import ./page_helpers { open_example, open_table, summary }
 
 with test_tabs
 
@@ -62,6 +62,21 @@ test "a long list of conflicts is counted in full, and shown when asked for" {
   expect summary(tab) == "8 conflicts 15,453 + 0 = 15,453"
   tab.click("Show more conflicts (3 left)")
   expect tab.count(css(".is-conflict")) == 8
+}
+
+// Rows 1 and 2 share 2 levels in 2 modes, and rows 2 and 3 share 3 levels in 1.
+test "each card has its own count, where cells have holes in them" {
+  tab = open_table([
+    "Level    | Mode    | Out",
+    "0..9     | a, b, c",
+    "not 2..8 | not b   | on",
+    ">= 1     | -       | off",
+    "2, 4, 6  | b       | on",
+  ])
+  expect summary(tab) == "1 gap and 2 conflicts 29 + 1 = 30"
+  expect tab.texts(css(".is-conflict :is(small, .witness)"))
+    == ["4 combinations", "Level = 1, Mode = a", "3 combinations", "Level = 2, Mode = b"]
+  expect tab.texts(css(".is-gap :is(small, .witness)")) == ["1 combination", "Level = 0, Mode = b"]
 }
 
 test "a table with no rows is one gap" {

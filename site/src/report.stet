@@ -24,7 +24,7 @@ pub fn examine(meaning: Reading) -> Report {
     has_no_row(meaning.rules, gap.example) and meaning.is_possible(gap.example)
   }
 
-  // A table is called sound if it is, and its gaps could be looked for. No other is.
+  // A table is called sound just when it has no flaw, and its gaps could be looked for.
   claim result.standing.is_sound() == (result.coverage is not none and is_flawless(meaning))
   claim if result.coverage is not none { meaning.has_inputs() }
 

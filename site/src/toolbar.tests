@@ -1,5 +1,5 @@
 import test_tabs { css, open_tab }
-import ./page_helpers { summary, typed_rows }
+import ./page_helpers { open_table, summary, typed_rows }
 
 with test_tabs
 
@@ -16,6 +16,18 @@ test "a CSV file is opened, checked and exported again" {
   tab.click("Export")
   tab.click("Copy as LaTeX")
   expect (tab.copied() else "").contains(`$>$3 & on \\`)
+}
+
+test "a downloaded file opens again, though its outcomes have semicolons" {
+  tab = open_table(["Level | Valve; pump", "0..9", "< 5 | open; on", "6..9 | shut; off"])
+  tab.click("Export")
+  tab.click("Download as CSV")
+  [saved] = tab.downloads() else panic("there's one download")
+  tab.click("New")
+  tab.add_file(saved.name, "text/csv", saved.body)
+  tab.type(css("input[type=file]"), saved.name)
+  expect typed_rows(tab) == ["< 5 | open; on", "6..9 | shut; off"]
+  expect summary(tab) == "1 gap 9 + 1 = 10"
 }
 
 test "a broken file is explained, and leaves the table alone" {
