@@ -20,38 +20,52 @@ Under each input's name, give its possible values: a range of 64-bit whole numbe
 
 Click an example, a row's number or the map to see what the table says for those inputs. The map shows two inputs at a time, with thumbnails for the values of the others.
 
-The browser keeps one table. To keep more, download them as CSV, where a heading looks like `Mode: on, off`. You can also copy a table as LaTeX.
+The browser keeps one table. To keep more, download them as CSV, where a heading looks like `Mode: on, off`, and a colon among its values is written `\:`. You can also copy a table as LaTeX.
 
 ## What's proved
 
-These hold for any table once its text has been read. They're about the answers that the code gives, and don't say that it always gives one.
+These hold for any table. They're about the answers that the code gives, and don't say that it always gives one.
 
-- **Every gap comes with possible inputs that match no row.** Together, the gaps hold all such inputs and no others (`measure` in coverage.stet).
-- **Every conflict comes with inputs that match both rows,** whose outcomes differ. Every pair of rows that has such inputs is reported (`find_conflicts` in rules.stet).
-- **Merging never changes any outcome.** All inputs get the same outcomes as before, so gaps and conflicts stay too (`merged` in merging.stet). That the row's new text means the merged rule is checked on every merge, by reading it back (`merge_rows` in reading.stet).
-- **The covered and uncovered counts add up exactly to all combinations,** which is the product of the inputs' sizes, however large (`measure`). Both are sums over regions. Each combination is in exactly one region, whose verdict is true of it (`divide` and `tally` in regions.stet).
+- **"Complete and consistent" can be trusted.** Going by the text as it was typed, any possible inputs then match some row, and all the rows that they match give the same outcome. A table like that always gets this headline, unless something in it is marked as a mistake or it's too intricate (`headline_can_be_trusted` and `examine` in report.stet).
+- **A heading or a cell is read as what it says, or else is marked as a mistake** (`read_sheet` in reading.stet). What it says is defined in grammar.stet, one value at a time, and apart from the code that reads it.
+- **Every gap comes with possible inputs that match no row.** Together, the gaps hold all such inputs and no others, and no two overlap (`measure` in coverage.stet).
+- **Every conflict comes with possible inputs that match both rows,** whose outcomes differ. Every pair of rows that has such inputs is reported (`find_conflicts` in rules.stet, and `examine`).
+- **Each count is what you'd get by trying every combination,** however many there are. That covers the covered, uncovered, conflicting and total counts, and the count on each gap and conflict. The covered and uncovered counts add up to the total, and the gaps' counts to the uncovered one (`measure`, `Zone.count` in zones.stet, and `count_of` in report.stet).
+- **Merging never changes any outcome.** All inputs get the same outcomes as before, so gaps and conflicts stay too (`merged` in merging.stet). One merge leaves the inputs' headings and the other rows' text alone (`merge_rows` in reading.stet).
+- **"Try" gives just the rows that match, and just their outcomes** (`matching` and `outcomes_at` in rules.stet).
+
+The proofs start at the typed table and end at the values that the views are given. They take Stet's own libraries on trust, for large numbers, spaces and case.
+
+## What's checked on every call
+
+Writing a cell isn't proved. So a row that the page writes is read back, and the change isn't made unless it says the right thing.
+
+- A row that's made from a gap matches just that gap (`with_row_for` in reading.stet).
+- A merged row matches just what its two rows did (`merge_rows`).
 
 ## What's only tested
 
-- Reading headings and cells, and writing a gap as a row.
-- That ordinary tables do get an answer, and that rows which can be merged are.
-- The count on each gap and conflict, and that the gaps don't overlap.
-- All that the page draws, including the map, and its keys, Undo, saving, CSV and LaTeX. The LaTeX hasn't been run through TeX.
+- That good text isn't marked as a mistake, and that the mistakes below are.
+- That ordinary tables do get an answer, that gaps can be filled, and that rows which can be merged are.
+- That no conflict is listed twice, and that "Try" only holds possible inputs.
+- That a downloaded table opens as it was, apart from spaces at the ends of an input's name and values. Its title comes from the file's name.
+- All that the page draws, including the map, and its keys, Undo, saving and LaTeX. The LaTeX hasn't been run through TeX.
 
-The counts and the map's tiles are also compared with trying every combination, on small generated tables.
+grammar.stet could itself be wrong. So small tables are also generated in many spellings, and the findings, counts and repairs are compared with a plain model that tries every combination (typed_tables.tests). The map's tiles are compared in the same way.
 
 ## Choices and limits
 
 - The order of the rows doesn't matter, and rows that agree may overlap. A combination that's in a conflict counts as covered.
 - Outcomes are compared exactly, apart from spaces at their ends. Choices ignore case.
 - A row that has a blank or unreadable condition matches nothing. One that lacks only its outcome covers its inputs, and conflicts with nothing. Either keeps the table from being called complete, and neither is merged. A wholly blank row is ignored.
-- A range is clipped to its input's values, and one that's wholly outside them is a mistake. `1,500` is refused, since it could be one number or two.
+- A range is clipped to its input's values, and one that's wholly outside them is a mistake. `1,500` is refused in a number's cell or in a heading's range, since it could be one number or two.
+- A comma always means "or". So `> 3, < 7` allows every number, and the numbers between are written `4..6`.
 - Two rows merge if they have the same outcome, and either differ in one input or lie one inside the other. That may not reach the shortest possible table.
 - Finding gaps is as hard as SAT. Past 60,000 cuts, or 400 nested ones, the page says that the table is too intricate, and lists only its conflicts. Rows that overlap partly in many inputs get there soonest, and near that limit a key can take half a second.
 
 ## The code
 
-It's in site/src. The rules have no vars or views, and read best in this order: values, zones, rules, regions (with cuts), merging, coverage, notation, sheet, reading and plane. The state is in editor, checks and probe, and app.stet puts the views together.
+It's in site/src. The rules have no vars or views, and read best in this order: values, zones, rules, regions (with cuts), merging, coverage, notation, sheet, reading, report and plane. counting and grammar define what the claims mean by a count and by a cell's text, and the lemmas are in site/src/proofs. The state is in editor, checks and probe, and app.stet puts the views together.
 
 The page uses Stet's look, data_table, undo, shortcuts, menus, dialog, toasts, tooltips, uploads and icons. It leaves out these parts:
 
