@@ -56,7 +56,7 @@ grammar.stet could itself be wrong. So small tables are also generated in many s
 ## Choices and limits
 
 - The order of the rows doesn't matter, and rows that agree may overlap. A combination that's in a conflict counts as covered.
-- Outcomes are compared exactly, apart from spaces at their ends. Choices ignore case.
+- Outcomes are compared exactly, apart from spaces at their ends. Choices ignore case. An outcome that has only invisible characters is missing, and such a choice is a mistake.
 - A row that has a blank or unreadable condition matches nothing. One that lacks only its outcome covers its inputs, and conflicts with nothing. Either keeps the table from being called complete, and neither is merged. A wholly blank row is ignored.
 - A range is clipped to its input's values, and one that's wholly outside them is a mistake. `1,500` is refused in a number's cell or in a heading's range, since it could be one number or two.
 - A comma always means "or". So `> 3, < 7` allows every number, and the numbers between are written `4..6`.

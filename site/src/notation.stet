@@ -59,6 +59,12 @@ fn read_choices(text: Str) -> Choices fails Unreadable {
   for name in items(text) {
     // In a CSV file, a colon separates an input's name from its values.
     if is_dash(name) or name.has(':') { fail Unreadable { reason: "“{name}” can't be a choice." } }
+
+    // A row that had only such a choice would be taken for a blank one.
+    if name.is_blank() {
+      fail Unreadable { reason: "One choice has only invisible characters." }
+    }
+
     if position(names, name) is not none { fail Unreadable { reason: "“{name}” is listed twice." } }
     names.push(name)
   }

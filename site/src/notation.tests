@@ -48,6 +48,7 @@ test "a mistake in a heading is explained" {
   }
 
   expect respelled("on, On", "-") == "“On” is listed twice."
+  expect respelled("a,\u{200d}", "-") == "One choice has only invisible characters."
   expect respelled("+, -", "-") == "“-” can't be a choice."
 }
 

@@ -21,6 +21,11 @@ test "a row with a slip matches nothing, and a blank row isn't a slip" {
   expect found.rules.map(rule => rule.matches([0, 0])) == [false, false, true]
 }
 
+test "an outcome that can't be seen is missing" {
+  found = read_sheet(fan([["-", "-", "\u{200b}"]]))
+  expect found.has_slip(0, 2) and found.rules[0].outcome is none
+}
+
 test "a slip in a heading leaves nothing to check" {
   var typed = fan([["-", "-", "on"]])
   typed.set_input_values(1, "a")

@@ -82,7 +82,7 @@ pub proof fn headline_can_be_trusted(typed: Sheet, point: List<Int>) {
 spec fn has_one_outcome(typed: Sheet, meaning: Reading, point: [Int]) -> Bool {
   any row in typed.rows {
     outcome = unicode.trim(row.outcome)
-    applies(meaning, row, point) and not outcome.is_empty() and every other in typed.rows {
+    applies(meaning, row, point) and not outcome.is_blank() and every other in typed.rows {
       if applies(meaning, other, point) { unicode.trim(other.outcome) == outcome }
     }
   }
