@@ -61,3 +61,12 @@ test "a table whose heading can't be read is never called sound" {
   found = examine(read_sheet(typed))
   expect found.coverage is none and not found.standing.is_sound()
 }
+
+test "a comma that was meant as “and” can't hide a gap" {
+  for cells in [["> -2, < 2", "-2"], ["!= 0, < 1", "<= 0"]] {
+    var typed = typed_from([])
+    for cell in cells { typed.add_row([cell, "-"], "heat") }
+    meaning = read_sheet(typed)
+    expect not examine(meaning).standing.is_sound() and meaning.has_slip(0, 0)
+  }
+}
