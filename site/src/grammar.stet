@@ -35,6 +35,22 @@ pub spec fn cell_allows(domain: Domain, typed: Str, value: Int) -> Bool {
   list_allows(domain, text, value)
 }
 
+// Beside a comparison or after a "not", a comma reads just as well as "and". But nobody means that
+// unless some value is in two of the items.
+pub spec fn could_mean_and(domain: Domain, typed: Str) -> Bool {
+  text = unicode.trim(typed)
+  list = text.bytes[negation_size(text)..].utf8_lossy()
+  domain is :numbers(_) and (negation_size(text) > 0 or compares(text)) and overlaps(domain, list)
+}
+
+pub spec fn compares(text: [u8]) -> Bool {
+  with_plain_signs(text).has('<') or with_plain_signs(text).has('>')
+}
+
+pub spec fn overlaps(domain: Domain, list: Str) -> Bool {
+  any value: Int { items_in(list).count(item => item_allows(domain, item, value)) > 1 }
+}
+
 // The number of bytes in the "not" that begins the text, however it's spelled, or else 0.
 pub spec fn negation_size(text: [u8]) -> Int {
   claim 0 <= result <= text.size

@@ -1,7 +1,7 @@
 // Reads what people type in a column's heading and in its cells, and writes cells for them.
 import unicode
 import ./grammar {
-  cell_allows, heading_gives, is_possible, is_range, is_spelling_of, item_allows, items_among,
+  cell_allows, could_mean_and, heading_gives, is_possible, is_range, is_spelling_of, item_allows, items_among,
   items_in, list_allows, lists_choices, negation_size, number_in, term_allows, with_plain_signs,
 }
 import ./values { Span, Values }
@@ -77,6 +77,9 @@ pub fn Domain.read_cell(self, typed: Str) -> Values fails Unreadable {
   claim if succeeds {
     every value: Int { result.has(value) == cell_allows(self, typed, value) }
   }
+
+  // Read as "or", "> 3, < 7" would cover every number and hide the gaps on both sides.
+  claim if succeeds { not could_mean_and(self, typed) }
 
   text = unicode.trim(typed)
   if is_dash(text) { return Values.from(@span()) }

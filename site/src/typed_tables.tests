@@ -95,12 +95,22 @@ fn allows<Item: Copy>(cell: Listed<Item>?, is_met: fn(Item) -> Bool) -> Bool {
   (is_met(listed.first) or (listed.second is some(item) and is_met(item))) != listed.is_negated
 }
 
-// It's a mistake for a term, or a whole cell, to allow no possible value.
+fn is_comparison(term: Term) -> Bool { term is :compared(comparison, _) and comparison != :equal }
+
+fn has_unclear_comma(listed: Listed<Term>) -> Bool {
+  second = listed.second else return false
+  (listed.is_negated or is_comparison(listed.first) or is_comparison(second))
+    and any level in -2..=2 { term_allows(listed.first, level) and term_allows(second, level) }
+}
+
+// It's a mistake for a term, or a whole cell, to allow no possible value, and for a comma to stand
+// where "and" would make sense.
 pub fn Line.has_bad_level(self) -> Bool {
   listed = @level else return false
   terms: List<Term> = [listed.first, listed.second else listed.first]
   terms.any(term => every level in -2..=2 { not term_allows(term, level) })
     or every level in -2..=2 { not allows(@level, term => term_allows(term, level)) }
+    or has_unclear_comma(listed)
 }
 
 pub fn Line.matches(self, point: [Int]) -> Bool {
