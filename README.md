@@ -27,7 +27,7 @@ The browser keeps one table. To keep more, download them as CSV, where a heading
 These hold for any table. They're about the answers that the code gives, and don't say that it always gives one.
 
 - **"Complete and consistent" can be trusted.** Going by the text as it was typed, any possible inputs then match some row, and all the rows that they match give the same outcome. A table like that always gets this headline, unless something in it is marked as a mistake or it's too intricate (`headline_can_be_trusted` and `examine` in report.stet).
-- **A heading or a cell is read as what it says, or else is marked as a mistake** (`read_sheet` in reading.stet). What it says is defined in grammar.stet, one value at a time, and apart from the code that reads it.
+- **A heading or a cell is read as what it says, or else is marked as a mistake** (`read_sheet` in reading.stet). What it says is defined in grammar.stet, one value at a time, and apart from the code that reads it. A cell such as `> 3, < 7`, whose comma could mean "and", is always marked (`Domain.read_cell` in notation.stet).
 - **Every gap comes with possible inputs that match no row.** Together, the gaps hold all such inputs and no others, and no two overlap (`measure` in coverage.stet).
 - **Every conflict comes with possible inputs that match both rows,** whose outcomes differ. Every pair of rows that has such inputs is reported (`find_conflicts` in rules.stet, and `examine`).
 - **Each count is what you'd get by trying every combination,** however many there are. That covers the covered, uncovered, conflicting and total counts, and the count on each gap and conflict. The covered and uncovered counts add up to the total, and the gaps' counts to the uncovered one (`measure`, `Zone.count` in zones.stet, and `count_of` in report.stet).
@@ -59,7 +59,7 @@ grammar.stet could itself be wrong. So small tables are also generated in many s
 - Outcomes are compared exactly, apart from spaces at their ends. Choices ignore case. An outcome that has only invisible characters is missing, and such a choice is a mistake.
 - A row that has a blank or unreadable condition matches nothing. One that lacks only its outcome covers its inputs, and conflicts with nothing. Either keeps the table from being called complete, and neither is merged. A wholly blank row is ignored.
 - A range is clipped to its input's values, and one that's wholly outside them is a mistake. `1,500` is refused in a number's cell or in a heading's range, since it could be one number or two.
-- A comma always means "or". So `> 3, < 7` allows every number, and the numbers between are written `4..6`.
+- A comma means "or", and a "not" covers the whole list. A list of numbers that has a comparison or a "not" is a mistake if two of its items overlap, since "and" may have been meant. So `> 3, < 7` has to be written `4..6`.
 - Two rows merge if they have the same outcome, and either differ in one input or lie one inside the other. That may not reach the shortest possible table.
 - Finding gaps is as hard as SAT. Past 60,000 cuts, or 400 nested ones, the page says that the table is too intricate, and lists only its conflicts. Rows that overlap partly in many inputs get there soonest, and near that limit a key can take half a second.
 

@@ -48,7 +48,9 @@ pub spec fn compares(text: [u8]) -> Bool {
 }
 
 pub spec fn overlaps(domain: Domain, list: Str) -> Bool {
-  any value: Int { items_in(list).count(item => item_allows(domain, item, value)) > 1 }
+  any value: Int {
+    items_in(list).count(item => item_allows(domain, item, value)) > 1
+  }
 }
 
 // The number of bytes in the "not" that begins the text, however it's spelled, or else 0.

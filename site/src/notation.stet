@@ -1,8 +1,9 @@
 // Reads what people type in a column's heading and in its cells, and writes cells for them.
 import unicode
 import ./grammar {
-  cell_allows, could_mean_and, heading_gives, is_possible, is_range, is_spelling_of, item_allows, items_among,
-  items_in, list_allows, lists_choices, negation_size, number_in, term_allows, with_plain_signs,
+  cell_allows, could_mean_and, heading_gives, is_possible, is_range, is_spelling_of, item_allows,
+  items_among, items_in, list_allows, lists_choices, negation_size, number_in, overlaps,
+  term_allows, with_plain_signs,
 }
 import ./values { Span, Values }
 
@@ -87,11 +88,36 @@ pub fn Domain.read_cell(self, typed: Str) -> Values fails Unreadable {
   // A choice may be called something like "not ready".
   if without_negation(text) is some(excluded) and not @has_all_choices(text) {
     rest = @read_list(excluded).complement(@span())
+    @refuse_overlap(excluded)
     if rest.is_empty() { fail Unreadable { reason: "“{text}” leaves no values." } }
     return rest
   }
 
-  @read_list(text)
+  listed = @read_list(text)
+  if in_ascii(text).has('<') or in_ascii(text).has('>') { @refuse_overlap(text) }
+  listed
+}
+
+fn Domain.refuse_overlap(self, text: Str) fails Unreadable {
+  claim if succeeds and self is :numbers(_) { not overlaps(self, text) }
+
+  if self is :choices(_) { return }
+  var earlier = Values.empty()
+  listed = items(text)
+  for at, item in listed {
+    invariant every value: Int {
+      listed[..at].count(done => item_allows(self, done, value)) == Int(earlier.has(value))
+    }
+
+    span = @read_item(item)
+    if earlier.meets(span) {
+      fail Unreadable {
+        reason: "“{item}” overlaps what's before it. A comma means “or”, so use a range for “and”.",
+      }
+    }
+
+    earlier = earlier.plus(span)
+  }
 }
 
 fn without_negation(text: Str) -> Text? {

@@ -57,8 +57,15 @@ test "a heading's range is read in each spelling" (whole: Span) {
   expect read_domain(" {whole.low}{mark}{whole.high} ") == :numbers(whole)
 }
 
-test "a comma means “or”, even between two comparisons" {
-  expect respelled("0..9", "< 3, > 7") == "0..2, 8..9" and respelled("0..9", "> 3, < 7") == "-"
+test "a comma means “or”, and is refused where it could mean “and”" {
+  expect respelled("0..9", "< 3, > 7") == "0..2, 8..9" and respelled("0..9", "1..5, 5..7") == "1..7"
+  expect respelled("0..9", "> 3, < 7")
+    == "“< 7” overlaps what's before it. A comma means “or”, so use a range for “and”."
+  for typed in ["≥ 3, ≤ 7", "0..5, > 3", "!= 3, 0..5", "not 9, 0, < 5"] {
+    expect respelled("0..9", typed).contains("A comma means “or”")
+  }
+
+  expect respelled("0..9999", "< 1,000").starts_with("Write a number without commas")
 }
 
 test "any cell that the page writes reads back the same" (first: Span, more: List<Span>) {

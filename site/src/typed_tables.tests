@@ -100,7 +100,9 @@ fn is_comparison(term: Term) -> Bool { term is :compared(comparison, _) and comp
 fn has_unclear_comma(listed: Listed<Term>) -> Bool {
   second = listed.second else return false
   (listed.is_negated or is_comparison(listed.first) or is_comparison(second))
-    and any level in -2..=2 { term_allows(listed.first, level) and term_allows(second, level) }
+    and any level in -2..=2 {
+      term_allows(listed.first, level) and term_allows(second, level)
+    }
 }
 
 // It's a mistake for a term, or a whole cell, to allow no possible value, and for a comma to stand
