@@ -78,3 +78,7 @@ test "any cell that the page writes reads back the same" (first: Span, more: Lis
 test "no text makes a reader panic" (heading: Text, cell: Text) {
   for domain in [heading, "-9..9", "a, b"] { expect not respelled(domain, cell).is_empty() }
 }
+
+test "two baud rates aren't taken for four choices" {
+  expect respelled("9,600, 19,200", "9,600").starts_with("Write a number without commas")
+}
