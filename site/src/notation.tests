@@ -82,3 +82,15 @@ test "no text makes a reader panic" (heading: Text, cell: Text) {
 test "two baud rates aren't taken for four choices" {
   expect respelled("9,600, 19,200", "9,600").starts_with("Write a number without commas")
 }
+
+test "a heading has the choices that were listed, or is refused" (first: u32, more: List<u32>) {
+  (before, after) = each(("", ""), ("< ", ""), ("0-", ""), ("", " baud"))
+  numbers = Set.of([first] + more).keys()
+  names: List<Text> = ["none"] + numbers.map(n => "{before}{Int(n).with_commas()}{after}")
+  heading = names.join(each(", ", ",\u{a0}", " , "))
+  if numbers.any(n => n >= 1000) {
+    expect read_domain(heading) fails Unreadable { .. }
+  } else {
+    expect read_domain(heading) is :choices(choices) and choices.names == names
+  }
+}
