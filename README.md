@@ -58,7 +58,8 @@ grammar.stet could itself be wrong. So small tables are also generated in many s
 - The order of the rows doesn't matter, and rows that agree may overlap. A combination that's in a conflict counts as covered.
 - Outcomes are compared exactly, apart from spaces at their ends. Choices ignore case. An outcome that has only invisible characters is missing, and such a choice is a mistake.
 - A row that has a blank or unreadable condition matches nothing. One that lacks only its outcome covers its inputs, and conflicts with nothing. Either keeps the table from being called complete, and neither is merged. A wholly blank row is ignored.
-- A range is clipped to its input's values, and one that's wholly outside them is a mistake. `1,500` is refused in a number's cell or in a heading's range, since it could be one number or two.
+- A range is clipped to its input's values, and one that's wholly outside them is a mistake. `1,500` could be one number or two, so it's refused in a number's cell, in a heading's range, and among choices that have spaces after their commas.
+- A heading has just one range. `0..9, 20..29` is a mistake, and `0-9, 20-29` is two choices with those names.
 - A comma means "or", and a "not" covers the whole list. A list of numbers that has a comparison or a "not" is a mistake if two of its items overlap, since "and" may have been meant. So `> 3, < 7` has to be written `4..6`.
 - Two rows merge if they have the same outcome, and either differ in one input or lie one inside the other. That may not reach the shortest possible table.
 - Finding gaps is as hard as SAT. Past 60,000 cuts, or 400 nested ones, the page says that the table is too intricate, and lists only its conflicts. Rows that overlap partly in many inputs get there soonest, and near that limit a key can take half a second.

@@ -42,10 +42,10 @@ pub fn read_domain(typed: Str) -> Domain fails Unreadable {
 
   text = unicode.trim(typed)
 
-  // Otherwise "0-1,000" would be two choices.
-  if text.contains("..") or read_ends(in_ascii(text.replace(",", ""))) is not none {
-    refuse_thousands_commas(text)
-  }
+  // Otherwise "0-1,000" would be two choices, and "9,600, 19,200" would be four.
+  is_one_range = text.contains("..") or read_ends(in_ascii(text.replace(",", ""))) is not none
+  is_spaced_list = text.split(',').list().any(piece => unicode.trim(piece) != piece)
+  if is_one_range or is_spaced_list { refuse_thousands_commas(text) }
 
   if text.has(',') and not text.contains("..") { return :choices(read_choices(text)) }
   (low, high) = read_ends(in_ascii(text))
