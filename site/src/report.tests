@@ -1,4 +1,6 @@
+import ./reading { merge_all }
 import ./rules { matching }
+import ./sheet { Input }
 import ./typed_tables { Line, Lines, all_inputs, typed_from }
 
 fn is_uncovered(lines: [Line], point: [Int]) -> Bool { not lines.any(line => line.matches(point)) }
@@ -69,4 +71,24 @@ test "a comma that was meant as “and” can't hide a gap" {
     meaning = read_sheet(typed)
     expect not examine(meaning).standing.is_sound() and meaning.has_slip(0, 0)
   }
+}
+
+fn headline_of(typed: Sheet) -> Text { examine(read_sheet(typed)).standing.headline() }
+
+test "a table of 512 codes is still complete once it's merged into two rows" {
+  set_time_limit(120s)
+  var typed = Sheet("", [Input { name: "Code", values: "0..511" }], "Parity")
+  for code in 0..512 { typed.add_row(["{code}"], "{code % 2}") }
+  shortest = merge_all(typed)
+  expect shortest.rows.size == 2 and headline_of(shortest) == "Complete and consistent"
+}
+
+test "a table of the lesser of two bytes is checked, though each row lies round the next" {
+  var typed = Sheet("", List.filled(2, Input { name: "", values: "0..255" }), "Lesser")
+  for least in 0..255 {
+    typed.add_row(["{least}", ">= {least}"], "{least}")
+    typed.add_row(["> {least}", "{least}"], "{least}")
+  }
+
+  expect headline_of(typed) == "1 gap"
 }
