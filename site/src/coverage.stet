@@ -16,6 +16,8 @@ pub data Coverage { tally: Tally, gaps: List<Gap> }
 
 // Returns none if the table is too intricate to divide into regions.
 pub fn measure(space: Block, rules: [Rule]) -> Coverage? {
+  claim if combinations(space.spans) <= 60_000 { result is not none }
+
   // Every gap comes with possible inputs that match no row.
   claim if result is some(found) {
     every gap in found.gaps {

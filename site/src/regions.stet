@@ -40,6 +40,9 @@ pub spec fn Region.is_right(self, rules: [Rule]) -> Bool {
 pub fn divide(space: Block, rules: [Rule], max_cuts: Int = 60_000) -> List<Region>? {
   claim if result is some(regions) { is_division(regions, space, rules) }
 
+  // It never gives up on inputs that are few enough to be cut apart one by one.
+  claim if combinations(space.spans) <= max_cuts { result is not none }
+
   var cuts_left = max_cuts
   divide_within(space, rules, edit cuts_left) catch TooDeep { none }
 }

@@ -8,6 +8,7 @@ import ./reading { Reading, read_sheet }
 import ./rules { Conflict, Rule, clash_at, find_conflicts, has_clash, has_no_row }
 import ./sheet { Row, Sheet }
 import ./wording { Standing }
+import ./zones { combinations }
 
 part proofs/report
 
@@ -27,6 +28,11 @@ pub fn examine(meaning: Reading) -> Report {
   // A table is called sound just when it has no flaw, and its gaps could be looked for.
   claim result.standing.is_sound() == (result.coverage is not none and is_flawless(meaning))
   claim if result.coverage is not none { meaning.has_inputs() }
+
+  // However its rows are written, a table with this few combinations is never too intricate.
+  claim if meaning.has_inputs() and combinations(meaning.space().spans) <= 60_000 {
+    result.coverage is not none
+  }
 
   // So what's claimed of these two is true of the report.
   claim result.conflicts == find_conflicts(meaning.rules)
