@@ -24,9 +24,10 @@ The browser keeps one table. To keep more, download them as CSV, where a heading
 
 ## What's proved
 
-These hold for any table. They're about the answers that the code gives, and don't say that it always gives one.
+These hold for any table. They're about the answers that the code gives, and don't rule out a panic or a long wait.
 
 - **"Complete and consistent" can be trusted.** Going by the text as it was typed, any possible inputs then match some row, and all the rows that they match give the same outcome. A table like that always gets this headline, unless something in it is marked as a mistake or it's too intricate (`headline_can_be_trusted` and `examine` in report.stet).
+- **A table with up to 60,000 combinations is never too intricate** (`examine`).
 - **A heading or a cell is read as what it says, or else is marked as a mistake** (`read_sheet` in reading.stet). What it says is defined in grammar.stet, one value at a time, and apart from the code that reads it. A cell such as `> 3, < 7`, whose comma could mean "and", is always marked (`Domain.read_cell` in notation.stet).
 - **Every gap comes with possible inputs that match no row.** Together, the gaps hold all such inputs and no others, and no two overlap (`measure` in coverage.stet).
 - **Every conflict comes with possible inputs that match both rows,** whose outcomes differ. Every pair of rows that has such inputs is reported (`find_conflicts` in rules.stet, and `examine`).
@@ -46,7 +47,7 @@ Writing a cell isn't proved. So a row that the page writes is read back, and the
 ## What's only tested
 
 - That good text isn't marked as a mistake, and that the mistakes below are.
-- That ordinary tables do get an answer, that gaps can be filled, and that rows which can be merged are.
+- That ordinary tables with more combinations do get an answer, that gaps can be filled, and that rows which can be merged are.
 - That no conflict is listed twice, and that "Try" only holds possible inputs.
 - That a downloaded table opens as it was, apart from spaces at the ends of an input's name and values. Its title comes from the file's name.
 - All that the page draws, including the map, and its keys, Undo, saving and LaTeX. The LaTeX hasn't been run through TeX.
@@ -62,7 +63,7 @@ grammar.stet could itself be wrong. So small tables are also generated in many s
 - A heading has just one range. `0..9, 20..29` is a mistake, and `0-9, 20-29` is two choices with those names.
 - A comma means "or", and a "not" covers the whole list. A list of numbers that has a comparison or a "not" is a mistake if two of its items overlap, since "and" may have been meant. So `> 3, < 7` has to be written `4..6`.
 - Two rows merge if they have the same outcome, and either differ in one input or lie one inside the other. That may not reach the shortest possible table.
-- Finding gaps is as hard as SAT. Past 60,000 cuts, or 400 nested ones, the page says that the table is too intricate, and lists only its conflicts. Rows that overlap partly in many inputs get there soonest, and near that limit a key can take half a second.
+- Finding gaps is as hard as SAT. Past 60,000 cuts, the page says that the table is too intricate, and lists only its conflicts. Rows that overlap partly in many inputs get there soonest, and near that limit a key can take half a second.
 
 ## The code
 

@@ -45,10 +45,23 @@ fn add_edges(edit cuts: Set<Cut>, zone: Zone, block: Block) {
   }
 }
 
-// A cut should go through few rules, and after that it should share them out evenly.
+// A cut should go through few spans, and after that it should share them out evenly. Counting whole
+// rules would have it take a long list apart one item at a time.
 fn cost(cut: Cut, block: Block, rules: [Rule]) -> (Int, Int) {
-  (below, above) = block.split(cut.input, cut.edge)
-  in_below = rules.count(rule => rule.zone.cells[cut.input].meets(below.spans[cut.input]))
-  in_above = rules.count(rule => rule.zone.cells[cut.input].meets(above.spans[cut.input]))
-  (in_below + in_above, max(in_below, in_above))
+  whole = block.spans[cut.input]
+  var below = 0, above = 0, crossed = 0
+  for rule in rules {
+    for span in rule.zone.cells[cut.input].spans {
+      if not span.meets(whole) { continue }
+      if span.high < cut.edge {
+        below += 1
+      } else if span.low >= cut.edge {
+        above += 1
+      } else {
+        crossed += 1
+      }
+    }
+  }
+
+  (crossed, -min(below, above))
 }

@@ -2,7 +2,7 @@
 import big { Integer }
 import ./counting { block_is_counted, points_of, sizes_add_up }
 import ./cuts
-import ./rules { Rule, has_clash, has_no_row }
+import ./rules { Rule, gives, has_clash, has_no_row }
 import ./zones { Block, combinations }
 
 part proofs/regions
@@ -43,8 +43,58 @@ pub fn divide(space: Block, rules: [Rule], max_cuts: Int = 60_000) -> List<Regio
   // It never gives up on inputs that are few enough to be cut apart one by one.
   claim if combinations(space.spans) <= max_cuts { result is not none }
 
-  var cuts_left = max_cuts
-  divide_within(space, rules, edit cuts_left) catch TooDeep { none }
+  // Cuts can lie thousands deep, which is too far for a recursion.
+  var regions = List<Region>(), pending: List<Piece> = [Piece(space, rules)]
+  while not pending.is_empty() {
+    invariant every region in regions { region.is_right(rules) }
+    invariant every piece in pending { give_the_same(piece.near, rules, piece.block) }
+
+    // The regions and the pieces together share out the space.
+    invariant regions.sum(it => combinations(it.block.spans))
+        + pending.sum(it => combinations(it.block.spans))
+      == combinations(space.spans)
+    invariant every point: List<Int> {
+      regions.count(it => it.block.has(point)) + pending.count(it => it.block.has(point))
+        == Int(space.has(point))
+    }
+
+    Piece { block, near } = pending.remove(pending.size - 1)
+    if judge(block, near) is some(verdict) {
+      proof near_rules_decide(Region { block, verdict }, near, rules)
+      regions.push(Region { block, verdict })
+      continue
+    }
+
+    // Each cut has added one block, and no block is empty.
+    cuts_made = regions.size + pending.size
+    prove regions.sum(it => combinations(it.block.spans)) >= regions.size
+    prove pending.sum(it => combinations(it.block.spans)) >= pending.size
+    if cuts_made >= max_cuts { return none }
+    cut = cuts.choose(block, near)
+    (below, above) = block.split(cut.input, cut.edge)
+    pending.push(Piece(above, near))
+    pending.push(Piece(below, near))
+  }
+
+  regions
+}
+
+// A block that's still to be judged, and the parts of the rules that lie in it.
+data Piece { block: Block, near: List<Rule> }
+
+fn Piece.new(block: Block, rules: [Rule]) -> Piece {
+  claim result.block == block and give_the_same(result.near, rules, block)
+
+  near = rules.filter(rule => rule.zone.meets(block))
+  Piece { block, near: near.map(rule => Rule { ..rule, zone: rule.zone.within(block) }) }
+}
+
+spec fn give_the_same(near: [Rule], rules: [Rule], block: Block) -> Bool {
+  every point: List<Int> {
+    every outcome: Text? {
+      if block.has(point) { gives(near, point, outcome) == gives(rules, point, outcome) }
+    }
+  }
 }
 
 // Each point of the space is in exactly one region, whose verdict is true of it, and the regions'
@@ -55,22 +105,6 @@ pub spec fn is_division(regions: [Region], space: Block, rules: [Rule]) -> Bool 
     and every point: List<Int> {
       regions.count(region => region.block.has(point)) == if space.has(point) { 1 } else { 0 }
     }
-}
-
-fn divide_within(block: Block, rules: [Rule], edit cuts_left: Int) -> List<Region>? fails TooDeep {
-  max_depth 400
-  claim if succeeds and result is some(regions) { is_division(regions, block, rules) }
-
-  near = rules.filter(rule => rule.zone.meets(block))
-  if judge(block, near) is some(verdict) { return [Region { block, verdict }] }
-  if cuts_left <= 0 { return none }
-  cuts_left -= 1
-
-  cut = cuts.choose(block, near)
-  (below, above) = block.split(cut.input, cut.edge)
-  regions_below = try divide_within(below, near, edit cuts_left)
-  regions_above = try divide_within(above, near, edit cuts_left)
-  regions_below + regions_above
 }
 
 // Returns none unless it's plain that one verdict holds all over the block.

@@ -115,7 +115,7 @@ pub fn Values.intersection(self, other: Values) -> Values {
   Values { spans }
 }
 
-fn Values.within(self, whole: Span) -> Values {
+pub fn Values.within(self, whole: Span) -> Values {
   claim every value: Int { result.has(value) == (@has(value) and whole.has(value)) }
   claim every span in result.spans { whole.covers(span) }
 

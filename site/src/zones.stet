@@ -16,6 +16,8 @@ pub fn Zone.has(self, point: [Int]) -> Bool {
 
 // The number of ways to pick one value from each span.
 pub spec fn combinations(spans: [Span]) -> Int {
+  claim result >= 1
+
   last = spans.last() else return 1
   combinations(spans[..spans.size - 1]) * (last.high - last.low + 1)
 }
@@ -150,4 +152,11 @@ pub fn Zone.intersection(self, other: Zone) -> Zone {
   claim every point: List<Int> { result.has(point) == (@has(point) and other.has(point)) }
 
   Zone { cells: List.filled_by(@cells.size, at => @cells[at].intersection(other.cells[at])) }
+}
+
+pub fn Zone.within(self, block: Block) -> Zone {
+  require @cells.size == block.spans.size
+  claim every point: List<Int> { result.has(point) == (@has(point) and block.has(point)) }
+
+  Zone { cells: List.filled_by(@cells.size, at => @cells[at].within(block.spans[at])) }
 }

@@ -48,3 +48,23 @@ pub proof fn one_region_says_so(
     }
   }
 }
+
+// A verdict depends only on the outcomes that the rules give.
+proof fn near_rules_decide(region: Region, near: [Rule], rules: [Rule]) {
+  require region.is_right(near) and give_the_same(near, rules, region.block)
+  claim region.is_right(rules)
+
+  prove every point: List<Int> {
+    if region.block.has(point) { is_true_at(region.verdict, rules, point) }
+  } by {
+    if region.block.has(point) {
+      prove every rule in near {
+        if rule.matches(point) { gives(rules, point, rule.outcome) }
+      }
+
+      prove every rule in rules {
+        if rule.matches(point) { gives(near, point, rule.outcome) }
+      }
+    }
+  }
+}
