@@ -37,3 +37,11 @@ test "a broken file is explained, and leaves the table alone" {
   expect tab.is_visible("bad.csv couldn't be opened. Row 1 should have 2 cells.")
   expect typed_rows(tab).size == 8
 }
+
+test "a table that was never downloaded outlasts a click on New and a reload" {
+  tab = open_tab("/")
+  tab.type("Action, row 1", "warm")
+  tab.click("New")
+  tab.reload()
+  expect typed_rows(tab)[0] == "< 18 | - | home | warm"
+}
