@@ -1,5 +1,5 @@
-import test_tabs { css, open_tab }
-import ./page_helpers { open_table, summary, typed_rows }
+import test_tabs { BrowserTab, css, open_tab }
+import ./page_helpers { open_example, open_table, summary, typed_rows }
 
 with test_tabs
 
@@ -44,4 +44,58 @@ test "a table that was never downloaded outlasts a click on New and a reload" {
   tab.click("New")
   tab.reload()
   expect typed_rows(tab)[0] == "< 18 | - | home | warm"
+}
+
+type Past = untouched | typed | renamed | reloaded | downloaded | typed_after_download | opened
+type Replacement = blank | example | file
+
+fn open_csv(tab: BrowserTab, name: Str) {
+  tab.add_file(name, "text/csv", "Speed: 0..9,Action\n>3,on\n".bytes)
+  tab.type(css("input[type=file]"), name)
+}
+
+fn table_after(past: Past) -> BrowserTab {
+  tab = open_tab("/")
+  match past {
+    :untouched => {}
+    :renamed => tab.type("Title", "Mine")
+    :opened => open_csv(tab, "Mine.csv")
+    else => tab.type("Action, row 1", "warm")
+  }
+
+  if past is :downloaded | :typed_after_download {
+    tab.click("Export")
+    tab.click("Download as CSV")
+  }
+
+  if past == :typed_after_download { tab.type("Action, row 1", "burn") }
+  if past == :reloaded { tab.reload() }
+  tab
+}
+
+fn start_replacing(tab: BrowserTab, way: Replacement) {
+  match way {
+    :blank => tab.click("New")
+    :example => open_example(tab, "Two-out-of-three voter")
+    :file => open_csv(tab, "Brakes.csv")
+  }
+}
+
+test "a table is replaced only if there's a copy of it, or the person agrees" {
+  set_time_limit(120s)
+  (past, way) = (each(Past.all), each(Replacement.all))
+  tab = table_after(past)
+  before = (tab.value("Title"), typed_rows(tab))
+  start_replacing(tab, way)
+  if past is not :untouched | :downloaded | :opened {
+    expect (tab.value(css(".title")), typed_rows(tab)) == before
+    tab.click("Keep it")
+    expect (tab.value("Title"), typed_rows(tab)) == before
+    start_replacing(tab, way)
+    tab.click("Replace it")
+  }
+
+  expect tab.value("Title") == ["Untitled table", "Two-out-of-three voter", "Brakes"][Int(way)]
+  tab.click("Undo")
+  expect (tab.value("Title"), typed_rows(tab)) == before
 }
