@@ -20,7 +20,7 @@ Under each input's name, give its possible values: a range of 64-bit whole numbe
 
 Click an example, a row's number or the map to see what the table says for those inputs. The map shows two inputs at a time, with thumbnails for the values of the others.
 
-The browser keeps one table. To keep more, download them as CSV, where a heading looks like `Mode: on, off`, and a colon among its values is written `\:`. You can also copy a table as LaTeX.
+The browser keeps one table, so the page asks before it replaces one that you've changed and not downloaded. Undo's history lasts until a reload or a change in another tab. To keep more tables, download them as CSV, where a heading looks like `Mode: on, off`, and a colon among its values is written `\:`. You can also copy a table as LaTeX.
 
 ## What's proved
 
@@ -50,7 +50,7 @@ Writing a cell isn't proved. So a row that the page writes is read back, and the
 - That ordinary tables with more combinations do get an answer, that gaps can be filled, and that rows which can be merged are.
 - That no conflict is listed twice, and that "Try" only holds possible inputs.
 - That a downloaded table opens as it was, apart from spaces at the ends of an input's name and values. Its title comes from the file's name.
-- All that the page draws, including the map, and its keys, Undo, saving and LaTeX. The LaTeX hasn't been run through TeX.
+- All that the page draws, including the map, and its keys, Undo, saving, asking before a table is replaced, and LaTeX. The LaTeX hasn't been run through TeX.
 
 grammar.stet could itself be wrong. So small tables are also generated in many spellings, and the findings, counts and repairs are compared with a plain model that tries every combination (typed_tables.tests). The map's tiles are compared in the same way.
 

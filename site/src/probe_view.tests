@@ -41,5 +41,6 @@ test "a filled gap is looked at, until another table is opened at its own first 
   tab.press("alt+g")
   expect answer(tab) == "No outcome yet, by row 9"
   open_example(tab, "Reactor safety injection")
+  tab.click("Replace it")
   expect answer(tab) == "inject or blocked, by rows 2 and 3"
 }

@@ -51,6 +51,7 @@ test "work survives a reload, and Undo brings it back after an example" {
   tab.type("Action, row 1", "warm")
   tab.reload()
   open_example(tab, "Two-out-of-three voter")
+  tab.click("Replace it")
   expect typed_rows(tab)[0] == "ok | ok | ok | run"
   tab.click("Undo")
   expect typed_rows(tab)[0] == "< 18 | - | home | warm"

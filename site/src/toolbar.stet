@@ -1,6 +1,7 @@
 import browser
 import icons { Icon }
 import uploads
+import widgets/dialog
 import widgets/menus
 import widgets/toasts
 import ./editor
@@ -10,11 +11,34 @@ import ./help_view { Help }
 import ./probe
 import ./sheet { Sheet }
 
-fn open(next: Sheet) {
+// The table that was last downloaded or opened.
+var on_file: Sheet? = none
+
+fn has_a_copy(typed: Sheet) -> Bool {
+  typed == @on_file or typed == examples.blank() or Example.all.any(it => it.sheet() == typed)
+}
+
+// Undo can't be relied on to bring a table back, since a reload empties its history.
+action open(next: Sheet) {
+  queue if running
+
   if next == editor.typed { return }
+  if not has_a_copy(editor.typed) {
+    is_agreed = await dialog.confirm(
+      "Replace this table?",
+      detail: "The browser keeps only one table. Export can download this one first.",
+      accept: "Replace it",
+      decline: "Keep it",
+      is_destructive: true,
+    )
+
+    if not is_agreed { return }
+  }
+
   editor.replace_with(next)
+  @on_file = next
   probe.reset()
-  toasts.show("Opened “{next.title}”. Undo brings back the table that you had.")
+  toasts.show("Opened “{next.title}”. Until you reload, Undo brings back the table that you had.")
 }
 
 action open_file(file: File) {
@@ -36,6 +60,7 @@ fn download() {
 
   // Excel needs the byte-order mark to read the file as UTF-8.
   Files.download(File(["\u{feff}{formats.to_csv(editor.typed)}"], "{name}.csv"))
+  @on_file = editor.typed
 }
 
 action copy_latex() {

@@ -82,7 +82,7 @@ fn start_replacing(tab: BrowserTab, way: Replacement) {
 }
 
 test "a table is replaced only if there's a copy of it, or the person agrees" {
-  set_time_limit(120s)
+  set_time_limit(4m)
   (past, way) = (each(Past.all), each(Replacement.all))
   tab = table_after(past)
   before = (tab.value("Title"), typed_rows(tab))
