@@ -104,3 +104,7 @@ test "LaTeX's special characters are escaped" {
     `\end{tabular}`,
   ]
 }
+
+test "a range of negative numbers keeps both of its signs in LaTeX" {
+  expect to_latex(from_lines("T", ["N | Out", "-9..9", "-7--3 | on"])).contains(`-7-{}-3 & on`)
+}
