@@ -108,3 +108,24 @@ test "LaTeX's special characters are escaped" {
 test "a range of negative numbers keeps both of its signs in LaTeX" {
   expect to_latex(from_lines("T", ["N | Out", "-9..9", "-7--3 | on"])).contains(`-7-{}-3 & on`)
 }
+
+// What TeX makes of a cell: it joins some pairs of signs, and then the escapes give what they name.
+fn as_printed(latex: Str) -> Text {
+  var text = copy latex
+  for (written, printed) in [
+    ("--", "–"), ("``", "“"), ("''", "”"), ("!`", "¡"), ("?`", "¿"), (",,", "„"), (`$\le$`, "<="),
+    (`$\ge$`, ">="), (`$\ne$`, "!="), (`{}`, ""), ("$", ""), (`\`, ""),
+  ] {
+    text = text.replace(written, printed)
+  }
+
+  text
+}
+
+const signs = ["7", "-", "`", "'", "!", "?", ",", ".", "<", ">", "=", "*", "%", "&", "_", "#"]
+
+test "LaTeX prints any three signs as they were typed" {
+  for pair in signs.flat_map(first => signs.map(second => first + second)) {
+    for last in signs { expect as_printed(latex_cell(pair + last)) == pair + last }
+  }
+}
