@@ -82,10 +82,16 @@ fn latex_line(cells: [Text]) -> Text {
   "  " + cells.map(cell => latex_cell(cell)).join(" & ") + ` \\`
 }
 
+// TeX sets each of these pairs as one sign, so "-7--3" would look like a range that ends at 3.
+const joined_signs: [(Str, Char)] = [
+  ("-", '-'), ("`", '`'), ("'", '\''), ("!", '`'), ("?", '`'), (",", ','),
+]
+
 fn latex_cell(cell: Str) -> Text {
   if cell.trim() == "-" { return "--" }
   var out = ""
   for char in cell.trim().replace("<=", "≤").replace(">=", "≥").replace("!=", "≠").chars {
+    if joined_signs.any(pair => pair.1 == char and out.ends_with(pair.0)) { out.add(`{}`) }
     out.add(latex_char(char))
   }
 
