@@ -129,3 +129,10 @@ test "LaTeX prints any three signs as they were typed" {
     for last in signs { expect as_printed(latex_cell(pair + last)) == pair + last }
   }
 }
+
+test "another program's file opens with the right columns, though two signs are on every line" {
+  expect from_csv("T", "Mode: a, b|Out\r\na, b|on\r\n")
+    == from_lines("T", ["Mode | Out", "a, b", "a, b | on"])
+  expect from_csv("T", "Level: 0..9,Valve; pump\r\n<5,open; on\r\n")
+    == from_lines("T", ["Level | Valve; pump", "0..9", "<5 | open; on"])
+}
