@@ -136,3 +136,17 @@ test "another program's file opens with the right columns, though two signs are 
   expect from_csv("T", "Level: 0..9,Valve; pump\r\n<5,open; on\r\n")
     == from_lines("T", ["Level | Valve; pump", "0..9", "<5 | open; on"])
 }
+
+test "a good table opens as it was, whichever separator another program saved it with" {
+  separator = each(',', ';', '\t', '|')
+  sign = each("", ",", ";", "\t", "|")
+  (values, cell) = each(("0..9", "3"), ("0..9", "1, 3"), ("a, b", "a"), ("a, b", "a, b"))
+  inputs = List.filled_by(each(1..=3), at => Input { name: "In {at}", values })
+  var typed = Sheet("T", inputs, "valve{sign} pump")
+  for _ in 0..each(0..=2) { typed.add_row(inputs.map(_ => cell), "open{sign} on") }
+
+  var out = csv.Writer.for_programs(csv.Separator(separator))
+  out.write_row(inputs.map(input => "{input.name}: {input.values}") + [typed.outcome_name])
+  for row in typed.rows { out.write_row(row.cells + [row.outcome]) }
+  expect from_csv("T", out.take_text()) == typed
+}
