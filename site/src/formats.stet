@@ -1,6 +1,6 @@
 // A table as CSV, to keep or to edit elsewhere, and as LaTeX, for a paper.
 import csv
-import ./notation { Unreadable }
+import ./notation { Unreadable, read_domain }
 import ./sheet { Input, Sheet }
 
 // Each input's heading is its name and its values, as in "Mode: on, off".
@@ -10,18 +10,37 @@ pub fn to_csv(typed: Sheet) -> Text {
   for input in typed.inputs { out.write_cell(heading_text(input)) }
   out.write_cell(typed.outcome_name)
   for row in typed.rows { out.write_row(row.cells + [row.outcome]) }
-  out.take_text()
+  with_first_cell_quoted(out.take_text())
 }
+
+// Only the separator may follow a closing quote, so the file can't be split in any other way.
+fn with_first_cell_quoted(text: Str) -> Text {
+  if text.starts_with(`"`) { return text }
+  (first, some(rest)) = text.cut(',') else panic("a table has at least two columns")
+  "\"{first}\",{rest}"
+}
+
+const separators: [csv.Separator] = [',', ';', '\t', '|']
 
 pub fn from_csv(title: Str, text: Str) -> Sheet fails Unreadable {
-  // A guess can be misled by cells such as "open; on", so it's kept for other programs' files.
-  as_downloaded(title, text) else read_table(title, text, csv.guess_separator(text))
+  // A guess can be misled by cells such as "a, b" or "open; on", so the headings have the last
+  // word.
+  guess = csv.guess_separator(text)
+  tables = separators
+    .sorted_by(separator => separator != guess)
+    .filter_map(separator => some(read_table(title, text, separator)) catch _ { none })
+
+  tables.first_where(has_good_headings) else tables.first() else read_table(title, text, guess)
 }
 
-// Returns none unless the text is just what this page would write.
-fn as_downloaded(title: Str, text: Str) -> Sheet? {
-  opened = read_table(title, text, ',') catch _ { return none }
-  if to_csv(opened) == text { opened } else { none }
+// A choice such as "off;Action" can be read, but is more likely to be the ends of two cells.
+fn has_good_headings(opened: Sheet) -> Bool {
+  for input in opened.inputs {
+    if separators.any(sign => sign != ',' and input.values.has(sign)) { return false }
+    _ = read_domain(input.values) catch _ { return false }
+  }
+
+  true
 }
 
 fn read_table(title: Str, text: Str, separator: csv.Separator) -> Sheet fails Unreadable {

@@ -70,17 +70,19 @@ test "a sign that's on every line isn't taken for the separator" {
   expect_round_trip(Sheet("T", inputs, ""))
 }
 
-// With bars and only one input, this would also be the page's own file of another table.
 test "another program's separator is found, though every line has a comma" {
-  for separator in [";", "\t"] {
+  for separator in [";", "\t", "|"] {
     expect from_csv("T", "Mode: a, b|Out\r\na, b|on\r\n".replace("|", separator))
       == from_lines("T", ["Mode | Out", "a, b", "a, b | on"])
-  }
-
-  for separator in [";", "\t", "|"] {
     expect from_csv("T", "Mode: a, b|N: 0..9|Out\r\na, b|1|on\r\n".replace("|", separator))
       == from_lines("T", ["Mode | N | Out", "a, b | 0..9", "a, b | 1 | on"])
   }
+}
+
+test "a downloaded table isn't taken for a bar-separated one that would read better" {
+  var typed = Sheet("T", [Input { name: "Mode", values: "a" }], " b|Out")
+  typed.add_row(["a"], " b|on")
+  expect_round_trip(typed)
 }
 
 test "another program's file opens with its values left to fill in" {

@@ -12,7 +12,7 @@ test "a CSV file is opened, checked and exported again" {
   tab.click("Download as CSV")
   [saved] = tab.downloads() else panic("there's one download")
   expect saved.name == "Brakes.csv"
-  expect saved.body == "\u{feff}Speed: 0..9,Brake\r\n\">3\",\"on\"\r\n".bytes
+  expect saved.body == "\u{feff}\"Speed: 0..9\",Brake\r\n\">3\",\"on\"\r\n".bytes
   tab.click("Export")
   tab.click("Copy as LaTeX")
   expect (tab.copied() else "").contains(`$>$3 & on \\`)
