@@ -102,16 +102,15 @@ fn latex_line(cells: [Text]) -> Text {
 }
 
 // TeX sets each of these pairs as one sign, so "-7--3" would look like a range that ends at 3.
-const joined_signs: [(Str, Char)] = [
-  ("-", '-'), ("`", '`'), ("'", '\''), ("!", '`'), ("?", '`'), (",", ','),
-]
+const joined_signs: List<Text> = ["--", "``", "''", "!`", "?`", ",,"]
 
 fn latex_cell(cell: Str) -> Text {
   if cell.trim() == "-" { return "--" }
-  var out = ""
+  var out = "", previous = ' '
   for char in cell.trim().replace("<=", "≤").replace(">=", "≥").replace("!=", "≠").chars {
-    if joined_signs.any(pair => pair.1 == char and out.ends_with(pair.0)) { out.add(`{}`) }
+    if joined_signs.has("{previous}{char}") { out.add(`{}`) }
     out.add(latex_char(char))
+    previous = char
   }
 
   out
