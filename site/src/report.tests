@@ -92,3 +92,9 @@ test "a table of the lesser of two bytes is checked, though each row lies round 
 
   expect headline_of(typed) == "1 gap"
 }
+
+test "a table isn't complete if its outcome is only a direction mark" {
+  var typed = typed_from([])
+  typed.add_row(["-", "-"], "\u{200e}")
+  expect headline_of(typed) == "1 cell to finish"
+}
