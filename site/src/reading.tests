@@ -26,6 +26,19 @@ test "an outcome that can't be seen is missing" {
   expect found.has_slip(0, 2) and found.rules[0].outcome is none
 }
 
+test "no invisible character is an outcome or a choice, and none spoils one" {
+  for code in 0..0xf0000 {
+    char = Char.of(code) else continue
+    if not (char.is_space() or unicode.is_default_ignorable(char)) { continue }
+    found = read_sheet(fan([["-", "-", "{char} {char}"], ["-", "-", "{char}on"]]))
+    expect found.has_slip(0, 2) and not found.has_slip(1, 2)
+
+    // A space is dropped, as the end of a list that's still being typed.
+    choices = read_domain("a, {char}") catch _ { continue }
+    expect choices.span() == Span.only(0)
+  }
+}
+
 test "a slip in a heading leaves nothing to check" {
   var typed = fan([["-", "-", "on"]])
   typed.set_input_values(1, "a")
