@@ -48,6 +48,7 @@ Writing a cell isn't proved. So a row that the page writes is read back, and the
 
 - That good text isn't marked as a mistake, and that the mistakes below are.
 - That ordinary tables with more combinations do get an answer, that gaps can be filled, and that rows which can be merged are.
+- Which characters count as invisible, beyond spaces and those of no width.
 - That no conflict is listed twice, and that "Try" only holds possible inputs.
 - That a downloaded table opens as it was, apart from spaces at the ends of an input's name and values. Its title comes from the file's name.
 - All that the page draws, including the map, and its keys, Undo, saving, asking before a table is replaced, and LaTeX. The LaTeX hasn't been run through TeX.

@@ -62,7 +62,7 @@ fn read_choices(text: Str) -> Choices fails Unreadable {
     if is_dash(name) or name.has(':') { fail Unreadable { reason: "“{name}” can't be a choice." } }
 
     // A row that had only such a choice would be taken for a blank one.
-    if name.is_blank() {
+    if is_invisible(name) {
       fail Unreadable { reason: "One choice has only invisible characters." }
     }
 
@@ -235,6 +235,13 @@ fn in_ascii(text: Str) -> Text {
   claim result == with_plain_signs(text)
 
   text.replace("≤", "<=").replace("≥", ">=").replace("−", "-").replace("–", "-").replace("…", "..")
+}
+
+// Pasted text can have direction marks and soft hyphens, which `is_blank` doesn't know.
+pub fn is_invisible(text: Str) -> Bool {
+  claim if text.is_blank() { result }
+
+  text.is_blank() or text.chars.all(char => char.is_space() or unicode.is_default_ignorable(char))
 }
 
 fn is_dash(text: Str) -> Bool { text is "-" | "–" | "—" | "−" | "*" }

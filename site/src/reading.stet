@@ -2,7 +2,7 @@
 import unicode
 import ./grammar { cell_allows, heading_gives, is_possible }
 import ./merging { mean_the_same, merged }
-import ./notation { Domain, read_domain }
+import ./notation { Domain, is_invisible, read_domain }
 import ./rules { Rule }
 import ./sheet { Row, Sheet }
 import ./values { Values }
@@ -86,8 +86,8 @@ spec fn is_read_as(row: Row, at: Int, rule: Rule, domains: [Domain], slips: [Sli
       rule.zone.cells[column],
     )
   })
-    and is_marked(slips, at, domains.size) == outcome.is_blank()
-    and if outcome.is_blank() { rule.outcome is none } else { rule.outcome == outcome }
+    and is_marked(slips, at, domains.size) == is_invisible(outcome)
+    and if is_invisible(outcome) { rule.outcome is none } else { rule.outcome == outcome }
 }
 
 spec fn is_cell_read_as(text: Str, domain: Domain, is_mistake: Bool, cell: Values) -> Bool {
@@ -130,7 +130,7 @@ fn read_row(row: Row, at: Size, domains: [Domain], edit slips: List<Slip>) -> Ru
   }
 
   outcome = unicode.trim(row.outcome)
-  if outcome.is_blank() {
+  if is_invisible(outcome) {
     slips.push(Slip { row: at, column: domains.size, reason: "Type the outcome that's required." })
     return Rule { zone: Zone { cells }, outcome: none }
   }

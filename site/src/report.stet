@@ -4,6 +4,7 @@ import unicode
 import ./counting { points_of, zone_is_counted }
 import ./coverage { Coverage, measure }
 import ./grammar { cell_allows }
+import ./notation { is_invisible }
 import ./reading { Reading, read_sheet }
 import ./rules { Conflict, Rule, clash_at, find_conflicts, has_clash, has_no_row }
 import ./sheet { Row, Sheet }
@@ -88,7 +89,7 @@ pub proof fn headline_can_be_trusted(typed: Sheet, point: List<Int>) {
 spec fn has_one_outcome(typed: Sheet, meaning: Reading, point: [Int]) -> Bool {
   any row in typed.rows {
     outcome = unicode.trim(row.outcome)
-    applies(meaning, row, point) and not outcome.is_blank() and every other in typed.rows {
+    applies(meaning, row, point) and not is_invisible(outcome) and every other in typed.rows {
       if applies(meaning, other, point) { unicode.trim(other.outcome) == outcome }
     }
   }

@@ -10,7 +10,7 @@ proof fn rows_agree_with_rules(typed: Sheet, meaning: Reading, point: List<Int>)
     rules[at].matches(point) == applies(meaning, typed.rows[at], point)
       and if rules[at].matches(point) {
         rules[at].outcome == unicode.trim(typed.rows[at].outcome)
-          and not unicode.trim(typed.rows[at].outcome).is_blank()
+          and not is_invisible(unicode.trim(typed.rows[at].outcome))
       }
   }
 
