@@ -73,3 +73,11 @@ test "an outcome has a tint of its own, on the map and in the table" {
   expect tab.texts(css(".plot .tint-2")) == ["dry"]
   expect tab.texts(css("tr:has(.tint-2) .row-number")) == ["3"]
 }
+
+test "the chosen axes outlast a heading that's half typed" {
+  tab = open_tab("/")
+  tab.type("Down", "Mode")
+  tab.type("Values of Humidity", "0..")
+  tab.type("Values of Humidity", "0..99")
+  expect tab.texts(css(".down li")) == ["home", "away", "off"]
+}
