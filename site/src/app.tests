@@ -59,6 +59,24 @@ test "a saved table that has been damaged gives way to the example" {
   expect tab.value("Title") == "Thermostat"
 }
 
+test "a mistake that's typed and then mended leaves the whole page as it was" {
+  set_time_limit(120s)
+  tab = open_tab("/")
+  tab.type("Mode, row 8", "-")
+  tab.type("Action, row 8", "stop")
+  tab.click("Show more conflicts (3 left)")
+  tab.type("Across", "Mode")
+  tab.type("Down", "Temperature")
+  tab.click("Try row 5")
+  before = tab.screen()
+  for field in ["Values of Humidity", "Values of Mode", "Mode, row 5", "Action, row 5"] {
+    text = tab.value(field)
+    tab.type(field, "")
+    tab.type(field, text)
+    expect tab.screen() == before
+  }
+}
+
 test "the page fits a phone" {
   tab = open_tab("/")
   tab.resize(360, 740)
