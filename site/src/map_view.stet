@@ -7,6 +7,10 @@ import ./tiles_view { Plot, Thumbnail }
 
 const max_thumbnails = 6
 
+// These outlast the map, which goes away while a heading is half typed.
+var wanted_across: Size = 0
+var wanted_down: Size = 1
+
 pub view InputMap() {
   if not editor.meaning.has_inputs() { return }
 
@@ -17,9 +21,6 @@ pub view InputMap() {
 }
 
 view Slices() {
-  var wanted_across: Size = 0
-  var wanted_down: Size = 1
-
   // Either of the wanted inputs may have been deleted since it was chosen.
   live axes = List
     .filled_by(editor.meaning.domains.size, input => Axis(editor.meaning, input))
