@@ -32,7 +32,7 @@ These hold for any table. They're about the answers that the code gives, and don
 - **Every gap comes with possible inputs that match no row.** Together, the gaps hold all such inputs and no others, and no two overlap (`measure` in coverage.stet).
 - **Every conflict comes with possible inputs that match both rows,** whose outcomes differ. Every pair of rows that has such inputs is reported (`find_conflicts` in rules.stet, and `examine`).
 - **Each count is what you'd get by trying every combination,** however many there are. That covers the covered, uncovered, conflicting and total counts, and the count on each gap and conflict. The covered and uncovered counts add up to the total, and the gaps' counts to the uncovered one (`measure`, `Zone.count` in zones.stet, and `count_of` in report.stet).
-- **Merging never changes any outcome.** All inputs get the same outcomes as before, so gaps and conflicts stay too (`merged` in merging.stet). One merge leaves the inputs' headings and the other rows' text alone (`merge_rows` in reading.stet).
+- **Merging never changes any outcome.** All inputs get the same outcomes as before, so gaps and conflicts stay too (`merged` in merging.stet). One merge leaves the title, the headings and the other rows' text alone, and never takes a row that has a mistake (`merge_rows` in reading.stet).
 - **"Try" gives just the rows that match, and just their outcomes** (`matching` and `outcomes_at` in rules.stet).
 
 The proofs start at the typed table and end at the values that the views are given. They take Stet's own libraries on trust, for large numbers, spaces and case.

@@ -59,6 +59,10 @@ pub spec fn Merge.is_faithful(self, rules: [Rule]) -> Bool {
     }
 }
 
+pub spec fn is_finished(rule: Rule) -> Bool {
+  rule.outcome is not none and not rule.zone.is_empty()
+}
+
 // A row that's still being typed is left alone.
 fn combine(a: Rule, b: Rule) -> Rule? {
   if a.outcome is none or a.outcome != b.outcome { return none }
@@ -87,6 +91,11 @@ pub fn find_merges(rules: [Rule], limit: Size) -> List<Merge> {
 // The combined rule takes the place of the first. Returns none if the two can't be combined.
 pub fn merged(rules: [Rule], first: Size, second: Size) -> List<Rule>? {
   claim if result is some(after) { mean_the_same(after, rules) and after.size == rules.size - 1 }
+
+  // Swallowing a row that's half typed would change no outcome, but would lose its text.
+  claim if result is not none {
+    first < second < rules.size and is_finished(rules[first]) and is_finished(rules[second])
+  }
 
   if not (first < second < rules.size) { return none }
   var after = rules.list()

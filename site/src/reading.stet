@@ -1,12 +1,14 @@
 // Turns a typed table into rules, fills its gaps and merges its rows.
 import unicode
 import ./grammar { cell_allows, heading_gives, is_possible }
-import ./merging { mean_the_same, merged }
+import ./merging { is_finished, mean_the_same, merged }
 import ./notation { Domain, is_invisible, read_domain }
 import ./rules { Rule }
 import ./sheet { Row, Sheet }
 import ./values { Values }
 import ./zones { Block, Zone }
+
+part proofs/reading
 
 // Something that's wrong or missing in a field. `row` is none if that's in a column's heading.
 pub data Slip { row: Size?, column: Size, reason: Text }
@@ -160,6 +162,10 @@ pub fn Reading.cell_texts(self, zone: Zone) -> List<Text> {
   List.filled_by(@domains.size, at => @domains[at].cell_text(zone.cells[at]))
 }
 
+spec fn has_same_headings(a: Sheet, b: Sheet) -> Bool {
+  a.title == b.title and a.inputs == b.inputs and a.outcome_name == b.outcome_name
+}
+
 // Returns the table with a row added for a gap. Only the person knows its outcome, so that's left
 // blank. The new text is read back, and this returns none if it says anything else.
 pub fn with_row_for(typed: Sheet, gap: Zone) -> Sheet? {
@@ -169,7 +175,7 @@ pub fn with_row_for(typed: Sheet, gap: Zone) -> Sheet? {
   }
 
   claim if result is some(after) {
-    after.inputs == typed.inputs and typed.rows.is_prefix_of(after.rows)
+    has_same_headings(after, typed) and typed.rows.is_prefix_of(after.rows)
   }
 
   before = read_sheet(typed)
@@ -193,13 +199,23 @@ pub fn merge_rows(typed: Sheet, first: Size, second: Size) -> Sheet? {
   // Nothing that was typed is lost, outside those two rows.
   claim if result is some(after) {
     first < second < typed.rows.size
-      and after.inputs == typed.inputs
+      and has_same_headings(after, typed)
       and after.rows.size == typed.rows.size - 1
       and after.rows.without(first) == typed.rows.without(second).without(first)
   }
 
+  // Neither of them has a mistake in it, which would be lost before it could be mended.
+  claim if result is not none {
+    every column in 0..=typed.inputs.size {
+      not is_marked(read_sheet(typed).slips, first, column)
+        and not is_marked(read_sheet(typed).slips, second, column)
+    }
+  }
+
   before = read_sheet(typed)
   wanted = try merged(before.rules, first, second)
+  proof finished_row_is_unmarked(typed, before, first)
+  proof finished_row_is_unmarked(typed, before, second)
   after = rewritten(typed, before, first, second, wanted[first].zone)
   if read_sheet(after).rules == wanted { after } else { none }
 }
@@ -221,11 +237,12 @@ fn rewritten(typed: Sheet, before: Reading, first: Size, second: Size, zone: Zon
 // Merges rows until no two can be. Another order might end with fewer.
 pub fn merge_all(typed: Sheet) -> Sheet {
   claim mean_the_same(read_sheet(result).rules, read_sheet(typed).rules)
-  claim result.inputs == typed.inputs
+  claim has_same_headings(result, typed)
 
   var shortest = copy typed
   loop {
     [next] = merging.find_merges(read_sheet(shortest).rules, 1) else return shortest
-    shortest = merge_rows(shortest, next.first, next.second) else return shortest
+    shortest =
+      merge_rows(shortest, next.first, next.second) else panic("an offered merge can be made")
   }
 }
