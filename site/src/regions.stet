@@ -46,6 +46,7 @@ pub fn divide(space: Block, rules: [Rule], max_cuts: Int = 60_000) -> List<Regio
   // Cuts can lie thousands deep, which is too far for a recursion.
   var regions = List<Region>(), pending: List<Piece> = [Piece(space, rules)]
   while not pending.is_empty() {
+    // What's been judged is right, and each piece has all that's needed to judge it.
     invariant every region in regions { region.is_right(rules) }
     invariant every piece in pending { give_the_same(piece.near, rules, piece.block) }
 

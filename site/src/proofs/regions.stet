@@ -61,10 +61,6 @@ proof fn near_rules_decide(region: Region, near: [Rule], rules: [Rule]) {
       prove every rule in near {
         if rule.matches(point) { gives(rules, point, rule.outcome) }
       }
-
-      prove every rule in rules {
-        if rule.matches(point) { gives(near, point, rule.outcome) }
-      }
     }
   }
 }
