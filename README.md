@@ -63,7 +63,9 @@ grammar.stet could itself be wrong. So small tables are also generated in many s
 - A range is clipped to its input's values, and one that's wholly outside them is a mistake. `1,500` could be one number or two, so it's refused in a number's cell, in a heading's range, and among choices that have spaces after their commas.
 - A heading has just one range. `0..9, 20..29` is a mistake, and `0-9, 20-29` is two choices with those names.
 - A comma means "or", and a "not" covers the whole list. A list of numbers that has a comparison or a "not" is a mistake if two of its items overlap, since "and" may have been meant. So `> 3, < 7` has to be written `4..6`.
-- Two rows merge if they have the same outcome, and either differ in one input or lie one inside the other. That may not reach the shortest possible table.
+- Two rows merge if they have the same outcome, and either differ in one input or lie one inside the other. That may not reach the shortest possible table, and merging all of a thousand rows takes several seconds.
+- A cell that the page writes is a dash if it has all of its input's values. So it also covers any values that are added later.
+- On a Mac, the page takes Option+G, M and R even in a cell, so Option+M merges and doesn't type µ.
 - Finding gaps is as hard as SAT. Past 60,000 cuts, the page says that the table is too intricate, and lists only its conflicts. Rows that overlap partly in many inputs get there soonest, and near that limit a key can take half a second.
 
 ## The code
