@@ -28,7 +28,7 @@ These hold for any table. They're about the answers that the code gives, and don
 
 - **"Complete and consistent" can be trusted.** Going by the text as it was typed, any possible inputs then match some row, and all the rows that they match give the same outcome. A table like that always gets this headline, unless something in it is marked as a mistake or it's too intricate (`headline_can_be_trusted` and `examine` in report.stet).
 - **A table with up to 60,000 combinations is never too intricate** (`examine`).
-- **A heading or a cell is read as what it says, or else is marked as a mistake** (`read_sheet` in reading.stet). What it says is defined in grammar.stet, one value at a time, and apart from the code that reads it. A cell such as `> 3, < 7`, whose comma could mean "and", is always marked (`Domain.read_cell` in notation.stet).
+- **A heading or a cell is read as what it says, or else is marked as a mistake** (`read_sheet` in reading.stet). What it says is defined in grammar.stet, one value at a time, and apart from the code that reads it. A list of numbers that overlaps itself and has a comparison or a "not", such as `> 3, < 7`, is always marked (`Domain.read_cell` in notation.stet).
 - **Every gap comes with possible inputs that match no row.** Together, the gaps hold all such inputs and no others, and no two overlap (`measure` in coverage.stet).
 - **Every conflict comes with possible inputs that match both rows,** whose outcomes differ. Every pair of rows that has such inputs is reported (`find_conflicts` in rules.stet, and `examine`).
 - **Each count is what you'd get by trying every combination,** however many there are. That covers the covered, uncovered, conflicting and total counts, and the count on each gap and conflict. The covered and uncovered counts add up to the total, and the gaps' counts to the uncovered one (`measure`, `Zone.count` in zones.stet, and `count_of` in report.stet).
