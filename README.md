@@ -15,12 +15,26 @@ Under each input's name, give its possible values: a range of 64-bit whole numbe
 |-|-|
 | Alt+G | Turns the gap that you're looking at, or else the first, into a row |
 | Alt+M | Merges two rows. With Shift, it goes on until no two can be merged |
+| Alt+Up, Alt+Down | Moves the cursor's row one place. So do the arrows at the end of each row |
 | Enter | Goes to the next cell, and adds a row at the end |
 | Ctrl+Z or ⌘Z | Undoes a change. With Shift, it redoes it |
 
 Click an example, a row's number or the map to see what the table says for those inputs. The map shows two inputs at a time, with thumbnails for the values of the others.
 
 The browser keeps one table, so the page asks before it replaces one that you've changed and not downloaded. Undo's history lasts until a reload or a change in another tab. To keep more tables, download them as CSV, where a heading looks like `Mode: on, off`, and a colon among its values is written `\:`. You can also copy a table as LaTeX.
+
+## When the first match wins
+
+Above the table, choose "Rows must agree" or "First match wins". That alters no cell. A new table, and a saved table or a file that doesn't say, is "Rows must agree".
+
+When the first match wins, the topmost row that matches a combination decides it. So there are no conflicts, and a last row of dashes means "otherwise". The gaps are the same in both settings.
+
+- Each row shows how many combinations it decides, and its number tries one of them. "Try" names the deciding row, and the rows that it overrides.
+- An **unused row** matches some combinations but decides none. Its card names the rows that decide them. With no gap, mistake or unused row, the table is "Complete, and every row is used".
+- A row that lacks only its outcome still decides its inputs.
+- Two rows merge into the upper one's place, unless a row between them with a different or missing outcome overlaps the lower one. Failing that, they merge into the lower one's place, unless such a row overlaps the upper one.
+- **Spell out** rewrites the table as a "Rows must agree" one with the same outcomes. Unused rows go, and a row that loses combinations to a different outcome is trimmed or split in its place. The others keep their text, and blank rows stay. It's refused if the table has a mistake, is too intricate, or would come to more than 1,000 rows.
+- In CSV, the last heading then looks like `Action (first match wins)`. The LaTeX says so under the rows.
 
 ## What's proved
 
@@ -57,7 +71,7 @@ grammar.stet could itself be wrong. So small tables are also generated in many s
 
 ## Choices and limits
 
-- The order of the rows doesn't matter, and rows that agree may overlap. A combination that's in a conflict counts as covered.
+- Where rows must agree, their order doesn't matter, and those that do agree may overlap. A combination that's in a conflict counts as covered.
 - Outcomes are compared exactly, apart from spaces at their ends. Choices ignore case. An outcome that has only invisible characters is missing, and such a choice is a mistake.
 - A row that has a blank or unreadable condition matches nothing. One that lacks only its outcome covers its inputs, and conflicts with nothing. Either keeps the table from being called complete, and neither is merged. A wholly blank row is ignored.
 - A range is clipped to its input's values, and one that's wholly outside them is a mistake. `1,500` could be one number or two, so it's refused in a number's cell, in a heading's range, and among choices that have spaces after their commas.
