@@ -89,7 +89,7 @@ It's in site/src. The rules have no vars or views, and read best in this order: 
 The page uses Stet's look, data_table, undo, shortcuts, menus, dialog, toasts, tooltips, uploads and icons. It leaves out these parts:
 
 - data_table's grid reports an edit only when it's finished, and this page checks at each key. So the table's cells are plain fields.
-- sortable would suggest that the order of the rows matters.
+- sortable draws every row as a list item, and this is a table that draws only the rows in view. Its `dragging` leaves the markup, the aiming and the announcing to the page, where two buttons do what the keys do, for a mouse, a finger or a screen reader.
 - panes would give the table and the findings fixed places, but they move with the window and the number of inputs.
 - zoomable would carry the map's labels out of view. The map scrolls, with its labels pinned.
 - combobox takes the up and down arrows, which change rows here, and a cell holds an expression and not just picks.

@@ -148,6 +148,8 @@ main {
   color: var(--muted-foreground);
 }
 
+.row-buttons { display: flex }
+
 @media (hover: hover) {
   .sheet :is(th, tbody tr):not(:hover, :focus-within) .quiet { opacity: 0 }
 }

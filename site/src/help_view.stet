@@ -30,7 +30,11 @@ pub view Help(on.close) {
       for (typed, meant) in notation key typed { <dt><code>{typed}</code></dt><dd>{meant}</dd> }
     </dl>
     <h3>"Keys"</h3>
-    <p>"Enter goes to the next cell, and the up and down arrows change rows."</p>
+    <p>
+      "Enter goes to the next cell, and the up and down arrows change rows. "
+      <shortcuts.KeyCaps keys="alt+up"/> " and " <shortcuts.KeyCaps keys="alt+down"/>
+      " move the cursor's row, as the arrows at its end do."
+    </p>
     <shortcuts.Sheet commands={keyboard.commands}/>
   </dialog.Dialog>
 }

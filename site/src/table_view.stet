@@ -11,6 +11,11 @@ import ./tiles_view { tint_of }
 data Line { at: Size, row: Row }
 pub Line is fields.Fields
 
+table Direction | step: Int {
+  up            | -1
+  down          | 1
+}
+
 live outcome_column = editor.typed.inputs.size
 
 pub fn focus_cell(row: Size, column: Size) {
@@ -29,11 +34,45 @@ pub fn add_input() {
   Window.focus("name-{editor.typed.inputs.size - 1}")
 }
 
+// Returns the row's new place, or none if it's at the end already.
+fn move_row(row: Size, direction: Direction) -> Size? {
+  place = try Size.of(row + direction.step)
+  if place >= editor.typed.rows.size { return none }
+  editor.change((edit it) => it.swap_rows(row, place))
+  Window.reveal_row("rows", "{place}")
+  place
+}
+
+// A row's controls are drawn by position, so the focus has to be sent after the row.
+fn move_from_button(row: Size, direction: Direction, button: Str) {
+  if move_row(row, direction) is some(place) { Window.focus("row-{place}-{button}") }
+}
+
+fn press_on_button(key: KeyEvent, row: Size, button: Str) {
+  if not key.alt or key.shift or key.key is not "ArrowUp" | "ArrowDown" { return }
+  key.prevent_default()
+  move_from_button(row, if key.key == "ArrowUp" { :up } else { :down }, button)
+}
+
+fn press_arrow_in_cell(key: KeyEvent, row: Size, column: Size, direction: Direction) {
+  if not key.alt {
+    if Size.of(row + direction.step) is some(next) { focus_cell(next, column) }
+    return
+  }
+
+  text = editor.typed.rows[row].text_at(column)
+  place = move_row(row, direction) else return
+  focus_cell(place, column)
+  if key.selection is some((_, end)) {
+    Window.place_caret("cell-{place}-{column}", text.first_bytes(end))
+  }
+}
+
 // A text column's field is its position, as in "0" or "1".
 fn columns(input_count: Size) -> List<data_table.Column> {
   var all: List<data_table.Column> = [data_table.column("number", "Row", has_data: false)]
   for at in 0..=input_count { all.push(data_table.column("{at}", "", has_data: false)) }
-  all.push(data_table.column("delete", "Delete", has_data: false))
+  all.push(data_table.column("buttons", "Move or delete", has_data: false))
   all
 }
 
@@ -61,7 +100,7 @@ pub view DecisionTable() {
         match column_at(field) {
           some(column) => <Cell row={line.at} column={column} text={line.row.text_at(column)}/>
           none if field == "number" => <RowNumber row={line.at}/>
-          none => <DeleteRow row={line.at}/>
+          none => <RowButtons row={line.at}/>
         }
       }
     </data_table.Table>
@@ -149,8 +188,8 @@ view Cell(row: Size, column: Size, text: Text) {
     spellcheck="false"
     value={text}
     on.input={editor.type_in("cell {row} {column}", (edit it) => it.set_text(row, column, value))}
-    on.keydown.up.prevent={if row > 0 { focus_cell(row - 1, column) }}
-    on.keydown.down.prevent={focus_cell(row + 1, column)}
+    on.keydown.up.prevent={press_arrow_in_cell(event, row, column, :up)}
+    on.keydown.down.prevent={press_arrow_in_cell(event, row, column, :down)}
     on.keydown.enter={move_on_from(row, column)}
   />
 }
@@ -171,6 +210,7 @@ view RowNumber(row: Size) {
   live has_conflict = checks.rows_in_conflict.has(row)
 
   <button
+    id="row-{row}-number"
     class="plain row-number"
     class.in-conflict={@has_conflict}
     class.matched={probe.rows.has(row)}
@@ -178,17 +218,35 @@ view RowNumber(row: Size) {
     data-tip={if @has_conflict { "This row is in a conflict" } else { "Show on the map" }}
     disabled={@example is none}
     on.click={if @example is some(example) { probe.move_to(example) }}
+    on.keydown={press_on_button(event, row, "number")}
   >
     "{row + 1}"
   </button>
 }
 
-view DeleteRow(row: Size) {
-  <button
-    class="ghost icon small quiet"
-    aria-label="Delete row {row + 1}"
-    on.click={editor.change((edit it) => it.remove_row(row))}
-  >
-    <Icon name={icons.x}/>
-  </button>
+view RowButtons(row: Size) {
+  <div class="row-buttons">
+    for direction in Direction.all {
+      // At an end, `disabled` would drop the focus that has followed the row there.
+      <button
+        id="row-{row}-{direction.name}"
+        class="ghost icon small quiet"
+        aria-label="Move row {row + 1} {direction.name}"
+        aria-disabled={not (0 <= row + direction.step < editor.typed.rows.size)}
+        on.click={move_from_button(row, direction, direction.name)}
+        on.keydown={press_on_button(event, row, direction.name)}
+      >
+        <Icon name={if direction == :up { icons.arrow_up } else { icons.arrow_down }}/>
+      </button>
+    }
+    <button
+      id="row-{row}-delete"
+      class="ghost icon small quiet"
+      aria-label="Delete row {row + 1}"
+      on.click={editor.change((edit it) => it.remove_row(row))}
+      on.keydown={press_on_button(event, row, "delete")}
+    >
+      <Icon name={icons.x}/>
+    </button>
+  </div>
 }

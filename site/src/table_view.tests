@@ -1,5 +1,5 @@
-import test_tabs { css, open_tab, wait }
-import ./page_helpers { open_example, typed_rows }
+import test_tabs { BrowserTab, css, open_blank_tab, open_tab, wait }
+import ./page_helpers { open_example, open_table, typed_rows }
 
 with test_tabs
 
@@ -74,4 +74,57 @@ test "typing in the same field after an Undo is a new step" {
   expect tab.is_disabled("Redo")
   tab.press("ctrl+z")
   expect tab.value("Action, row 1") == "heat"
+}
+
+fn three_rows() -> BrowserTab { open_table(["N | Out", "0..9", "1 | a", "2 | bcd", "3 | e"]) }
+
+test "Alt and an arrow move the row with the cursor, and do nothing at the ends" {
+  tab = three_rows()
+  tab.press_in("N, row 1", "alt+up")
+  expect tab.is_focused("N, row 1") and tab.is_disabled("Undo")
+  tab.press_in("Out, row 3", "alt+down")
+  expect tab.is_focused("Out, row 3") and tab.is_disabled("Undo")
+  tab.press("alt+up")
+  tab.press("alt+up")
+  expect typed_rows(tab) == ["3 | e", "1 | a", "2 | bcd"] and tab.is_focused("Out, row 1")
+  tab.press("alt+down")
+  expect typed_rows(tab) == ["1 | a", "3 | e", "2 | bcd"] and tab.is_focused("Out, row 2")
+  tab.press("ctrl+z")
+  expect typed_rows(tab) == ["3 | e", "1 | a", "2 | bcd"]
+}
+
+test "the cursor keeps its place in the text of a row that moves" {
+  tab = three_rows()
+  tab.type("Out, row 2", "bd")
+  tab.press("left")
+  tab.press("alt+up")
+  tab.press("c")
+  expect typed_rows(tab) == ["2 | bcd", "1 | a", "3 | e"]
+}
+
+test "a row's buttons move it, and the keys work from them too" {
+  tab = three_rows()
+  tab.click("Move row 1 down")
+  expect typed_rows(tab) == ["2 | bcd", "1 | a", "3 | e"] and tab.is_focused("Move row 2 down")
+  tab.press("enter")
+  tab.press("enter")
+  expect typed_rows(tab) == ["2 | bcd", "3 | e", "1 | a"] and tab.is_focused("Move row 3 down")
+  tab.press_in("Try row 2", "alt+up")
+  expect typed_rows(tab) == ["3 | e", "2 | bcd", "1 | a"] and tab.is_focused("Try row 1")
+}
+
+test "a finger moves a row" {
+  tab = open_blank_tab()
+  tab.add_touch_screen()
+  tab.visit("/")
+  tab.tap("Move row 2 up")
+  expect typed_rows(tab)[..2] == ["19..24 | <= 70 | home | idle", "< 18 | - | home | heat"]
+}
+
+test "the cursor follows its row past the rows that were in view" {
+  set_time_limit(120s)
+  tab = open_table(["Code | Reply", "0..150"] + List.filled_by(150, code => "{code} | ok"))
+  tab.focus("Code, row 1")
+  for _ in 0..45 { tab.press("alt+down") }
+  expect tab.is_focused("Code, row 46") and tab.value("Code, row 46") == "0"
 }
