@@ -29,6 +29,13 @@ pub spec fn has_no_row(rules: [Rule], point: [Int]) -> Bool {
   every rule in rules { not rule.matches(point) }
 }
 
+// When the first match wins, the topmost row that matches a point decides it.
+pub spec fn decides(rules: [Rule], row: Int, point: [Int]) -> Bool {
+  0 <= row < rules.size
+    and rules[row].matches(point)
+    and every above in 0..row { not rules[above].matches(point) }
+}
+
 pub spec fn has_clash(rules: [Rule], point: [Int]) -> Bool {
   any a in rules {
     any b in rules { clash_at(a, b, point) }

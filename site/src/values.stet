@@ -45,7 +45,19 @@ pub spec fn Values.size(self) -> Int { @spans.sum(span => span.high - span.low +
 
 pub fn Values.covers(self, other: Span) -> Bool { @spans.any(span => span.covers(other)) }
 
-pub fn Values.meets(self, other: Span) -> Bool { @spans.any(span => span.meets(other)) }
+// What's left after a thousand rows can have hundreds of spans, so they're searched by halves.
+pub fn Values.meets(self, other: Span) -> Bool {
+  claim result == any span in @spans { span.meets(other) }
+
+  at = @spans.partition_point(span => span.high < other.low)
+  at < @spans.size and @spans[at].low <= other.high
+}
+
+pub fn Values.overlaps(self, other: Values) -> Bool {
+  claim result == any value: Int { @has(value) and other.has(value) }
+
+  other.spans.any(span => @meets(span))
+}
 
 pub fn Values.includes(self, other: Values) -> Bool {
   claim if result {
@@ -153,6 +165,12 @@ pub fn Values.complement(self, whole: Span) -> Values {
 
   spans.push(Span { low, high: whole.high })
   Values { spans }
+}
+
+pub fn Values.without(self, other: Values) -> Values {
+  claim every value: Int { result.has(value) == (@has(value) and not other.has(value)) }
+
+  other.complement(Span { low: Int.min_value(), high: Int.max_value() }).intersection(self)
 }
 
 // Returns each value of `whole` at which this set starts, or has just stopped, apart from the

@@ -111,6 +111,37 @@ pub fn Zone.meets(self, block: Block) -> Bool {
     and every at in 0..@cells.size { @cells[at].meets(block.spans[at]) }
 }
 
+pub fn Zone.overlaps(self, other: Zone) -> Bool {
+  claim result == any point: List<Int> { @has(point) and other.has(point) }
+
+  @cells.size == other.cells.size
+    and every at in 0..@cells.size { @cells[at].overlaps(other.cells[at]) }
+}
+
+pub fn Zone.includes(self, other: Zone) -> Bool {
+  claim if result {
+    every point: List<Int> {
+      if other.has(point) { @has(point) }
+    }
+  }
+
+  @cells.size == other.cells.size
+    and every at in 0..@cells.size { @cells[at].includes(other.cells[at]) }
+}
+
+// Cuts a zone in two across one input. The first part has the given values, and the second hasn't.
+pub fn Zone.split(self, input: Size, taken: Values) -> (Zone, Zone) {
+  require input < @cells.size
+  claim every point: List<Int> {
+    Int(result.0.has(point)) + Int(result.1.has(point)) == Int(@has(point))
+  }
+
+  var inside = copy @cells, outside = copy @cells
+  inside[input] = taken.intersection(@cells[input])
+  outside[input] = @cells[input].without(taken)
+  (Zone { cells: inside }, Zone { cells: outside })
+}
+
 pub fn Zone.is_empty(self) -> Bool { @cells.any(cell => cell.is_empty()) }
 
 pub fn Zone.count(self) -> Integer {
