@@ -1,6 +1,7 @@
 // A table as CSV, to keep or to edit elsewhere, and as LaTeX, for a paper.
 import csv
 import ./notation { Unreadable, read_domain }
+import ./rules { Policy }
 import ./sheet { Input, Sheet }
 
 // Each input's heading is its name and its values, as in "Mode: on, off".
@@ -8,7 +9,7 @@ pub fn to_csv(typed: Sheet) -> Text {
   // A spreadsheet would otherwise take "3-7" for a date.
   var out = csv.Writer.for_people(',', List.filled(typed.inputs.size + 1, csv.ColumnFormat.words))
   for input in typed.inputs { out.write_cell(heading_text(input)) }
-  out.write_cell(typed.outcome_name)
+  out.write_cell(outcome_heading(typed))
   for row in typed.rows { out.write_row(row.cells + [row.outcome]) }
   with_first_cell_quoted(out.take_text())
 }
@@ -53,8 +54,9 @@ fn read_table(title: Str, text: Str, separator: csv.Separator) -> Sheet fails Un
   }
 
   count = headings.size - 1
-  var opened =
-    Sheet(title, headings[..count].map(heading => read_heading(heading)), headings[count])
+  (outcome_name, policy) = read_outcome_heading(headings[count])
+  var opened = Sheet(title, headings[..count].map(heading => read_heading(heading)), outcome_name)
+  opened.policy = policy else :must_agree
   for at, line in lines[1..] {
     if line.size != headings.size {
       fail Unreadable { reason: "Row {at + 1} should have {headings.size} cells." }
@@ -83,6 +85,29 @@ fn read_heading(heading: Str) -> Input {
   Input { name: heading.trim(), values: "" }
 }
 
+fn policy_mark(policy: Policy) -> Text { "({policy.label.lower_ascii()})" }
+
+// As in "Action (first match wins)". That rows must agree goes without saying, unless the name's
+// own end would be taken for a mark.
+fn outcome_heading(typed: Sheet) -> Text {
+  if typed.policy == :must_agree and read_outcome_heading(typed.outcome_name).1 is none {
+    return typed.outcome_name
+  }
+
+  "{typed.outcome_name} {policy_mark(typed.policy)}"
+}
+
+fn read_outcome_heading(heading: Str) -> (Text, Policy?) {
+  ending = heading.trim_end().lower_ascii()
+  for policy in Policy.all {
+    before = ending.strip_suffix(policy_mark(policy)) else continue
+    name = heading[..before.size]
+    return (name.strip_suffix(" ") else name, policy)
+  }
+
+  (heading, none)
+}
+
 pub fn to_latex(typed: Sheet) -> Text {
   count = typed.inputs.size
   var lines: List<Text> = [`\begin{tabular}{` + "l".repeat(count) + `||l}`]
@@ -91,6 +116,11 @@ pub fn to_latex(typed: Sheet) -> Text {
   lines.push(`  \hline`)
   for row in typed.rows {
     if not row.is_blank() { lines.push(latex_line(row.cells + [row.outcome])) }
+  }
+
+  if typed.policy == :first_wins {
+    lines.push(`  \hline`)
+    lines.push(`  \multicolumn{` + "{count + 1}" + `}{l}{\emph{The first match wins.}} \\`)
   }
 
   lines.push(`\end{tabular}`)

@@ -18,11 +18,14 @@ fn expect_round_trip(typed: Sheet) {
   expect opened.inputs
     == typed.inputs.map(input => Input { name: input.name.trim(), values: input.values.trim() })
   expect opened.outcome_name == typed.outcome_name and opened.rows == typed.rows
+  expect opened.policy == typed.policy
 }
 
 test "so do any names and headings" (first: Input, more: List<Input>, last: Text, row: Text?) {
   var typed = Sheet("T", [first] + more, last)
   if row is some(text) { typed.add_row(typed.inputs.map(_ => text), text) }
+  expect_round_trip(typed)
+  typed.policy = :first_wins
   expect_round_trip(typed)
 }
 
@@ -46,6 +49,27 @@ test "and so does every pair of awkward signs, wherever it's typed" {
       expect_round_trip(typed)
     }
   }
+}
+
+const marks = ["(first match wins)", " (First Match Wins) ", " (rows must agree)", " "]
+
+test "the setting comes back, whatever the outcome is called" {
+  var typed = examples.blank()
+  typed.policy = each(Policy.all)
+  for first in awkward[..] + marks {
+    for second in awkward[..] + marks {
+      typed.outcome_name = first + second
+      expect_round_trip(typed)
+    }
+  }
+}
+
+test "a file says in its last heading that the first match wins, or else its rows must agree" {
+  var typed = from_lines("T", ["Level | Action", "0..100", "> 90 | trip", "- | run"])
+  expect from_csv("T", "Level: 0..100,Action\n> 90,trip\n-,run\n") == typed
+  typed.policy = :first_wins
+  expect to_csv(typed).starts_with("\"Level: 0..100\",Action (first match wins)\r\n")
+  expect from_csv("T", "Level: 0..100;Action (First match wins) \n> 90;trip\n-;run\n") == typed
 }
 
 test "a colon among the values isn't taken for the end of the name" {
@@ -103,6 +127,17 @@ test "LaTeX's special characters are escaped" {
     `  0..9 & a, b &  \\`,
     `  \hline`,
     `  $\le$ 5 & -- & 50\% \& up \\`,
+    `\end{tabular}`,
+  ]
+}
+
+test "LaTeX says under the rows that the first match wins" {
+  var typed = from_lines("T", ["A | B | Out", "0..9 | 0..9", "1 | - | on"])
+  typed.policy = :first_wins
+  expect to_latex(typed).lines()[4..] == [
+    `  1 & -- & on \\`,
+    `  \hline`,
+    `  \multicolumn{3}{l}{\emph{The first match wins.}} \\`,
     `\end{tabular}`,
   ]
 }

@@ -3,7 +3,7 @@ import unicode
 import ./grammar { cell_allows, heading_gives, is_possible }
 import ./merging { is_finished, mean_the_same, merged }
 import ./notation { Domain, is_invisible, read_domain }
-import ./rules { Rule }
+import ./rules { Policy, Rule }
 import ./sheet { Row, Sheet }
 import ./values { Values }
 import ./zones { Block, Zone }
@@ -18,6 +18,7 @@ pub type Reading {
   pub readonly domains: List<Domain> = [],
   pub readonly rules: List<Rule> = [],
   pub readonly slips: List<Slip>,
+  pub readonly policy: Policy,
 }
   // No row matches impossible inputs, so no example that's taken from a row is impossible.
   claim every rule in @rules { keeps_within(rule.zone, @domains) }
@@ -35,6 +36,7 @@ pub fn read_sheet(typed: Sheet) -> Reading {
   // Each input takes the values that its heading gives, and each rule says what its row does.
   claim if result.has_inputs() { result.is_true_to(typed) }
   claim if not result.has_inputs() { result.rules.is_empty() and not result.slips.is_empty() }
+  claim result.policy == typed.policy
 
   var domains = List<Domain>(), slips = List<Slip>()
   for column, input in typed.inputs {
@@ -48,7 +50,7 @@ pub fn read_sheet(typed: Sheet) -> Reading {
     }
   }
 
-  if not slips.is_empty() { return Reading { slips } }
+  if not slips.is_empty() { return Reading { slips, policy: typed.policy } }
 
   var listed = List<Rule>()
   for at, row in typed.rows {
@@ -61,7 +63,7 @@ pub fn read_sheet(typed: Sheet) -> Reading {
     listed.push(read_row(row, at, domains, edit slips))
   }
 
-  Reading { domains, rules: listed, slips }
+  Reading { domains, rules: listed, slips, policy: typed.policy }
 }
 
 pub spec fn Reading.is_true_to(self, typed: Sheet) -> Bool {
@@ -175,7 +177,9 @@ pub fn with_row_for(typed: Sheet, gap: Zone) -> Sheet? {
   }
 
   claim if result is some(after) {
-    has_same_headings(after, typed) and typed.rows.is_prefix_of(after.rows)
+    has_same_headings(after, typed)
+      and after.policy == typed.policy
+      and typed.rows.is_prefix_of(after.rows)
   }
 
   before = read_sheet(typed)

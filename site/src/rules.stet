@@ -1,5 +1,14 @@
 // What the rows of a table mean, and which of them contradict each other.
+import json { Json }
 import ./zones { Zone }
+
+// What a table says where several of its rows match.
+pub table Policy | label: Str {
+  must_agree     | "Rows must agree"
+  first_wins     | "First match wins"
+}
+
+pub Policy is Json
 
 // A row whose outcome hasn't been typed yet covers its inputs, but contradicts nothing.
 pub data Rule { zone: Zone, outcome: Text? }

@@ -1,5 +1,6 @@
 // The table just as it was typed, mistakes and all. This is what's saved, and what Undo restores.
 import json { Json }
+import ./rules { Policy }
 
 pub data Input is Json { name: Text, values: Text }
 pub data Row is Json { cells: List<Text>, outcome: Text = "" }
@@ -9,6 +10,7 @@ pub type Sheet {
   pub readonly inputs: List<Input>,
   pub outcome_name: Text,
   pub readonly rows: List<Row>,
+  pub policy: Policy = :must_agree,
 }
   claim @inputs.size >= 1
   claim every row in @rows { row.cells.size == @inputs.size }
