@@ -10,4 +10,4 @@ pub live measured = @found.coverage
 pub live gaps = @measured?.gaps else []
 pub live conflicts = @found.conflicts
 pub live rows_in_conflict = Set.of(@conflicts.map(it => it.first) + @conflicts.map(it => it.second))
-pub live merges = find_merges(editor.meaning.rules, editor.meaning.rules.size)
+pub live merges = find_merges(editor.meaning.rules, editor.meaning.rules.size, editor.typed.policy)

@@ -1,5 +1,5 @@
 // Combines two rules into one, where that makes no difference to any input.
-import ./rules { Rule, gives }
+import ./rules { Policy, Rule, decides, gives, gives_first }
 import ./zones { Zone }
 
 // Returns a zone that has exactly the points of both, if they differ in only one input, or one of
@@ -46,11 +46,25 @@ pub spec fn mean_the_same(a: [Rule], b: [Rule]) -> Bool {
   }
 }
 
-// Two rules, by their positions, and the one that can replace them.
-pub data Merge { first: Size, second: Size, rule: Rule }
+// The topmost match has the same outcome in both tables, or neither has a match.
+pub spec fn decide_the_same(a: [Rule], b: [Rule]) -> Bool {
+  every point: List<Int> {
+    every outcome: Text? {
+      gives_first(a, point, outcome) == gives_first(b, point, outcome)
+    }
+  }
+}
+
+// Two rules, by their positions, and the one that can replace them. It takes the place of `kept`.
+pub data Merge { first: Size, second: Size, kept: Size, rule: Rule }
+
+pub fn Merge.dropped(self) -> Size {
+  if @kept == @first { @second } else { @first }
+}
 
 pub spec fn Merge.is_faithful(self, rules: [Rule]) -> Bool {
   @first < @second < rules.size
+    and (@kept == @first or @kept == @second)
     and @rule.outcome is not none
     and rules[@first].outcome == @rule.outcome
     and rules[@second].outcome == @rule.outcome
@@ -70,36 +84,65 @@ fn combine(a: Rule, b: Rule) -> Rule? {
   Rule { zone: try join(a.zone, b.zone), outcome: a.outcome }
 }
 
-// Pairs each rule with the first earlier one that it can join, until it has `limit` pairs.
-pub fn find_merges(rules: [Rule], limit: Size) -> List<Merge> {
+// When the first match wins, swapping these two could change an outcome.
+fn are_rivals(a: Rule, b: Rule) -> Bool { a.outcome != b.outcome and a.zone.overlaps(b.zone) }
+
+fn can_pass(rule: Rule, others: [Rule]) -> Bool { not others.any(other => are_rivals(other, rule)) }
+
+// Returns none if the two can't be combined, or if neither can pass the rules between them.
+pub fn merge_of(rules: [Rule], first: Size, second: Size, policy: Policy) -> Merge? {
+  if not (first < second < rules.size) { return none }
+  rule = try combine(rules[first], rules[second])
+  if policy == :must_agree or can_pass(rules[second], rules[first + 1..second]) {
+    Merge { first, second, kept: first, rule }
+  } else if can_pass(rules[first], rules[first + 1..second]) {
+    Merge { first, second, kept: second, rule }
+  } else {
+    none
+  }
+}
+
+// Pairs each rule with the first earlier one that it can merge with, until it has `limit` pairs.
+pub fn find_merges(rules: [Rule], limit: Size, policy: Policy) -> List<Merge> {
   // What an offer says about its two rows is true.
   claim every merge in result { merge.is_faithful(rules) }
 
-  var found = List<Merge>()
+  var found = List<Merge>(), cannot_sink = rules.map(_ => false)
   for second, later in rules {
     if found.size >= limit { break }
+
+    // Noting where the rivals are saves searching between every two rules, which takes a cubic
+    // time.
+    rivals = if policy == :first_wins { rivals_of(later, rules[..second]) } else { [] }
     for first in 0..second {
-      rule = combine(rules[first], later) else continue
-      found.push(Merge { first, second, rule })
+      if cannot_sink[first] and rivals.last() is some(nearest) and nearest > first { continue }
+      found.push(merge_of(rules, first, second, policy) else continue)
       break
     }
+
+    for rival in rivals { cannot_sink[rival] = true }
   }
 
   found
 }
 
-// The combined rule takes the place of the first. Returns none if the two can't be combined.
-pub fn merged(rules: [Rule], first: Size, second: Size) -> List<Rule>? {
+fn rivals_of(rule: Rule, others: [Rule]) -> List<Size> {
+  List.filled_by(others.size, at => Size(at)).filter(at => are_rivals(others[at], rule))
+}
+
+// Returns the rules with two made one, or none if they can't be.
+pub fn merged(rules: [Rule], first: Size, second: Size, policy: Policy) -> List<Rule>? {
   claim if result is some(after) { mean_the_same(after, rules) and after.size == rules.size - 1 }
+  claim if result is some(after) and policy == :first_wins { decide_the_same(after, rules) }
 
   // Swallowing a row that's half typed would change no outcome, but would lose its text.
   claim if result is not none {
     first < second < rules.size and is_finished(rules[first]) and is_finished(rules[second])
   }
 
-  if not (first < second < rules.size) { return none }
+  merge = try merge_of(rules, first, second, policy)
   var after = rules.list()
-  after[first] = try combine(rules[first], rules[second])
-  _ = after.remove(second)
+  after[merge.kept] = merge.rule
+  _ = after.remove(merge.dropped())
   after
 }

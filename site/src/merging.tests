@@ -1,4 +1,4 @@
-import ./small_tables { RulePlan, rule_of, rules_from }
+import ./small_tables { CellPlan, RulePlan, all_points, rule_of, rules_from }
 
 test "neighbors merge, and so do rules with a hole between them" {
   low = rule_of(:between(0, 0), :between(1, 2), :anything, "on")
@@ -26,8 +26,49 @@ test "every merge that's offered can be made, and gives the rule that was shown"
   plans: List<RulePlan>,
 ) {
   before = rules_from(plans)
-  for merge in find_merges(before, 5) {
-    after = merged(before, merge.first, merge.second) else panic("it was offered")
+  for merge in find_merges(before, 5, :must_agree) {
+    after = merged(before, merge.first, merge.second, :must_agree) else panic("it was offered")
     expect after[merge.first] == merge.rule
+  }
+}
+
+// The place that the two rules merge into, by README.md, if the first match wins.
+fn plain_place(listed: [Rule], first: Size, second: Size) -> Size? {
+  if combine(listed[first], listed[second]) is none { return none }
+  others = listed[first + 1..second].filter(rule => rule.outcome != listed[first].outcome)
+  passed = all_points().filter(point => others.any(rule => rule.matches(point)))
+  if not passed.any(point => listed[second].matches(point)) { return first }
+  if not passed.any(point => listed[first].matches(point)) { return second }
+  none
+}
+
+fn first_outcomes(listed: [Rule]) -> List<Text> {
+  all_points().map(point => {
+    listed.first_where(rule => rule.matches(point)).map(rule => rule.outcome else "?") else "gap"
+  })
+}
+
+// Rules that differ in just one input can be combined, so most pairs get as far as the order.
+type Stripes = List<(CellPlan, Bool?)> where it.size <= 8
+
+test "if the first match wins, rules merge where README.md says, and decide the same" (
+  stripes: Stripes,
+  last: RulePlan,
+  place: Size,
+) {
+  var plans = stripes.map(((a, is_on)) => RulePlan { a, b: :anything, c: :anything, is_on })
+  plans.insert(place % (plans.size + 1), last)
+  before = rules_from(plans)
+  offered = find_merges(before, before.size, :first_wins)
+  for second in 0..before.size {
+    places = List.filled_by(second, first => plain_place(before, first, second))
+    expect offered.first_where(it => it.second == second)?.first
+      == places.find_where(kept => kept is not none)
+
+    for first, kept in places {
+      expect merge_of(before, first, second, :first_wins)?.kept == kept
+      after = merged(before, first, second, :first_wins) else continue
+      expect first_outcomes(after) == first_outcomes(before)
+    }
   }
 }

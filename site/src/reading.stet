@@ -1,7 +1,7 @@
 // Turns a typed table into rules, fills its gaps and merges its rows.
 import unicode
 import ./grammar { cell_allows, heading_gives, is_possible }
-import ./merging { is_finished, mean_the_same, merged }
+import ./merging { Merge, decide_the_same, is_finished, mean_the_same, merge_of, merged }
 import ./notation { Domain, is_invisible, read_domain }
 import ./rules { Policy, Rule }
 import ./sheet { Row, Sheet }
@@ -192,20 +192,30 @@ pub fn with_row_for(typed: Sheet, gap: Zone) -> Sheet? {
   }
 }
 
+// The same outcomes match each point. If the first match wins, the same one also comes first.
+spec fn has_same_outcomes(a: Reading, b: Reading) -> Bool {
+  a.policy == b.policy
+    and mean_the_same(a.rules, b.rules)
+    and if b.policy == :first_wins { decide_the_same(a.rules, b.rules) }
+}
+
 // Returns the table with two rows made one, or none if they can't be. The new text is read back and
 // compared with the merged rules, so the claim doesn't depend on how a cell is written.
 pub fn merge_rows(typed: Sheet, first: Size, second: Size) -> Sheet? {
   // Merging rows never changes any outcome.
-  claim if result is some(after) {
-    mean_the_same(read_sheet(after).rules, read_sheet(typed).rules)
-  }
+  claim if result is some(after) { has_same_outcomes(read_sheet(after), read_sheet(typed)) }
 
   // Nothing that was typed is lost, outside those two rows.
   claim if result is some(after) {
     first < second < typed.rows.size
       and has_same_headings(after, typed)
       and after.rows.size == typed.rows.size - 1
-      and after.rows.without(first) == typed.rows.without(second).without(first)
+  }
+
+  claim if result is some(after) {
+    others = typed.rows.without(second).without(first)
+    after.rows.without(first) == others
+      or (typed.policy == :first_wins and after.rows.without(second - 1) == others)
   }
 
   // Neither of them has a mistake in it, which would be lost before it could be mended.
@@ -217,35 +227,37 @@ pub fn merge_rows(typed: Sheet, first: Size, second: Size) -> Sheet? {
   }
 
   before = read_sheet(typed)
-  wanted = try merged(before.rules, first, second)
+  merge = try merge_of(before.rules, first, second, typed.policy)
+  wanted = try merged(before.rules, first, second, typed.policy)
   proof finished_row_is_unmarked(typed, before, first)
   proof finished_row_is_unmarked(typed, before, second)
-  after = rewritten(typed, before, first, second, wanted[first].zone)
+  after = rewritten(typed, before, merge)
   if read_sheet(after).rules == wanted { after } else { none }
 }
 
 // A cell keeps its spelling if either row already had it, so "<= 4" doesn't turn into "-20..4".
-fn rewritten(typed: Sheet, before: Reading, first: Size, second: Size, zone: Zone) -> Sheet {
+fn rewritten(typed: Sheet, before: Reading, merge: Merge) -> Sheet {
   var after = copy typed
-  for column, cell in zone.cells {
-    same = [first, second].first_where(row => before.rules[row].zone.cells[column] == cell)
+  for column, cell in merge.rule.zone.cells {
+    same =
+      [merge.kept, merge.dropped()].first_where(row => before.rules[row].zone.cells[column] == cell)
     text =
       same.map(row => typed.rows[row].text_at(column)) else before.domains[column].cell_text(cell)
-    after.set_text(first, column, text)
+    after.set_text(merge.kept, column, text)
   }
 
-  after.remove_row(second)
+  after.remove_row(merge.dropped())
   after
 }
 
 // Merges rows until no two can be. Another order might end with fewer.
 pub fn merge_all(typed: Sheet) -> Sheet {
-  claim mean_the_same(read_sheet(result).rules, read_sheet(typed).rules)
+  claim has_same_outcomes(read_sheet(result), read_sheet(typed))
   claim has_same_headings(result, typed)
 
   var shortest = copy typed
   loop {
-    [next] = merging.find_merges(read_sheet(shortest).rules, 1) else return shortest
+    [next] = merging.find_merges(read_sheet(shortest).rules, 1, typed.policy) else return shortest
     shortest =
       merge_rows(shortest, next.first, next.second) else panic("an offered merge can be made")
   }

@@ -142,7 +142,7 @@ fn expect_same_outcomes(typed: Sheet, lines: [Line]) {
 
 test "rows merge, and are offered, just when README.md says that they can" (lines: Lines) {
   typed = typed_from(lines)
-  offered = find_merges(read_sheet(typed).rules, lines.size)
+  offered = find_merges(read_sheet(typed).rules, lines.size, :must_agree)
   for second, b in lines {
     expect offered.first_where(it => it.second == second)?.first
       == lines[..second].find_where(a => can_merge(a, b))
@@ -159,6 +159,40 @@ test "merging everything leaves nothing to merge, and every mistake to mend" (li
   typed = typed_from(lines)
   shortest = merge_all(typed)
   expect_same_outcomes(shortest, lines)
-  expect find_merges(read_sheet(shortest).rules, 1).is_empty()
+  expect find_merges(read_sheet(shortest).rules, 1, :must_agree).is_empty()
   expect read_sheet(shortest).slips.size == read_sheet(typed).slips.size
+}
+
+fn in_order(take typed: Sheet) -> Sheet {
+  typed.policy = :first_wins
+  typed
+}
+
+test "if the first match wins, a merge goes up, or else down, or else isn't made" {
+  for (middle, wanted) in [
+    ("2..6", [["0..2", "-", "x"], ["2..6", "-", "y"], ["5..9", "*", " x"]][..]),
+    ("2..4", [["0..2, 5..9", "-", "x"], ["2..4", "-", "y"]][..]),
+    ("3..6", [["3..6", "-", "y"], ["0..2, 5..9", "*", " x"]][..]),
+  ] {
+    typed = in_order(fan([["0..2", "-", "x"], [middle, "-", "y"], ["5..9", "*", " x"]]))
+    expect merge_all(typed) == in_order(fan(wanted))
+  }
+}
+
+test "a row with no outcome is in a merge's way, and one that can't be read isn't" {
+  typed = in_order(fan([["0..2", "-", "x"], ["-", "a", ""], ["5..9", "-", "x"]]))
+  expect merge_rows(typed, 0, 2) is none
+  mistyped = in_order(fan([["0..2", "-", "x"], ["-", "zz", "y"], ["5..9", "-", "x"]]))
+  expect merge_all(mistyped) == in_order(fan([["0..2, 5..9", "-", "x"], ["-", "zz", "y"]]))
+}
+
+test "if the first match wins, merging everything changes no outcome" (lines: Lines) {
+  shortest = read_sheet(merge_all(in_order(typed_from(lines))))
+  expect find_merges(shortest.rules, 1, :first_wins).is_empty()
+  for point in all_inputs() {
+    expect shortest.rules
+        .first_where(rule => rule.matches(point))
+        .map(it => it.outcome else "missing")
+      == lines.first_where(line => line.matches(point)).map(line => "{line.outcome.name}")
+  }
 }

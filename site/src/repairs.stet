@@ -25,7 +25,7 @@ pub fn merge(pair: Merge) {
   next = reading.merge_rows(editor.typed, pair.first, pair.second)
     else panic("an offered merge can be made")
   show_merged(next)
-  toasts.show("Merged row {pair.second + 1} into row {pair.first + 1}. No outcome has changed.")
+  toasts.show("Merged row {pair.dropped() + 1} into row {pair.kept + 1}. No outcome has changed.")
 }
 
 pub fn merge_next() {

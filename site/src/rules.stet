@@ -45,6 +45,10 @@ pub spec fn decides(rules: [Rule], row: Int, point: [Int]) -> Bool {
     and every above in 0..row { not rules[above].matches(point) }
 }
 
+pub spec fn gives_first(rules: [Rule], point: [Int], outcome: Text?) -> Bool {
+  any row in 0..rules.size { decides(rules, row, point) and rules[row].outcome == outcome }
+}
+
 pub spec fn has_clash(rules: [Rule], point: [Int]) -> Bool {
   any a in rules {
     any b in rules { clash_at(a, b, point) }
