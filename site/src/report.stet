@@ -3,18 +3,25 @@ import big { Integer }
 import unicode
 import ./counting { points_of, zone_is_counted }
 import ./coverage { Coverage, measure }
+import ./decisions { Decisions, decide }
 import ./grammar { cell_allows }
 import ./notation { is_invisible }
 import ./reading { Reading, read_sheet }
-import ./rules { Conflict, Rule, clash_at, find_conflicts, has_clash, has_no_row }
+import ./rules { Conflict, Rule, clash_at, find_conflicts, has_clash, has_no_row, is_unused }
 import ./sheet { Row, Sheet }
 import ./wording { Standing }
 import ./zones { combinations }
 
 part proofs/report
 
-// `coverage` is none if a heading can't be read, or the table is too intricate.
-pub data Report { coverage: Coverage?, conflicts: List<Conflict>, standing: Standing }
+// `coverage` is none if a heading can't be read, or the table is too intricate. `decisions` is
+// none then too, and if the rows must agree, or are too intricate to share out.
+pub data Report {
+  coverage: Coverage?,
+  conflicts: List<Conflict>,
+  decisions: Decisions?,
+  standing: Standing,
+}
 
 pub fn examine(meaning: Reading) -> Report {
   // Every example is among the inputs' possible values.
@@ -26,29 +33,51 @@ pub fn examine(meaning: Reading) -> Report {
     has_no_row(meaning.rules, gap.example) and meaning.is_possible(gap.example)
   }
 
-  // A table is called sound just when it has no flaw, and its gaps could be looked for.
-  claim result.standing.is_sound() == (result.coverage is not none and is_flawless(meaning))
+  // A table is called sound just when it has no flaw, and every kind could be looked for.
+  claim result.standing.is_sound() == (result.is_whole() and is_flawless(meaning))
   claim if result.coverage is not none { meaning.has_inputs() }
 
   // However its rows are written, a table with this few combinations is never too intricate.
   claim if meaning.has_inputs() and combinations(meaning.space().spans) <= 60_000 {
-    result.coverage is not none
+    result.is_whole()
   }
 
-  // So what's claimed of these two is true of the report.
-  claim result.conflicts == find_conflicts(meaning.rules)
-  claim if meaning.has_inputs() { result.coverage == measure(meaning.space(), meaning.rules) }
+  // So what's claimed of these functions is true of the report.
+  claim if meaning.policy == :must_agree {
+    result.conflicts == find_conflicts(meaning.rules) and result.decisions is none
+  }
+
+  claim if meaning.policy == :first_wins { result.conflicts.is_empty() }
+  claim if meaning.has_inputs() {
+    result.coverage == measure(meaning.space(), rules_to_compare(meaning))
+  }
+
+  claim if result.decisions is not none {
+    result.decisions == decide(meaning.space(), meaning.rules)
+  }
 
   // The headline counts what's listed.
   claim result.standing.conflicts == result.conflicts.size
   claim result.standing.gaps == result.coverage?.gaps.size
   claim result.standing.slips == meaning.slips.size
+  claim if meaning.policy == :first_wins { result.standing.unused == result.decisions?.unused.size }
+  claim result.standing.policy == meaning.policy
 
-  coverage = if meaning.has_inputs() { measure(meaning.space(), meaning.rules) } else { none }
-  conflicts = find_conflicts(meaning.rules)
+  is_ordered = meaning.policy == :first_wins
+  compared = rules_to_compare(meaning)
+  coverage = if meaning.has_inputs() { measure(meaning.space(), compared) } else { none }
+  conflicts = find_conflicts(compared)
+  decisions = if is_ordered and coverage is not none {
+    decide(meaning.space(), meaning.rules)
+  } else {
+    none
+  }
+
   standing = Standing {
+    policy: meaning.policy,
     gaps: coverage?.gaps.size,
     conflicts: conflicts.size,
+    unused: if is_ordered { decisions?.unused.size } else { 0 },
     slips: meaning.slips.size,
   }
 
@@ -57,15 +86,34 @@ pub fn examine(meaning: Reading) -> Report {
     has_clash(meaning.rules, conflicts[0].example) and meaning.is_possible(conflicts[0].example)
   }
 
-  Report { coverage, conflicts, standing }
+  Report { coverage, conflicts, decisions, standing }
+}
+
+// If the first match wins, outcomes can't clash. Without them the rules leave the very same gaps.
+fn rules_to_compare(meaning: Reading) -> List<Rule> {
+  match meaning.policy {
+    :must_agree => meaning.rules
+    :first_wins => meaning.rules.map(rule => Rule { ..rule, outcome: none })
+  }
+}
+
+// Nothing was too intricate to look for.
+pub spec fn Report.is_whole(self) -> Bool {
+  @coverage is not none and (@standing.policy == :must_agree or @decisions is not none)
 }
 
 pub spec fn is_flawless(meaning: Reading) -> Bool {
-  meaning.slips.is_empty() and every point: List<Int> {
-    if meaning.is_possible(point) {
-      not has_no_row(meaning.rules, point) and not has_clash(meaning.rules, point)
+  rules = meaning.rules
+  meaning.slips.is_empty()
+    and (every point: List<Int> {
+      if meaning.is_possible(point) { not has_no_row(rules, point) }
+    })
+    and match meaning.policy {
+      :must_agree => every point: List<Int> {
+        if meaning.is_possible(point) { not has_clash(rules, point) }
+      }
+      :first_wins => every row in 0..rules.size { not is_unused(rules, row) }
     }
-  }
 }
 
 // If the page says "Complete and consistent", then going by the text as it was typed, any possible
@@ -80,6 +128,7 @@ pub proof fn headline_can_be_trusted(typed: Sheet, point: List<Int>) {
 
   if read_sheet(typed) returns meaning
       and meaning.is_true_to(typed)
+      and meaning.policy == :must_agree
       and is_flawless(meaning)
       and meaning.is_possible(point) {
     rows_agree_with_rules(typed, meaning, point)

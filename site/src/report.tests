@@ -1,3 +1,4 @@
+import ./decisions { example_decided_by, rows_deciding }
 import ./reading { merge_all }
 import ./rules { matching }
 import ./sheet { Input }
@@ -97,4 +98,45 @@ test "a table isn't complete if its outcome is only a direction mark" {
   var typed = typed_from([])
   typed.add_row(["-", "-"], "\u{200e}")
   expect headline_of(typed) == "1 cell to finish"
+}
+
+fn examine_in_order(take typed: Sheet) -> Report {
+  typed.policy = :first_wins
+  examine(read_sheet(typed))
+}
+
+fn first_match(lines: [Line], point: [Int]) -> Size? {
+  lines.find_where(line => line.matches(point))
+}
+
+test "what each row decides agrees with trying every combination" (lines: Lines) {
+  found = examine_in_order(typed_from(lines)).decisions else panic("a small table can be decided")
+  rules = read_sheet(typed_from(lines)).rules
+  for row, line in lines {
+    matched = all_inputs().filter(point => line.matches(point))
+    decided = matched.filter(point => first_match(lines, point) == row)
+    expect found.counts[row].to_int() == decided.size
+    expect example_decided_by(row, found.shares).map(point => decided.has(point))
+      == if decided.is_empty() { none } else { some(true) }
+
+    listed = found.unused.filter(it => it.row == row)
+    expect listed.size == Int(decided.is_empty() and not matched.is_empty())
+    expect listed.all(it => matched.has(it.example))
+    expect rows_deciding(rules[row].zone, found.shares)
+      == Set.of(matched.filter_map(point => first_match(lines, point))).keys().sorted()
+  }
+}
+
+test "if the first match wins, the gaps are the same and nothing conflicts" (lines: Lines) {
+  (found, usual) = (examine_in_order(typed_from(lines)), examine(read_sheet(typed_from(lines))))
+  counts = found.coverage?.tally else panic("a small table can be measured")
+  expect found.coverage?.gaps == usual.coverage?.gaps
+  expect counts.covered == usual.coverage?.tally.covered
+  expect found.conflicts.is_empty() and counts.conflicting.is_zero()
+
+  is_sound = usual.standing.gaps == 0
+    and usual.standing.slips == 0
+    and every row in 0..lines.size { all_inputs().any(point => first_match(lines, point) == row) }
+
+  expect (found.standing.headline() == "Complete, and every row is used") == is_sound
 }

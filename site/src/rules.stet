@@ -45,6 +45,12 @@ pub spec fn decides(rules: [Rule], row: Int, point: [Int]) -> Bool {
     and every above in 0..row { not rules[above].matches(point) }
 }
 
+pub spec fn is_unused(rules: [Rule], row: Int) -> Bool {
+  0 <= row < rules.size
+    and (any point: List<Int> { rules[row].matches(point) })
+    and every point: List<Int> { not decides(rules, row, point) }
+}
+
 pub spec fn gives_first(rules: [Rule], point: [Int], outcome: Text?) -> Bool {
   any row in 0..rules.size { decides(rules, row, point) and rules[row].outcome == outcome }
 }

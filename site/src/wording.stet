@@ -1,5 +1,6 @@
 // Puts numbers and findings into words.
 import big { Integer }
+import ./rules { Policy }
 
 pub fn grouped(count: Integer) -> Text {
   digits = count.decimal()
@@ -33,19 +34,28 @@ pub fn rows_text(rows: [Size]) -> Text {
 expect rows_text([]) == "no row" and rows_text([2]) == "row 3"
 expect rows_text([0, 1, 4]) == "rows 1, 2 and 5"
 
-// `gaps` is none if the table was too intricate to look for them.
-pub data Standing { gaps: Size?, conflicts: Size, slips: Size }
+// `gaps` or `unused` is none if the table was too intricate to look for them.
+pub data Standing { policy: Policy, gaps: Size?, conflicts: Size, unused: Size?, slips: Size }
 
-pub fn Standing.is_sound(self) -> Bool { @gaps == 0 and @conflicts == 0 and @slips == 0 }
+pub fn Standing.is_sound(self) -> Bool { @gaps == 0 and @conflicts == 0 and @unused == 0 and @slips == 0 }
 
 pub fn Standing.headline(self) -> Text {
-  claim (result == "Complete and consistent") == @is_sound()
+  claim (result == "Complete and consistent") == (@is_sound() and @policy == :must_agree)
+  claim (result == "Complete, and every row is used") == (@is_sound() and @policy == :first_wins)
 
-  if @is_sound() { return "Complete and consistent" }
+  if @is_sound() {
+    return match @policy {
+      :must_agree => "Complete and consistent"
+      :first_wins => "Complete, and every row is used"
+    }
+  }
+
   gap_count = @gaps else return "Too intricate to check for gaps"
+  unused_count = @unused else return "Too intricate to check for unused rows"
   var parts = List<Text>()
   if gap_count > 0 { parts.push(gap_count.with_noun("gap", "gaps")) }
   if @conflicts > 0 { parts.push(@conflicts.with_noun("conflict", "conflicts")) }
+  if unused_count > 0 { parts.push(unused_count.with_noun("unused row", "unused rows")) }
   if parts.is_empty() {
     "{@slips.with_noun("cell", "cells")} to finish"
   } else {

@@ -3,6 +3,7 @@ part of report
 
 proof fn rows_agree_with_rules(typed: Sheet, meaning: Reading, point: List<Int>) {
   require meaning.is_true_to(typed) and is_flawless(meaning) and meaning.is_possible(point)
+  require meaning.policy == :must_agree
   claim has_one_outcome(typed, meaning, point)
 
   rules = meaning.rules
