@@ -52,8 +52,10 @@ view Slices() {
     <p class="hint legend">
       <span class="fill gap"></span>
       "gap"
-      <span class="fill conflict"></span>
-      "conflict"
+      if editor.typed.policy == :must_agree {
+        <span class="fill conflict"></span>
+        "conflict"
+      }
       <i>"not to scale"</i>
     </p>
   </header>

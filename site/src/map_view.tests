@@ -1,5 +1,5 @@
 import test_tabs { BrowserTab, css, open_tab, wait }
-import ./page_helpers { open_table }
+import ./page_helpers { open_alarms, open_table }
 
 with test_tabs
 
@@ -80,4 +80,11 @@ test "the chosen axes outlast a heading that's half typed" {
   tab.type("Values of Humidity", "0..")
   tab.type("Values of Humidity", "0..99")
   expect tab.texts(css(".down li")) == ["home", "away", "off"]
+}
+
+test "if the first match wins, the map shows the deciding outcome" {
+  tab = open_alarms()
+  expect drawn(tab) == ["0,0 1x1 run", "1,0 1x1 warn", "2,0 1x1 trip"]
+  tab.type("Action, row 2", "")
+  expect drawn(tab) == ["0,0 1x1 run", "1,0 1x1 no outcome yet", "2,0 1x1 trip"]
 }

@@ -3,8 +3,11 @@ import ./notation { Domain }
 import ./reading { Reading }
 import ./regions { Verdict, divide }
 import ./rules { Rule }
+import ./shares { share_out }
 import ./values { Span }
 import ./zones { Block }
+
+const max_cuts = 2000
 
 // An input's values, in bands within which no row starts or stops. The map gives each band the same
 // room, so a gap of one value in four billion is as easy to see as any other.
@@ -58,12 +61,17 @@ pub fn Plane.width(self) -> Size { @across.bands.size }
 pub fn Plane.height(self) -> Size { @down?.bands.size else 1 }
 
 // Returns none if the slice is too intricate to divide.
-pub fn Plane.tiles(self, listed: [Rule], through: [Int]) -> List<Tile>? {
+pub fn Plane.tiles(self, meaning: Reading, through: [Int]) -> List<Tile>? {
   var spans = through.map(value => Span.only(value))
   spans[@across.input] = @across.domain.span()
   if @down is some(down) { spans[down.input] = down.domain.span() }
 
-  parts = try divide(Block { spans }, listed, max_cuts: 2000)
+  slice = Block { spans }
+  parts = try match meaning.policy {
+    :must_agree => divide(slice, meaning.rules, max_cuts: max_cuts)
+    :first_wins => divide(slice, try deciding_parts(meaning.rules, slice), max_cuts: max_cuts)
+  }
+
   pieces = parts.map(region => Tile {
     columns: @across.extent_of(region.block),
     lines: @down?.extent_of(region.block) else Span.only(0),
@@ -71,6 +79,12 @@ pub fn Plane.tiles(self, listed: [Rule], through: [Int]) -> List<Tile>? {
   })
 
   join_sideways(join_sideways(pieces.map(transposed)).map(transposed))
+}
+
+// The parts of the rules that decide the slice, no two of which overlap.
+fn deciding_parts(listed: [Rule], slice: Block) -> List<Rule>? {
+  shares = try share_out(slice.zone(), listed, max_cuts: max_cuts)
+  shares.filter_map(share => Rule { zone: share.zone, outcome: listed[try share.row].outcome })
 }
 
 // Returns the point, moved into the given square. A value that's already in its band stays.

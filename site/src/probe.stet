@@ -18,8 +18,12 @@ pub live point: List<Int> = if @chosen is some(chosen) and editor.meaning.space(
 
 tested claim editor.meaning.space().has(@point)
 
-pub live rows = matching(editor.meaning.rules, @point)
-pub live outcomes = outcomes_at(editor.meaning.rules, @point)
+live matched = matching(editor.meaning.rules, @point)
+
+// The matching rows that have a say, and those that don't since the first match wins.
+pub live rows = if editor.typed.policy == :first_wins { @matched[..min(@matched.size, 1)].list() } else { @matched }
+pub live overridden = @matched[@rows.size..].list()
+pub live outcomes = outcomes_at(@rows.map(row => editor.meaning.rules[row]), @point)
 
 // The gap that the key fills: the one that's being looked at, or else the first.
 pub live next_gap: Gap? =

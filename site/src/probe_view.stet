@@ -18,6 +18,7 @@ pub view Probe() {
           if probe.outcomes.is_empty() { "No outcome yet" } else { {probe.outcomes.join(" or ")} }
         </b>
         ", by {rows_text(probe.rows)}"
+        if not probe.overridden.is_empty() { ", overriding {rows_text(probe.overridden)}" }
       }
     </output>
   </div>

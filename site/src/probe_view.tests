@@ -1,9 +1,7 @@
 import test_tabs { BrowserTab, css, open_tab }
-import ./page_helpers { open_example }
+import ./page_helpers { answer, open_alarms, open_example }
 
 with test_tabs
-
-fn answer(tab: BrowserTab) -> Text { tab.texts(css(".probe output")).join("") }
 
 test "a conflict's example lights up both rows, and a gap's lights up none" {
   tab = open_tab("/")
@@ -43,4 +41,26 @@ test "a filled gap is looked at, until another table is opened at its own first 
   open_example(tab, "Reactor safety injection")
   tab.click("Replace it")
   expect answer(tab) == "inject or blocked, by rows 2 and 3"
+}
+
+fn try_level(tab: BrowserTab, level: Int) -> Text {
+  tab.type("Try Level", "{level}")
+  tab.press("enter")
+  answer(tab)
+}
+
+test "if the first match wins, it's named with the rows that it overrides" {
+  tab = open_alarms()
+  expect try_level(tab, 95) == "trip, by row 1, overriding rows 2 and 3"
+  expect tab.texts(css(".matched")) == ["1"]
+  expect try_level(tab, 70) == "run, by row 3"
+}
+
+test "a row with no outcome still decides, and one that can't be read doesn't" {
+  tab = open_alarms()
+  tab.type("Action, row 2", "")
+  expect try_level(tab, 80) == "No outcome yet, by row 2, overriding row 3"
+  tab.type("Action, row 2", "warn")
+  tab.type("Level, row 1", "zz")
+  expect try_level(tab, 95) == "warn, by row 2, overriding row 3"
 }

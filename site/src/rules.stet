@@ -111,6 +111,7 @@ pub spec fn is_accounted_for(rules: [Rule], listed: [Conflict], first: Int, seco
 pub fn matching(rules: [Rule], point: [Int]) -> List<Size> {
   claim result
     == range_list(0, rules.size).filter(at => 0 <= at < rules.size and rules[at].matches(point))
+  claim if result.first() is some(top) { decides(rules, top, point) }
 
   var found = List<Size>()
   for at, rule in rules {

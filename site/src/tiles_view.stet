@@ -20,7 +20,7 @@ pub fn tint_of(outcome: Str) -> Int? {
 }
 
 pub view Plot(shown: Plane) {
-  live tiles = shown.tiles(editor.meaning.rules, probe.point)
+  live tiles = shown.tiles(editor.meaning, probe.point)
 
   live pin_left = pin_percent(shown.across)
   live pin_top = shown.down.map(axis => pin_percent(axis)) else 0.0
@@ -67,7 +67,7 @@ pub view Plot(shown: Plane) {
 }
 
 pub view Thumbnail(shown: Plane, through: List<Int>) {
-  live tiles = shown.tiles(editor.meaning.rules, through) else []
+  live tiles = shown.tiles(editor.meaning, through) else []
 
   <span class="tiles">
     for at, tile in @tiles key at { <Placed shown={shown} tile={tile}/> }
