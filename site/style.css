@@ -11,6 +11,7 @@
   --good-color: light-dark(#1c7548, #63cf97);
   --gap-color: light-dark(#9a5b00, #f2b64d);
   --conflict-color: light-dark(#c2283c, #ff8492);
+  --unused-color: light-dark(#7443a8, #c9a4f5);
   --merge-color: light-dark(#2f5d8a, #8dbbea);
 }
 
@@ -73,6 +74,7 @@ main {
 
 .sheet { grid-area: sheet; overflow: hidden }
 .sheet > div { max-height: 70vh; border: 0; border-radius: 0 }
+.sheet > header { padding: 0.4rem 0.6rem; border-bottom: 1px solid var(--border) }
 .sheet > footer { --gap: 0.25rem; padding: 0.35rem 0.6rem; border-top: 1px solid var(--border) }
 
 /* The columns fit what's typed in them, in place of the widths that data_table sets. */
@@ -90,10 +92,10 @@ main {
 }
 
 /* A double rule sets the outcome apart, as it does in a printed table. */
-.sheet :is(th, td):nth-last-child(2) { border-inline-start: 3px double var(--border) }
+.sheet :is(th.outcome, td:has(.outcome)) { border-inline-start: 3px double var(--border) }
 
-.sheet td:nth-last-child(2) { position: relative }
-.sheet td:nth-last-child(2) input { padding-left: 1.7rem; font-weight: 600 }
+.sheet td:has(.outcome) { position: relative }
+.sheet input.outcome { padding-left: 1.7rem; font-weight: 600 }
 
 .swatch {
   position: absolute;
@@ -166,6 +168,21 @@ main {
 }
 
 .row-number.in-conflict { background: #d1344a; color: #fff }
+.row-number.is-unused { background: #7443a8; color: #fff }
+
+.sheet th.decides { width: 1%; text-align: end }
+.decides b { padding-inline: 0.5rem; color: var(--foreground); font: 600 0.9rem/1.6rem var(--font-sans) }
+
+.decided-count {
+  display: block;
+  padding-inline: 0.5rem;
+  color: var(--muted-foreground);
+  font: 0.8rem var(--mono);
+  text-align: end;
+  white-space: nowrap;
+}
+
+.decided-count .unused { color: var(--unused-color); font-weight: 700 }
 
 .sheet tr:has(.matched) {
   --row-background: color-mix(in srgb, var(--merge-color) 11%, var(--paper));
@@ -257,6 +274,7 @@ main {
 
 .finding.is-gap { --tone: var(--gap-color) }
 .finding.is-conflict { --tone: var(--conflict-color) }
+.finding.is-unused { --tone: var(--unused-color) }
 .finding.is-merge { --tone: var(--merge-color) }
 .finding.is-slip { border-style: dashed; border-color: var(--muted-foreground) }
 .finding header { display: flex; flex-wrap: wrap; align-items: center; gap: 0.1rem 0.5rem }

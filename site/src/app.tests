@@ -1,6 +1,6 @@
 import random
 import test_tabs { css, open_tab }
-import ./page_helpers { open_table, summary, typed_rows }
+import ./page_helpers { answer, decided_counts, open_table, setting, summary, typed_rows }
 
 with test_tabs
 
@@ -24,6 +24,23 @@ test "a table that's too intricate is never called complete, and still shows its
 
   // Each of the 75 odd rows overlaps each of the 75 even ones.
   expect tab.count(css(".is-conflict")) == 5 and tab.is_visible("Show more conflicts (5,620 left)")
+}
+
+test "if the first match wins, a table that's too intricate calls no row unused, and still merges" {
+  set_time_limit(120s)
+  has_otherwise = each(false, true)
+  lines = tangle()
+  otherwise: List<Text> = if has_otherwise { ["{"-|".repeat(10)}run"] } else { [] }
+
+  // The first row is there twice.
+  tab = open_table(lines[..3].list() + lines[2..].list() + otherwise, policy: :first_wins)
+  sought = if has_otherwise { "unused rows" } else { "gaps" }
+  expect tab.texts(css(".summary h2")) == ["Too intricate to check for {sought}"]
+  expect tab.count(css(".is-unused")) == 0 and decided_counts(tab)[..2] == ["?", "?"]
+  tab.click("Try row 3")
+  expect answer(tab).starts_with("1, by row 3")
+  tab.press("alt+m")
+  expect tab.is_visible("Merged row 2 into row 1. No outcome has changed.")
 }
 
 test "six rows that all overlap in ten inputs are still counted" {
@@ -57,6 +74,15 @@ test "a saved table that has been damaged gives way to the example" {
   tab.store(:local, "decision-table", `{"title":"","inputs":[],"outcome_name":"","rows":[]}`)
   tab.reload()
   expect tab.value("Title") == "Thermostat"
+}
+
+test "a table that was saved before there was a setting opens with rows that must agree" {
+  tab = open_tab("/")
+  inputs = `"inputs":[{"name":"N","values":"0..9"}]`
+  rows = `"rows":[{"cells":["5"],"outcome":"a"},{"cells":["-"],"outcome":"b"}]`
+  tab.store(:local, "decision-table", `{"title":"Old","outcome_name":"",` + "{inputs},{rows}" + `}`)
+  tab.reload()
+  expect setting(tab) == "Rows must agree" and summary(tab) == "1 conflict 10 + 0 = 10"
 }
 
 test "a mistake that's typed and then mended leaves the whole page as it was" {

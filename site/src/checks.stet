@@ -10,4 +10,7 @@ pub live measured = @found.coverage
 pub live gaps = @measured?.gaps else []
 pub live conflicts = @found.conflicts
 pub live rows_in_conflict = Set.of(@conflicts.map(it => it.first) + @conflicts.map(it => it.second))
+pub live decided = @found.decisions
+pub live unused = @decided?.unused else []
+pub live unused_rows = Set.of(@unused.map(it => it.row))
 pub live merges = find_merges(editor.meaning.rules, editor.meaning.rules.size, editor.typed.policy)

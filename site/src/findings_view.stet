@@ -2,6 +2,7 @@
 import widgets/shortcuts { KeyCaps }
 import ./checks
 import ./coverage { Gap }
+import ./decisions { Unused, rows_deciding }
 import ./editor
 import ./keyboard
 import ./merging { Merge }
@@ -11,7 +12,7 @@ import ./repairs
 import ./report
 import ./rules { Conflict }
 import ./table_view { focus_cell }
-import ./wording { combinations_text }
+import ./wording { combinations_text, rows_text }
 import ./zones { Zone }
 
 const page_size = 5
@@ -25,6 +26,9 @@ pub view Findings() {
   </ShortList>
   <ShortList items={checks.gaps} plural="gaps">
     view item(gap) { <GapCard gap={gap}/> }
+  </ShortList>
+  <ShortList items={checks.unused} plural="unused rows">
+    view item(unused) { <UnusedCard unused={unused}/> }
   </ShortList>
   <ShortList items={checks.merges} plural="merges">
     view item(pair) { <MergeCard pair={pair}/> }
@@ -103,6 +107,17 @@ view GapCard(gap: Gap) {
     </header>
     <p>"No row covers {zone_text(gap.zone)}."</p>
     <Witness point={gap.example}/>
+  </article>
+}
+
+view UnusedCard(unused: Unused) {
+  rule = editor.meaning.rules.get(unused.row) else return
+  found = checks.decided else return
+
+  <article class="panel finding is-unused">
+    <header><h3>"Unused row"</h3></header>
+    <p>"Row {unused.row + 1} is hidden by {rows_text(rows_deciding(rule.zone, found.shares))}."</p>
+    <Witness point={unused.example}/>
   </article>
 }
 

@@ -1,5 +1,8 @@
 import test_tabs { css, open_tab }
-import ./page_helpers { open_example, open_table, summary }
+import ./page_helpers {
+  answer, decided_counts, open_alarms, open_example, open_hidden_rows, open_table,
+  open_twelve_alarms, setting, summary, typed_rows,
+}
 
 with test_tabs
 
@@ -84,4 +87,56 @@ test "a table with no rows is one gap" {
   tab.click("New")
   tab.click("Delete row 1")
   expect summary(tab) == "1 gap 0 + 202 = 202" and tab.is_visible("No row covers any input.")
+}
+
+test "rows in order of priority conflict until the first match wins, which Undo takes back" {
+  tab = open_alarms(policy: :must_agree)
+  rows = typed_rows(tab)
+  expect summary(tab) == "3 conflicts 101 + 0 = 101" and decided_counts(tab).is_empty()
+  tab.click("First match wins")
+  expect summary(tab) == "Complete, and every row is used 101 + 0 = 101"
+  expect decided_counts(tab) == ["10", "20", "71"] and typed_rows(tab) == rows
+  expect tab.count(css(".finding, .in-conflict, .is-unused")) == 0
+  tab.click("Undo")
+  expect setting(tab) == "Rows must agree" and summary(tab) == "3 conflicts 101 + 0 = 101"
+  tab.click("Redo")
+  tab.reload()
+  expect setting(tab) == "First match wins" and typed_rows(tab) == rows
+}
+
+test "a row that's moved under a wider one is unused" {
+  tab = open_alarms()
+  tab.press_in("Level, row 2", "alt+up")
+  expect summary(tab) == "1 unused row 101 + 0 = 101" and typed_rows(tab)[1] == "> 90 | trip"
+  expect tab.texts(css(".finding :is(h3, p, .witness)"))
+    == ["Unused row", "Row 2 is hidden by row 1.", "Level = 91"]
+  expect decided_counts(tab) == ["30", "unused 0", "71"]
+  expect tab.texts(css(".row-number.is-unused")) == ["2"]
+  expect answer(tab) == "warn, by row 1, overriding rows 2 and 3"
+  tab.press("ctrl+z")
+  expect decided_counts(tab) == ["10", "20", "71"]
+}
+
+test "an unused row's card names just the rows that decide its combinations" {
+  tab = open_hidden_rows()
+  expect summary(tab) == "1 gap and 2 unused rows 15 + 5 = 20"
+  expect tab.texts(css(".finding.is-unused p"))
+    == ["Row 3 is hidden by rows 1 and 2.", "Row 4 is hidden by rows 1 and 2."]
+  tab.press("alt+g")
+  expect typed_rows(tab)[4] == "5..9 | off | " and setting(tab) == "First match wins"
+  expect decided_counts(tab) == ["10", "5", "unused 0", "unused 0", "5"]
+}
+
+test "a row that can't be read is a mistake, and not an unused row" {
+  tab = open_alarms()
+  tab.type("Level, row 1", "zz")
+  expect summary(tab) == "1 cell to finish 101 + 0 = 101"
+    and decided_counts(tab) == ["0", "30", "71"]
+}
+
+// The last row decides 81^12 combinations.
+test "twelve alarms and an “otherwise” are counted exactly" {
+  tab = open_twelve_alarms()
+  expect summary(tab).starts_with("Complete, and every row is used")
+  expect decided_counts(tab)[12] == "79,766,443,076,872,509,863,361"
 }

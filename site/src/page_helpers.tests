@@ -35,3 +35,31 @@ pub fn open_alarms(policy: Policy = :first_wins) -> BrowserTab {
 
 // What "Try" says.
 pub fn answer(tab: BrowserTab) -> Text { tab.texts(css(".probe output")).join("") }
+
+pub fn decided_counts(tab: BrowserTab) -> List<Text> { tab.texts(css(".decided-count")) }
+
+pub fn setting(tab: BrowserTab) -> Text {
+  tab.texts(css(".segmented [aria-pressed=true]")).join("")
+}
+
+// Rows 3 and 4 are hidden only by the first two together, and row 3 has the outcome of one of them.
+pub fn open_hidden_rows() -> BrowserTab {
+  open_table(
+    [
+      "A    | B       | Out",
+      "0..9 | off, on",
+      "< 5  | -       | x",
+      ">= 5 | on      | y",
+      "4..6 | on      | y",
+      "3..7 | on      | z",
+    ],
+    policy: :first_wins,
+  )
+}
+
+// Each row has an input of its own, and the last says "otherwise".
+pub fn open_twelve_alarms() -> BrowserTab {
+  headings: List<Text> = ["|".repeat(12), List.filled(12, "0..100").join("|")]
+  alarms = List.filled_by(12, at => "{"-|".repeat(at)}> 80|{"-|".repeat(11 - at)}alarm {at + 1}")
+  open_table(headings + alarms + ["{"-|".repeat(12)}run"], policy: :first_wins)
+}

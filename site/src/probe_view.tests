@@ -64,3 +64,14 @@ test "a row with no outcome still decides, and one that can't be read doesn't" {
   tab.type("Level, row 1", "zz")
   expect try_level(tab, 95) == "warn, by row 2, overriding row 3"
 }
+
+test "a row's number tries inputs that it decides, or else some that it matches" {
+  tab = open_alarms()
+  tab.press_in("Level, row 1", "alt+down")
+  tab.type("Level, row 1", "< 50")
+  tab.click("Try row 3")
+  expect answer(tab) == "run, by row 3" and tab.value("Try Level") == "50"
+  tab.type("Level, row 2", "7")
+  tab.click("Try row 2")
+  expect answer(tab) == "warn, by row 1, overriding rows 2 and 3"
+}

@@ -74,3 +74,17 @@ test "the key fills the gap that was picked on the map" {
   tab.press("alt+g")
   expect typed_rows(tab)[8..] == ["31..40 | - | away | "]
 }
+
+test "if the first match wins, a merge is offered only where it changes no outcome" {
+  tab = open_table(["A | Out", "0..9", "0..2 | x", "2..6 | y", "5..9 | x"], policy: :first_wins)
+  expect tab.count(css(".is-merge")) == 0
+  tab.type("A, row 2", "2..4")
+  tab.press("alt+m")
+  expect typed_rows(tab) == ["0..2, 5..9 | x", "2..4 | y"]
+  tab.click("Undo")
+  tab.type("A, row 2", "3..6")
+  expect tab.count(css(".is-merge")) == 1
+  tab.press("alt+m")
+  expect typed_rows(tab) == ["3..6 | y", "0..2, 5..9 | x"]
+  expect tab.is_visible("Merged row 1 into row 3. No outcome has changed.")
+}

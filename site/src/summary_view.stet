@@ -18,10 +18,20 @@ pub view Summary() {
     </h2>
     if checks.measured is some(found) {
       <Counts tally={found.tally}/>
+      if checks.standing.unused is none {
+        <p class="hint">
+          "These rows cut the inputs into too many regions to count what each decides, so some may "
+          "be unused. Gaps are still all found. Try splitting the table in two."
+        </p>
+      }
     } else if editor.meaning.has_inputs() {
       <p class="hint">
         "These rows cut the inputs into too many regions, so there may be gaps that aren't shown. "
-        "Conflicts are still all found. Try splitting the table in two."
+        match editor.typed.policy {
+          :must_agree => "Conflicts are still all found. "
+          :first_wins => "Some rows may be unused too. "
+        }
+        "Try splitting the table in two."
       </p>
     }
   </section>

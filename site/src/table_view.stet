@@ -5,8 +5,10 @@ import extra/data_table
 import ./checks
 import ./editor
 import ./probe
+import ./rules { Policy }
 import ./sheet { Row }
 import ./tiles_view { tint_of }
+import ./wording { grouped }
 
 data Line { at: Size, row: Row }
 pub Line is fields.Fields
@@ -69,19 +71,24 @@ fn press_arrow_in_cell(key: KeyEvent, row: Size, column: Size, direction: Direct
 }
 
 // A text column's field is its position, as in "0" or "1".
-fn columns(input_count: Size) -> List<data_table.Column> {
+fn columns(input_count: Size, policy: Policy) -> List<data_table.Column> {
   var all: List<data_table.Column> = [data_table.column("number", "Row", has_data: false)]
   for at in 0..=input_count { all.push(data_table.column("{at}", "", has_data: false)) }
+  if policy == :first_wins {
+    all.push(data_table.column("decides", "Decides", has_data: false))
+  }
+
   all.push(data_table.column("buttons", "Move or delete", has_data: false))
   all
 }
 
 pub view DecisionTable() {
   live lines = List.filled_by(editor.typed.rows.size, at => Line { at, row: editor.typed.rows[at] })
-  live all_columns = columns(editor.typed.inputs.size)
+  live all_columns = columns(editor.typed.inputs.size, editor.typed.policy)
   live grid = data_table.table(@lines, line => "{line.at}", @all_columns, is_paged: false)
 
   <section class="panel sheet" aria-label="Table">
+    <header class="row"><PolicyChoice/></header>
     <data_table.Table
       id="rows"
       table={@grid}
@@ -93,6 +100,7 @@ pub view DecisionTable() {
         match column_at(column.field) {
           some(at) if at < @outcome_column => <InputHeading column={at}/>
           some(_) => <OutcomeHeading/>
+          none if column.field == "decides" => <DecidesHeading/>
           none => <th scope="col"><span class="sr-only">{column.label}</span></th>
         }
       }
@@ -100,6 +108,7 @@ pub view DecisionTable() {
         match column_at(field) {
           some(column) => <Cell row={line.at} column={column} text={line.row.text_at(column)}/>
           none if field == "number" => <RowNumber row={line.at}/>
+          none if field == "decides" => <DecidedCount row={line.at}/>
           none => <RowButtons row={line.at}/>
         }
       }
@@ -116,6 +125,20 @@ pub view DecisionTable() {
       </p>
     </footer>
   </section>
+}
+
+view PolicyChoice() {
+  <div class="segmented" role="group" aria-label="Where several rows match">
+    for policy in Policy.all {
+      <button
+        class="small"
+        aria-pressed={policy == editor.typed.policy}
+        on.click={editor.change((edit it) => it.policy = policy)}
+      >
+        {policy.label}
+      </button>
+    }
+  </div>
 }
 
 fn column_at(field: Str) -> Size? { Size.of(try field.to_int()) }
@@ -161,7 +184,7 @@ view InputHeading(column: Size) {
 }
 
 view OutcomeHeading() {
-  <th scope="col">
+  <th scope="col" class="outcome">
     <input
       class="name"
       aria-label="Name of the outcome"
@@ -174,12 +197,26 @@ view OutcomeHeading() {
   </th>
 }
 
+view DecidesHeading() {
+  <th scope="col" class="decides"><b>"Decides"</b><small>"combinations"</small></th>
+}
+
+view DecidedCount(row: Size) {
+  if editor.typed.rows.get(row)?.is_blank() != false { return }
+
+  <span class="decided-count">
+    if checks.unused_rows.has(row) { <span class="unused">"unused"</span> " " }
+    {checks.decided?.counts.get(row).map(count => grouped(count)) else "?"}
+  </span>
+}
+
 view Cell(row: Size, column: Size, text: Text) {
   if column == @outcome_column and tint_of(text.trim()) is some(tint) {
     <span class="swatch fill tint-{tint}"></span>
   }
   <input
     id="cell-{row}-{column}"
+    class.outcome={column == @outcome_column}
     aria-label="{editor.typed.heading(column)}, row {row + 1}"
     placeholder="?"
     aria-invalid={editor.meaning.has_slip(row, column)}
@@ -206,18 +243,28 @@ fn move_on_from(row: Size, column: Size) {
 }
 
 view RowNumber(row: Size) {
-  live example = editor.meaning.rules.get(row)?.zone.example()
+  live matches_any = editor.meaning.rules.get(row)?.zone.is_empty() == false
   live has_conflict = checks.rows_in_conflict.has(row)
+  live is_unused = checks.unused_rows.has(row)
 
   <button
     id="row-{row}-number"
     class="plain row-number"
     class.in-conflict={@has_conflict}
+    class.is-unused={@is_unused}
     class.matched={probe.rows.has(row)}
     aria-label="Try row {row + 1}"
-    data-tip={if @has_conflict { "This row is in a conflict" } else { "Show on the map" }}
-    disabled={@example is none}
-    on.click={if @example is some(example) { probe.move_to(example) }}
+    data-tip={
+      if @has_conflict {
+        "This row is in a conflict"
+      } else if @is_unused {
+        "This row decides nothing"
+      } else {
+        "Show on the map"
+      }
+    }
+    disabled={not @matches_any}
+    on.click={probe.move_to_row(row)}
     on.keydown={press_on_button(event, row, "number")}
   >
     "{row + 1}"

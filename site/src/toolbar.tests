@@ -1,5 +1,5 @@
 import test_tabs { BrowserTab, css, open_tab }
-import ./page_helpers { open_example, open_table, summary, typed_rows }
+import ./page_helpers { open_alarms, open_example, open_table, setting, summary, typed_rows }
 
 with test_tabs
 
@@ -28,6 +28,26 @@ test "a downloaded file opens again, though its outcomes have semicolons" {
   tab.type(css("input[type=file]"), saved.name)
   expect typed_rows(tab) == ["< 5 | open; on", "6..9 | shut; off"]
   expect summary(tab) == "1 gap 9 + 1 = 10"
+}
+
+test "a download keeps its setting, and a new table or a file that doesn't say has rows that must agree" {
+  tab = open_alarms()
+  rows = typed_rows(tab)
+  tab.click("Export")
+  tab.click("Download as CSV")
+  [saved] = tab.downloads() else panic("there's one download")
+  tab.click("New")
+  expect setting(tab) == "Rows must agree"
+  tab.add_file(saved.name, "text/csv", saved.body)
+  tab.type(css("input[type=file]"), saved.name)
+  tab.reload()
+  expect setting(tab) == "First match wins" and typed_rows(tab) == rows
+  expect tab.value("Name of the outcome") == "Action"
+
+  tab.add_file("Plain.csv", "text/csv", "Level: 0..100,Action\n> 90,trip\n-,run\n".bytes)
+  tab.type(css("input[type=file]"), "Plain.csv")
+  tab.click("Replace it")
+  expect setting(tab) == "Rows must agree" and summary(tab) == "1 conflict 101 + 0 = 101"
 }
 
 test "a broken file is explained, and leaves the table alone" {

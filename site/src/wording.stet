@@ -37,7 +37,9 @@ expect rows_text([0, 1, 4]) == "rows 1, 2 and 5"
 // `gaps` or `unused` is none if the table was too intricate to look for them.
 pub data Standing { policy: Policy, gaps: Size?, conflicts: Size, unused: Size?, slips: Size }
 
-pub fn Standing.is_sound(self) -> Bool { @gaps == 0 and @conflicts == 0 and @unused == 0 and @slips == 0 }
+pub fn Standing.is_sound(self) -> Bool {
+  @gaps == 0 and @conflicts == 0 and @unused == 0 and @slips == 0
+}
 
 pub fn Standing.headline(self) -> Text {
   claim (result == "Complete and consistent") == (@is_sound() and @policy == :must_agree)
@@ -55,7 +57,10 @@ pub fn Standing.headline(self) -> Text {
   var parts = List<Text>()
   if gap_count > 0 { parts.push(gap_count.with_noun("gap", "gaps")) }
   if @conflicts > 0 { parts.push(@conflicts.with_noun("conflict", "conflicts")) }
-  if unused_count > 0 { parts.push(unused_count.with_noun("unused row", "unused rows")) }
+  if unused_count > 0 {
+    parts.push(unused_count.with_noun("unused row", "unused rows"))
+  }
+
   if parts.is_empty() {
     "{@slips.with_noun("cell", "cells")} to finish"
   } else {
