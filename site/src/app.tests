@@ -39,6 +39,8 @@ test "if the first match wins, a table that's too intricate calls no row unused,
   expect tab.count(css(".is-unused")) == 0 and decided_counts(tab)[..2] == ["?", "?"]
   tab.click("Try row 3")
   expect answer(tab).starts_with("1, by row 3")
+  tab.click("Spell out")
+  expect tab.is_visible("This table can't be spelled out. It's too intricate.")
   tab.press("alt+m")
   expect tab.is_visible("Merged row 2 into row 1. No outcome has changed.")
 }

@@ -1,4 +1,4 @@
-// The changes that the page can make by itself: filling a gap, and merging rows.
+// The changes that the page can make by itself: filling a gap, merging rows and spelling them out.
 import widgets/toasts
 import ./checks
 import ./coverage { Gap }
@@ -7,6 +7,7 @@ import ./merging { Merge }
 import ./probe
 import ./reading
 import ./sheet { Sheet }
+import ./spelling
 import ./table_view { focus_cell }
 
 // The cursor goes to the outcome, which is left blank.
@@ -24,7 +25,7 @@ pub fn fill_next() {
 pub fn merge(pair: Merge) {
   next = reading.merge_rows(editor.typed, pair.first, pair.second)
     else panic("an offered merge can be made")
-  show_merged(next)
+  show_rewritten(next)
   toasts.show("Merged row {pair.dropped() + 1} into row {pair.kept + 1}. No outcome has changed.")
 }
 
@@ -35,12 +36,28 @@ pub fn merge_next() {
 pub fn merge_all() {
   if checks.merges.is_empty() { return say_nothing_merges() }
   before = editor.typed.rows.size
-  show_merged(reading.merge_all(editor.typed))
+  show_rewritten(reading.merge_all(editor.typed))
   toasts.show("Merged {before} rows into {editor.typed.rows.size}. No outcome has changed.")
 }
 
+pub fn spell_out() {
+  next = spelling.spell_out(editor.typed) catch refusal {
+    reason = match refusal {
+      :has_mistake => "It has a mistake to mend first."
+      :too_intricate => "It's too intricate."
+      :too_long => "It would come to more than {spelling.max_rows.with_commas()} rows."
+    }
+
+    return toasts.show("This table can't be spelled out. {reason}", kind: :error)
+  }
+
+  show_rewritten(next)
+  rows = next.rows.size.with_noun("row", "rows")
+  toasts.show("Spelled out as {rows}. No outcome has changed.")
+}
+
 // Rows move up under the cursor, so it's taken out of the table before the next key can go astray.
-fn show_merged(next: Sheet) {
+fn show_rewritten(next: Sheet) {
   editor.replace_with(next)
   Window.focus("findings")
 }

@@ -1,5 +1,8 @@
 import test_tabs { css, open_tab }
-import ./page_helpers { open_example, open_table, summary, typed_rows }
+import ./page_helpers {
+  open_alarms, open_example, open_hidden_rows, open_table, open_twelve_alarms, setting, summary,
+  typed_rows,
+}
 
 with test_tabs
 
@@ -87,4 +90,37 @@ test "if the first match wins, a merge is offered only where it changes no outco
   tab.press("alt+m")
   expect typed_rows(tab) == ["3..6 | y", "0..2, 5..9 | x"]
   expect tab.is_visible("Merged row 1 into row 3. No outcome has changed.")
+}
+
+test "spelling out makes the rows agree, in one step for Undo" {
+  tab = open_alarms()
+  rows = typed_rows(tab)
+  tab.click("Spell out")
+  expect typed_rows(tab) == ["> 90 | trip", "71..90 | warn", "0..70 | run"]
+  expect setting(tab) == "Rows must agree" and not tab.is_visible("Spell out")
+  expect summary(tab) == "Complete and consistent 101 + 0 = 101"
+  tab.click("Undo")
+  expect typed_rows(tab) == rows and setting(tab) == "First match wins"
+}
+
+test "spelling out drops the unused rows, and keeps the gap" {
+  tab = open_hidden_rows()
+  tab.click("Spell out")
+  expect typed_rows(tab) == ["< 5 | - | x", ">= 5 | on | y"] and summary(tab) == "1 gap 15 + 5 = 20"
+  expect tab.is_visible("No row covers A 5..9, B off.")
+}
+
+test "twelve alarms and an “otherwise” are spelled out as 13 rows" {
+  tab = open_twelve_alarms()
+  tab.click("Spell out")
+  expect tab.count(css(".row-number")) == 13 and summary(tab).starts_with("Complete and consistent")
+}
+
+test "a table with a mistake isn't spelled out" {
+  tab = open_alarms()
+  tab.type("Action, row 2", "")
+  tab.click("Spell out")
+  expect tab.is_visible("This table can't be spelled out. It has a mistake to mend first.")
+  expect typed_rows(tab) == ["> 90 | trip", "> 70 | ", "- | run"]
+  expect setting(tab) == "First match wins"
 }

@@ -5,6 +5,7 @@ import extra/data_table
 import ./checks
 import ./editor
 import ./probe
+import ./repairs
 import ./rules { Policy }
 import ./sheet { Row }
 import ./tiles_view { tint_of }
@@ -88,7 +89,18 @@ pub view DecisionTable() {
   live grid = data_table.table(@lines, line => "{line.at}", @all_columns, is_paged: false)
 
   <section class="panel sheet" aria-label="Table">
-    <header class="row"><PolicyChoice/></header>
+    <header class="row">
+      <PolicyChoice/>
+      if editor.typed.policy == :first_wins {
+        <button
+          class="ghost small end"
+          data-tip="Rewrite the rows so that they hold in any order"
+          on.click={repairs.spell_out()}
+        >
+          "Spell out"
+        </button>
+      }
+    </header>
     <data_table.Table
       id="rows"
       table={@grid}
