@@ -6,6 +6,7 @@ pub table Example  | label: Str {
   safety_injection | "Reactor safety injection"
   voter            | "Two-out-of-three voter"
   watchdog         | "Watchdog with 32-bit timers"
+  boiler           | "Boiler alarms, by priority"
 }
 
 pub fn Example.sheet(self) -> Sheet {
@@ -51,7 +52,23 @@ pub fn Example.sheet(self) -> Sheet {
       "250..2000     | >= 5000       | >= 3    | restart",
       "> 2000        | > 5000        | -       | restart",
     ])
+    :boiler => in_order(from_lines(@label, [
+      "Pressure | Water  | Flame   | Action",
+      "0..200   | 0..100 | out, on",
+      "> 180    | -      | -       | trip",
+      "-        | < 10   | -       | trip",
+      "> 150    | -      | -       | warn",
+      "-        | < 25   | -       | warn",
+      "> 160    | < 20   | on      | vent",
+      "-        | -      | out     | ignite",
+      "-        | -      | -       | run",
+    ]))
   }
+}
+
+pub fn in_order(take typed: Sheet) -> Sheet {
+  typed.policy = :first_wins
+  typed
 }
 
 pub fn blank() -> Sheet {

@@ -140,3 +140,15 @@ test "twelve alarms and an “otherwise” are counted exactly" {
   expect summary(tab).starts_with("Complete, and every row is used")
   expect decided_counts(tab)[12] == "79,766,443,076,872,509,863,361"
 }
+
+// The last two rows share 151 pressures and 76 water levels.
+test "the boiler has a row that can never fire, until it's moved up" {
+  tab = open_tab("/")
+  open_example(tab, "Boiler alarms, by priority")
+  expect setting(tab) == "First match wins" and summary(tab) == "1 unused row 40,602 + 0 = 40,602"
+  expect decided_counts(tab) == ["4,040", "3,620", "5,460", "4,530", "unused 0", "11,476", "11,476"]
+  expect tab.is_visible("Row 5 is hidden by rows 1, 2 and 3.")
+  tab.click("Move row 5 up")
+  tab.click("Move row 4 up")
+  expect summary(tab) == "Complete, and every row is used 40,602 + 0 = 40,602"
+}

@@ -19,11 +19,18 @@ pub view Help(on.close) {
     </header>
     <p>
       "Each column is an input, with its possible values under its name. Each row is a situation "
-      "and the outcome that it requires. The order of the rows doesn't matter."
+      "and the outcome that it requires. A " <b>"gap"</b> " is where no row matches."
     </p>
+    <h3>"Rows must agree"</h3>
     <p>
-      "A " <b>"gap"</b> " is where no row matches. A " <b>"conflict"</b>
+      "The order of the rows doesn't matter. A " <b>"conflict"</b>
       " is where two rows match and their outcomes differ. Rows that agree may overlap."
+    </p>
+    <h3>"First match wins"</h3>
+    <p>
+      "The topmost matching row decides, so a last row of dashes means “otherwise”. An "
+      <b>"unused row"</b> " matches some inputs but decides none. " <b>"Spell out"</b>
+      " rewrites the rows so that they hold in any order."
     </p>
     <h3>"In a cell"</h3>
     <dl class="notation">

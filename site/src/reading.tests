@@ -1,4 +1,5 @@
 import ./coverage { Gap, measure }
+import ./examples { in_order }
 import ./merging { find_merges }
 import ./rules { matching, outcomes_at }
 import ./sheet { Input }
@@ -161,11 +162,6 @@ test "merging everything leaves nothing to merge, and every mistake to mend" (li
   expect_same_outcomes(shortest, lines)
   expect find_merges(read_sheet(shortest).rules, 1, :must_agree).is_empty()
   expect read_sheet(shortest).slips.size == read_sheet(typed).slips.size
-}
-
-fn in_order(take typed: Sheet) -> Sheet {
-  typed.policy = :first_wins
-  typed
 }
 
 test "if the first match wins, a merge goes up, or else down, or else isn't made" {

@@ -1,4 +1,5 @@
 import ./decisions { example_decided_by, rows_deciding }
+import ./examples { in_order }
 import ./reading { merge_all }
 import ./rules { matching }
 import ./sheet { Input }
@@ -100,10 +101,7 @@ test "a table isn't complete if its outcome is only a direction mark" {
   expect headline_of(typed) == "1 cell to finish"
 }
 
-fn examine_in_order(take typed: Sheet) -> Report {
-  typed.policy = :first_wins
-  examine(read_sheet(typed))
-}
+fn examine_in_order(typed: Sheet) -> Report { examine(read_sheet(in_order(typed))) }
 
 fn first_match(lines: [Line], point: [Int]) -> Size? {
   lines.find_where(line => line.matches(point))

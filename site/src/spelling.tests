@@ -1,13 +1,10 @@
-import ./examples { from_lines }
+import ./examples { from_lines, in_order }
 import ./merging { join }
 import ./rules { outcomes_at }
 import ./small_tables { RulePlan, all_points, rules_from, sheet_from }
 import ./typed_tables { Lines, all_inputs, typed_from }
 
-fn spelled(take typed: Sheet) -> Sheet {
-  typed.policy = :first_wins
-  spell_out(typed)
-}
+fn spelled(typed: Sheet) -> Sheet { spell_out(in_order(typed)) }
 
 fn table_of(lines: [Text]) -> Sheet { from_lines("T", lines.map(line => line[..])) }
 
