@@ -1,6 +1,8 @@
 // Combines two rules into one, where that makes no difference to any input.
-import ./rules { Policy, Rule, decides, gives, gives_first }
+import ./rules { Policy, Rule, decides, gives, gives_first, has_no_row, some_row_decides }
 import ./zones { Zone }
+
+part proofs/merging
 
 // Returns a zone that has exactly the points of both, if they differ in only one input, or one of
 // them lies inside the other.
@@ -73,6 +75,17 @@ pub spec fn Merge.is_faithful(self, rules: [Rule]) -> Bool {
     }
 }
 
+// Wherever the dropped rule matches, any rule that it passes on its way has the same outcome.
+spec fn Merge.passes_no_rival(self, rules: [Rule]) -> Bool {
+  @first < @second < rules.size and every at in @first + 1..@second {
+    every point: List<Int> {
+      if rules[at].matches(point) and rules[@dropped()].matches(point) {
+        rules[at].outcome == @rule.outcome
+      }
+    }
+  }
+}
+
 pub spec fn is_finished(rule: Rule) -> Bool {
   rule.outcome is not none and not rule.zone.is_empty()
 }
@@ -91,6 +104,15 @@ fn can_pass(rule: Rule, others: [Rule]) -> Bool { not others.any(other => are_ri
 
 // Returns none if the two can't be combined, or if neither can pass the rules between them.
 pub fn merge_of(rules: [Rule], first: Size, second: Size, policy: Policy) -> Merge? {
+  claim if result is some(merge) {
+    merge.first == first
+      and merge.second == second
+      and merge.is_faithful(rules)
+      and is_finished(rules[first])
+      and is_finished(rules[second])
+      and if policy == :must_agree { merge.kept == first } else { merge.passes_no_rival(rules) }
+  }
+
   if not (first < second < rules.size) { return none }
   rule = try combine(rules[first], rules[second])
   if policy == :must_agree or can_pass(rules[second], rules[first + 1..second]) {
@@ -144,5 +166,6 @@ pub fn merged(rules: [Rule], first: Size, second: Size, policy: Policy) -> List<
   var after = rules.list()
   after[merge.kept] = merge.rule
   _ = after.remove(merge.dropped())
+  proof if policy == :first_wins { merge_decides_the_same(merge, rules, after) }
   after
 }

@@ -83,7 +83,7 @@ pub fn Plane.tiles(self, meaning: Reading, through: [Int]) -> List<Tile>? {
 
 // The parts of the rules that decide the slice, no two of which overlap.
 fn deciding_parts(listed: [Rule], slice: Block) -> List<Rule>? {
-  shares = try share_out(slice.zone(), listed, max_cuts: max_cuts)
+  shares = try share_out(slice.zone(), listed, max_shares: max_cuts)
   shares.filter_map(share => Rule { zone: share.zone, outcome: listed[try share.row].outcome })
 }
 

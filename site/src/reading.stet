@@ -164,7 +164,7 @@ pub fn Reading.cell_texts(self, zone: Zone) -> List<Text> {
   List.filled_by(@domains.size, at => @domains[at].cell_text(zone.cells[at]))
 }
 
-spec fn has_same_headings(a: Sheet, b: Sheet) -> Bool {
+pub spec fn has_same_headings(a: Sheet, b: Sheet) -> Bool {
   a.title == b.title and a.inputs == b.inputs and a.outcome_name == b.outcome_name
 }
 

@@ -7,7 +7,9 @@ import ./decisions { Decisions, decide }
 import ./grammar { cell_allows }
 import ./notation { is_invisible }
 import ./reading { Reading, read_sheet }
-import ./rules { Conflict, Rule, clash_at, find_conflicts, has_clash, has_no_row, is_unused }
+import ./rules {
+  Conflict, Rule, clash_at, decides, find_conflicts, has_clash, has_no_row, is_unused,
+}
 import ./sheet { Row, Sheet }
 import ./wording { Standing }
 import ./zones { combinations }
@@ -56,6 +58,13 @@ pub fn examine(meaning: Reading) -> Report {
     result.decisions == decide(meaning.space(), meaning.rules)
   }
 
+  // The rows' counts add up to the covered count, and that and the uncovered count to the total.
+  claim if result.decisions is some(decided) {
+    result.coverage?.tally is some(tally)
+      and decided.counts.sum(count => count.value()) == tally.covered.value()
+      and tally.covered.value() + tally.uncovered.value() == combinations(meaning.space().spans)
+  }
+
   // The headline counts what's listed.
   claim result.standing.conflicts == result.conflicts.size
   claim result.standing.gaps == result.coverage?.gaps.size
@@ -91,6 +100,16 @@ pub fn examine(meaning: Reading) -> Report {
 
 // If the first match wins, outcomes can't clash. Without them the rules leave the very same gaps.
 fn rules_to_compare(meaning: Reading) -> List<Rule> {
+  claim every point: List<Int> {
+    has_no_row(result, point) == has_no_row(meaning.rules, point)
+  }
+
+  claim if meaning.policy == :must_agree {
+    result == meaning.rules
+  } else {
+    every rule in result { rule.outcome is none }
+  }
+
   match meaning.policy {
     :must_agree => meaning.rules
     :first_wins => meaning.rules.map(rule => Rule { ..rule, outcome: none })
@@ -132,6 +151,36 @@ pub proof fn headline_can_be_trusted(typed: Sheet, point: List<Int>) {
       and is_flawless(meaning)
       and meaning.is_possible(point) {
     rows_agree_with_rules(typed, meaning, point)
+  }
+}
+
+// If it says "Complete, and every row is used", any possible inputs match some row. Each row that
+// they match has an outcome, and is the topmost match for some inputs.
+pub proof fn ordered_headline_can_be_trusted(typed: Sheet, point: List<Int>) {
+  claim if read_sheet(typed) returns meaning
+      and examine(meaning) returns found
+      and found.standing.headline() == "Complete, and every row is used"
+      and meaning.is_possible(point) {
+    has_only_used_rows(typed, meaning, point)
+  }
+
+  if read_sheet(typed) returns meaning
+      and meaning.is_true_to(typed)
+      and meaning.policy == :first_wins
+      and is_flawless(meaning)
+      and meaning.is_possible(point) {
+    rows_are_used_as_rules_are(typed, meaning, point)
+  }
+}
+
+spec fn has_only_used_rows(typed: Sheet, meaning: Reading, point: [Int]) -> Bool {
+  (any row in typed.rows { applies(meaning, row, point) }) and every at in 0..typed.rows.size {
+    if applies(meaning, typed.rows[at], point) {
+      not is_invisible(unicode.trim(typed.rows[at].outcome)) and any other: List<Int> {
+        applies(meaning, typed.rows[at], other)
+          and every above in 0..at { not applies(meaning, typed.rows[above], other) }
+      }
+    }
   }
 }
 

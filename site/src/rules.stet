@@ -55,6 +55,14 @@ pub spec fn gives_first(rules: [Rule], point: [Int], outcome: Text?) -> Bool {
   any row in 0..rules.size { decides(rules, row, point) and rules[row].outcome == outcome }
 }
 
+pub proof fn some_row_decides(rules: [Rule], point: [Int]) {
+  spec top = rules.find_where(rule => rule.matches(point))
+  claim if top is some(row) { decides(rules, row, point) } else { has_no_row(rules, point) }
+  claim every outcome: Text? {
+    gives_first(rules, point, outcome) == (top is some(row) and rules[row].outcome == outcome)
+  }
+}
+
 pub spec fn has_clash(rules: [Rule], point: [Int]) -> Bool {
   any a in rules {
     any b in rules { clash_at(a, b, point) }

@@ -1,4 +1,5 @@
 // Shares the inputs out among the rows that decide them, when the first match wins.
+import ./counting { apart_zones_fit }
 import ./rules { Rule, decides, has_no_row }
 import ./values { Values }
 import ./zones { Zone }
@@ -23,21 +24,35 @@ pub spec fn is_sharing(shares: [Share], whole: Zone, rules: [Rule]) -> Bool {
   }
 }
 
-// Returns none if that would take more than `max_cuts`. Finding an unused row is as hard as SAT.
-pub fn share_out(whole: Zone, rules: [Rule], max_cuts: Int = 60_000) -> List<Share>? {
+// Returns none if that would take more than `max_shares`. Finding an unused row is as hard as SAT.
+pub fn share_out(whole: Zone, rules: [Rule], max_shares: Int = 60_000) -> List<Share>? {
   claim if result is some(shares) { is_sharing(shares, whole, rules) }
+
+  // It never gives up on inputs that are few enough to have a share each.
+  claim if whole.size() <= max_shares { result is not none }
 
   var shares = List<Share>()
   var pending: List<Piece> = [Piece(whole, List.filled_by(rules.size, row => row), rules)]
   while not pending.is_empty() {
+    // What's been shared out is right, and each piece knows all the rows that could decide it.
+    invariant every share in shares { share.is_right(rules) }
+    invariant every piece in pending { are_all_near(piece.near, piece.zone, rules) }
+    invariant every point: List<Int> {
+      shares.count(it => it.zone.has(point)) + pending.count(it => it.zone.has(point))
+        == Int(whole.has(point))
+    }
+
     Piece { zone, near } = pending.remove(pending.size - 1)
     if zone.is_empty() { continue }
+    if shares.size >= max_shares {
+      proof apart_zones_fit(shares.map(it => it.zone) + [zone], whole)
+      return none
+    }
+
     if near.is_empty() or rules[near[0]].zone.includes(zone) {
       shares.push(Share { zone, row: near.first() })
       continue
     }
-
-    if shares.size + pending.size >= max_cuts { return none }
 
     // Cutting for a lower row first would leave the top one to be cut out of both parts.
     top = rules[near[0]].zone
@@ -53,7 +68,22 @@ pub fn share_out(whole: Zone, rules: [Rule], max_cuts: Int = 60_000) -> List<Sha
 // A zone that's still to be shared out, and the rows that reach into it, from the top.
 data Piece { zone: Zone, near: List<Size> }
 
+spec fn are_all_near(near: [Size], zone: Zone, rules: [Rule]) -> Bool {
+  (every row in near { row < rules.size })
+    and (every later in 0..near.size {
+      every earlier in 0..later { near[earlier] < near[later] }
+    })
+    and every point: List<Int> {
+      every row in 0..rules.size {
+        if zone.has(point) and rules[row].matches(point) { near.has(row) }
+      }
+    }
+}
+
 fn Piece.new(zone: Zone, rows: [Size], rules: [Rule]) -> Piece {
+  proved require are_all_near(rows, zone, rules)
+  claim result.zone == zone and are_all_near(result.near, zone, rules)
+
   Piece { zone, near: rows.filter(row => zone.overlaps(rules[row].zone)) }
 }
 

@@ -15,10 +15,11 @@ test "each point is in one share, which names the first row that matches it" (
   }
 }
 
-test "it gives no answer at all if it runs out of cuts" {
+test "it gives no answer at all if it needs too many shares" {
   corner = rule_of(:between(1, 2), :between(1, 2), :anything, "on")
-  expect share_out(small_space().zone(), [corner], max_cuts: 1) is none
-  shares = share_out(small_space().zone(), [corner], max_cuts: 2) else panic("two cuts are enough")
+  expect share_out(small_space().zone(), [corner], max_shares: 2) is none
+  shares =
+    share_out(small_space().zone(), [corner], max_shares: 3) else panic("three shares are enough")
   expect shares.map(share => share.row) == [some(0), none, none]
 }
 

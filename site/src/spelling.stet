@@ -1,10 +1,12 @@
 // Rewrites a table whose first match wins as one whose rows must agree.
-import ./reading { Reading, read_sheet }
+import ./reading { Reading, has_same_headings, read_sheet }
 import ./report { examine }
-import ./rules { Rule }
+import ./rules { Rule, decides, gives, gives_first, has_clash, has_no_row, some_row_decides }
 import ./sheet { Sheet }
-import ./trimming { pieces_of }
+import ./trimming { is_in, pieces_of }
 import ./zones { Zone }
+
+part proofs/spelling
 
 pub const max_rows = 1000
 
@@ -13,23 +15,62 @@ pub type Refusal = has_mistake | too_intricate | too_long
 pub fn spell_out(typed: Sheet) -> Sheet fails Refusal {
   require typed.policy == :first_wins
 
+  // Any inputs get just the outcome that came first. So gaps stay gaps, and nothing conflicts.
+  claim if succeeds {
+    spells_out(read_sheet(result).rules, read_sheet(typed).rules)
+  }
+
+  claim if succeeds {
+    result.policy == :must_agree and has_same_headings(result, typed) and result.rows.size <= 1000
+  }
+
+  // A row with a mistake would be lost before it could be mended.
+  claim if succeeds { read_sheet(typed).slips.is_empty() }
+
   before = read_sheet(typed)
   if not before.slips.is_empty() { fail Refusal.has_mistake }
   found = examine(before).decisions else fail Refusal.too_intricate
 
   var after = Sheet(typed.title, typed.inputs, typed.outcome_name), wanted = List<Rule>()
   for row, rule in before.rules {
+    invariant after.policy == :must_agree and has_same_headings(after, typed)
+    invariant wanted.size <= max_rows
+    invariant every piece in wanted { gives_only_what_wins(piece, before.rules) }
+    invariant every point: List<Int> {
+      every done in 0..row {
+        if decides(before.rules, done, point) { not has_no_row(wanted, point) }
+      }
+    }
+
     pieces = pieces_of(row, before.rules, found.shares)
     if wanted.size + pieces.size > max_rows { fail Refusal.too_long }
+    wanted.append(pieces.map(zone => Rule { zone, outcome: rule.outcome }))
     for zone in pieces {
       after.add_row(piece_texts(zone, row, typed, before), typed.rows[row].outcome)
-      wanted.push(Rule { zone, outcome: rule.outcome })
     }
   }
+
+  proof pieces_spell_out(wanted, before.rules)
 
   // The new text is read back, so the claims don't depend on how a cell is written.
   if read_sheet(after).rules != wanted { panic("a piece can be written as a row") }
   after
+}
+
+spec fn spells_out(after: [Rule], before: [Rule]) -> Bool {
+  every point: List<Int> {
+    (every outcome: Text? {
+      gives(after, point, outcome) == gives_first(before, point, outcome)
+    })
+      and has_no_row(after, point) == has_no_row(before, point)
+      and not has_clash(after, point)
+  }
+}
+
+spec fn gives_only_what_wins(piece: Rule, before: [Rule]) -> Bool {
+  every point: List<Int> {
+    if piece.matches(point) { gives_first(before, point, piece.outcome) }
+  }
 }
 
 // A cell that hasn't been trimmed keeps its spelling.

@@ -1,36 +1,84 @@
 // Trims the rules of a table whose first match wins, so that they hold in any order.
-import ./decisions { rows_deciding }
+import ./decisions { has_all_deciders, rows_deciding }
 import ./merging { join }
-import ./rules { Rule }
-import ./shares { Share, share_out }
+import ./rules { Rule, decides, gives_first, has_no_row, some_row_decides }
+import ./shares { Share, is_sharing, share_out }
 import ./zones { Zone }
 
 // Cutting round the rivals is only tried in the hope of fewer pieces, so it's soon given up.
-const max_trial_cuts = 5000
+const max_trial_shares = 5000
+
+// The zones have all that the row decides, and only points where it matches and its outcome wins.
+pub spec fn can_replace(zones: [Zone], rules: [Rule], row: Int) -> Bool {
+  0 <= row < rules.size and every point: List<Int> {
+    if is_in(zones, point) {
+      rules[row].matches(point) and gives_first(rules, point, rules[row].outcome)
+    } else {
+      not decides(rules, row, point)
+    }
+  }
+}
+
+pub spec fn is_in(zones: [Zone], point: [Int]) -> Bool {
+  any zone in zones { zone.has(point) }
+}
 
 // Returns the zones that take a row's place. There are none for an unused row.
 pub fn pieces_of(row: Size, rules: [Rule], shares: [Share]) -> List<Zone> {
+  proved require row < rules.size and has_all_deciders(shares, rules)
+  claim can_replace(result, rules, row)
+
   rule = rules[row]
   if rule.zone.is_empty() { return [rule.zone] }
   decided = zones_of(row, shares)
   if decided.is_empty() { return [] }
   rivals = rows_deciding(rule.zone, shares).filter(other => rules[other].outcome != rule.outcome)
+  prove every point: List<Int> {
+    if rule.matches(point) and every other in rivals { not rules[other].matches(point) } {
+      gives_first(rules, point, rule.outcome)
+    }
+  } by {
+    some_row_decides(rules, point)
+  }
+
+  prove every other in rivals { other < row }
   if rivals.is_empty() { return [rule.zone] }
 
   // A row may keep what it loses to its own outcome, and sometimes that takes far fewer pieces.
   least = joined(decided)
   if least.size == 1 { return least }
-  round_rivals = share_out(rule.zone, rivals.map(other => rules[other]), max_cuts: max_trial_cuts)
-  most = joined(zones_of(none, round_rivals else return least))
+  most = joined(cut_round(rule.zone, rivals, rules) else return least)
   if most.size < least.size { most } else { least }
 }
 
+// Returns the parts of the zone that none of the rivals matches.
+fn cut_round(zone: Zone, rivals: [Size], rules: [Rule]) -> List<Zone>? {
+  proved require every other in rivals { other < rules.size }
+  claim if result is some(parts) {
+    every point: List<Int> {
+      is_in(parts, point)
+        == (zone.has(point) and every other in rivals { not rules[other].matches(point) })
+    }
+  }
+
+  zones_of(
+    none,
+    try share_out(zone, rivals.map(other => rules[other]), max_shares: max_trial_shares),
+  )
+}
+
 fn zones_of(row: Size?, shares: [Share]) -> List<Zone> {
+  claim every point: List<Int> {
+    is_in(result, point) == any share in shares { share.row == row and share.zone.has(point) }
+  }
+
   shares.filter(share => share.row == row).map(share => share.zone)
 }
 
 // Joins zones until no two differ in just one input.
 fn joined(take zones: List<Zone>) -> List<Zone> {
+  claim every point: List<Int> { is_in(result, point) == is_in(old zones, point) }
+
   inputs = zones.first()?.cells.size else 0
   loop {
     before = zones.size
@@ -41,8 +89,12 @@ fn joined(take zones: List<Zone>) -> List<Zone> {
 
 // There may be thousands of zones, so those that can be joined are looked up by their other cells.
 fn joined_across(input: Size, zones: [Zone]) -> List<Zone> {
+  claim every point: List<Int> { is_in(result, point) == is_in(zones, point) }
+
   var fewer = List<Zone>(), places = Map<Zone, Size>()
-  for zone in zones {
+  for done, zone in zones {
+    invariant every point: List<Int> { is_in(fewer, point) == is_in(zones[..done], point) }
+
     var others = copy zone
     _ = others.cells.remove(input)
     if places.get(others) is some(at) {

@@ -56,6 +56,13 @@ pub fn Values.meets(self, other: Span) -> Bool {
 pub fn Values.overlaps(self, other: Values) -> Bool {
   claim result == any value: Int { @has(value) and other.has(value) }
 
+  prove every mine in @spans {
+    every theirs in other.spans {
+      start = max(mine.low, theirs.low)
+      if mine.meets(theirs) { @has(start) and other.has(start) }
+    }
+  }
+
   other.spans.any(span => @meets(span))
 }
 

@@ -114,8 +114,35 @@ pub fn Zone.meets(self, block: Block) -> Bool {
 pub fn Zone.overlaps(self, other: Zone) -> Bool {
   claim result == any point: List<Int> { @has(point) and other.has(point) }
 
+  proof if @cells.size == other.cells.size { overlap_has_a_point(self, other) }
   @cells.size == other.cells.size
     and every at in 0..@cells.size { @cells[at].overlaps(other.cells[at]) }
+}
+
+proof fn overlap_has_a_point(a: Zone, b: Zone) {
+  require a.cells.size == b.cells.size
+  claim if every at in 0..a.cells.size { a.cells[at].overlaps(b.cells[at]) } {
+    any point: List<Int> { a.has(point) and b.has(point) }
+  }
+
+  point = range_list(0, a.cells.size).map(at => shared_value(a.cells, b.cells, at))
+  if every at in 0..a.cells.size { a.cells[at].overlaps(b.cells[at]) } {
+    prove a.has(point) and b.has(point)
+  }
+}
+
+// Where two sets overlap, they share the start of one of their spans.
+spec fn shared_value(a: [Values], b: [Values], at: Int) -> Int {
+  claim Int.min_value() <= result <= Int.max_value()
+  claim if a.get(at) is some(mine) and b.get(at) is some(theirs) and mine.overlaps(theirs) {
+    mine.has(result) and theirs.has(result)
+  }
+
+  mine = a.get(at) else return 0
+  theirs = b.get(at) else return 0
+  mine.spans.first_where(span => theirs.has(span.low))?.low
+    else theirs.spans.first_where(span => mine.has(span.low))?.low
+    else 0
 }
 
 pub fn Zone.includes(self, other: Zone) -> Bool {
@@ -143,6 +170,13 @@ pub fn Zone.split(self, input: Size, taken: Values) -> (Zone, Zone) {
 }
 
 pub fn Zone.is_empty(self) -> Bool { @cells.any(cell => cell.is_empty()) }
+
+// A point that's in the zone, unless that's empty.
+pub spec fn Zone.corner(self) -> List<Int> {
+  claim @has(result) == not @is_empty()
+
+  @cells.map(cell => cell.spans.first()?.low else 0)
+}
 
 pub fn Zone.count(self) -> Integer {
   claim result.value() == @size()

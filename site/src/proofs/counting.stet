@@ -85,6 +85,45 @@ pub proof fn zone_is_counted(zone: Zone, space: Block, example: List<Int>) {
   variations_are_counted(zone, space, corner_of(space), space.spans.size)
 }
 
+// Zones that don't overlap each need a point of their own.
+pub proof fn apart_zones_fit(zones: [Zone], whole: Zone) {
+  require zones.size > 0 and every zone in zones { not zone.is_empty() }
+  require every point: List<Int> {
+    zones.count(zone => zone.has(point)) <= Int(whole.has(point))
+  }
+
+  claim zones.size <= whole.size()
+
+  space = Block {
+    spans: whole.cells.map(_ => Span { low: Int.min_value(), high: Int.max_value() }),
+  }
+
+  points = points_of(space)
+  prove every zone in zones {
+    zone.size() >= 1 and zone.size() == points.count(it => zone.has(it.values))
+  } by {
+    zone_is_counted(zone, space, zone.corner())
+    each_point_is_listed_once(space, Point { values: zone.corner() })
+  }
+
+  sizes_add_up(
+    zones,
+    points,
+    zone => zone.size(),
+    (zone, it) => zone.has(it.values),
+    it => zones.any(zone => zone.has(it.values)),
+  )
+  zone_is_counted(whole, space, zones[0].corner())
+}
+
+pub proof fn block_is_as_large_as_its_zone(block: Block, zone: Zone) {
+  require every point: List<Int> { zone.has(point) == block.has(point) }
+  claim zone.size() == combinations(block.spans)
+
+  block_is_counted(block, block)
+  zone_is_counted(zone, block, corner_of(block).values)
+}
+
 spec fn fits_from(zone: Zone, point: Point, input: Int) -> Bool {
   require point.values.size == zone.cells.size and input >= 0
 

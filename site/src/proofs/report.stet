@@ -25,3 +25,26 @@ proof fn rows_agree_with_rules(typed: Sheet, meaning: Reading, point: List<Int>)
     }
   }
 }
+
+proof fn rows_are_used_as_rules_are(typed: Sheet, meaning: Reading, point: List<Int>) {
+  require meaning.is_true_to(typed) and is_flawless(meaning) and meaning.is_possible(point)
+  require meaning.policy == :first_wins
+  claim has_only_used_rows(typed, meaning, point)
+
+  rules = meaning.rules
+  prove every other: List<Int> {
+    every at in 0..rules.size {
+      rules[at].matches(other) == applies(meaning, typed.rows[at], other)
+    }
+  }
+
+  prove not has_no_row(rules, point)
+  prove every at in 0..rules.size {
+    if rules[at].matches(point) {
+      not is_invisible(unicode.trim(typed.rows[at].outcome))
+        and any other: List<Int> { decides(rules, at, other) }
+    }
+  } by {
+    prove not is_unused(rules, at)
+  }
+}
