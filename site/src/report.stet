@@ -90,6 +90,13 @@ pub fn examine(meaning: Reading) -> Report {
     slips: meaning.slips.size,
   }
 
+  // The rows' counts and the covered count were taken from rules that match the same points.
+  proof count_same(
+    points_of(meaning.space()),
+    it => not has_no_row(compared, it.values),
+    it => not has_no_row(meaning.rules, it.values),
+  )
+
   // A conflict's example shows that the table has a flaw.
   prove if conflicts.size > 0 {
     has_clash(meaning.rules, conflicts[0].example) and meaning.is_possible(conflicts[0].example)

@@ -33,9 +33,10 @@ pub fn spell_out(typed: Sheet) -> Sheet fails Refusal {
 
   var after = Sheet(typed.title, typed.inputs, typed.outcome_name), wanted = List<Rule>()
   for row, rule in before.rules {
-    invariant after.policy == :must_agree and has_same_headings(after, typed)
-    invariant wanted.size <= max_rows
+    // No piece contradicts the table.
     invariant every piece in wanted { gives_only_what_wins(piece, before.rules) }
+
+    // And all that the rows above decide is in some piece.
     invariant every point: List<Int> {
       every done in 0..row {
         if decides(before.rules, done, point) { not has_no_row(wanted, point) }

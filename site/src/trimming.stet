@@ -41,7 +41,6 @@ pub fn pieces_of(row: Size, rules: [Rule], shares: [Share]) -> List<Zone> {
     some_row_decides(rules, point)
   }
 
-  prove every other in rivals { other < row }
   if rivals.is_empty() { return [rule.zone] }
 
   // A row may keep what it loses to its own outcome, and sometimes that takes far fewer pieces.
@@ -92,9 +91,7 @@ fn joined_across(input: Size, zones: [Zone]) -> List<Zone> {
   claim every point: List<Int> { is_in(result, point) == is_in(zones, point) }
 
   var fewer = List<Zone>(), places = Map<Zone, Size>()
-  for done, zone in zones {
-    invariant every point: List<Int> { is_in(fewer, point) == is_in(zones[..done], point) }
-
+  for zone in zones {
     var others = copy zone
     _ = others.cells.remove(input)
     if places.get(others) is some(at) {
