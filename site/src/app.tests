@@ -1,6 +1,8 @@
 import random
 import test_tabs { css, open_tab }
-import ./page_helpers { answer, decided_counts, open_table, setting, summary, typed_rows }
+import ./page_helpers {
+  answer, decided_counts, open_example, open_table, setting, summary, typed_rows,
+}
 
 with test_tabs
 
@@ -109,6 +111,15 @@ test "the page fits a phone" {
   tab = open_tab("/")
   tab.resize(360, 740)
   expect not tab.overflows_horizontally(css("html"))
+}
+
+test "a first-match table fits a phone, and random use of it never panics" {
+  set_time_limit(120s)
+  tab = open_tab("/")
+  tab.resize(360, 740)
+  open_example(tab, "Boiler alarms, by priority")
+  expect not tab.overflows_horizontally(css("html"))
+  tab.run_random_steps(80)
 }
 
 test "random use never panics" {
