@@ -1,6 +1,6 @@
 # Decision Table Checker
 
-Describe a controller as a table, with a column for each input and a row for each situation. As you type, the page finds the **gaps**, where no row matches, and the **conflicts**, where two rows match and disagree. It gives an example of each, and draws them on a map of the inputs.
+Describe a controller as a table, with a column for each input and a row for each situation. As you type, the page finds the **gaps**, where no row matches, and the **conflicts**, where two rows match and disagree. It gives an example of each, and draws them on a map of the inputs. If the rows are in order of priority, it finds the **unused rows**, which can never fire.
 
 It's written in Stet, whose pages are experimental. It has no server, and has only been tried in Chromium.
 
@@ -41,13 +41,17 @@ When the first match wins, the topmost row that matches a combination decides it
 These hold for any table. They're about the answers that the code gives, and don't rule out a panic or a long wait.
 
 - **"Complete and consistent" can be trusted.** Going by the text as it was typed, any possible inputs then match some row, and all the rows that they match give the same outcome. A table like that always gets this headline, unless something in it is marked as a mistake or it's too intricate (`headline_can_be_trusted` and `examine` in report.stet).
-- **A table with up to 60,000 combinations is never too intricate** (`examine`).
+- **So can "Complete, and every row is used".** Any possible inputs then match some row. Each row that matches any has an outcome, and is the topmost match for some. A first-match table like that always gets this headline, with the same exceptions (`ordered_headline_can_be_trusted` and `examine`).
+- **A table with up to 60,000 combinations is never too intricate,** in either setting (`examine`).
 - **A heading or a cell is read as what it says, or else is marked as a mistake** (`read_sheet` in reading.stet). What it says is defined in grammar.stet, one value at a time, and apart from the code that reads it. A list of numbers that overlaps itself and has a comparison or a "not", such as `> 3, < 7`, is always marked (`Domain.read_cell` in notation.stet).
 - **Every gap comes with possible inputs that match no row.** Together, the gaps hold all such inputs and no others, and no two overlap (`measure` in coverage.stet).
-- **Every conflict comes with possible inputs that match both rows,** whose outcomes differ. Every pair of rows that has such inputs is reported (`find_conflicts` in rules.stet, and `examine`).
+- **Every conflict comes with possible inputs that match both rows,** whose outcomes differ. Where rows must agree, every pair of rows that has such inputs is reported, and otherwise none is (`find_conflicts` in rules.stet, and `examine`).
 - **Each count is what you'd get by trying every combination,** however many there are. That covers the covered, uncovered, conflicting and total counts, and the count on each gap and conflict. The covered and uncovered counts add up to the total, and the gaps' counts to the uncovered one (`measure`, `Zone.count` in zones.stet, and `count_of` in report.stet).
-- **Merging never changes any outcome.** All inputs get the same outcomes as before, so gaps and conflicts stay too (`merged` in merging.stet). One merge leaves the title, the headings and the other rows' text alone, and never takes a row that has a mistake (`merge_rows` in reading.stet).
-- **"Try" gives just the rows that match, and just their outcomes** (`matching` and `outcomes_at` in rules.stet).
+- **A row that's called unused decides nothing, and none is missed** unless the table is too intricate. Each is listed once, with inputs that it matches, and just the rows that decide its combinations (`decide` and `rows_deciding` in decisions.stet).
+- **Each row's count is the number of combinations that it decides.** Those counts add up to the covered count (`decide` and `examine`). The example that's found for a row is one that it decides, and there is one unless it decides nothing or the table is too intricate (`example_decided_by`).
+- **Merging never changes any outcome.** All inputs get the same outcomes as before, so gaps and conflicts stay too. If the first match wins, the same outcome also comes first (`merged` in merging.stet). One merge leaves the title, the setting, the headings and the other rows' text alone, and never takes a row that has a mistake (`merge_rows` in reading.stet).
+- **Spelling out never changes any outcome.** All inputs get just the outcome that came first, so gaps stay gaps and nothing conflicts. The result has rows that must agree, at most 1,000 of them, and the same title and headings. A table with a mistake is never spelled out (`spell_out` in spelling.stet).
+- **"Try" finds just the rows that match, and the first of them is the topmost.** It gives just the outcomes of the rows that it's asked about (`matching` and `outcomes_at` in rules.stet). Asking about only the first, when that wins, is only tested.
 
 The proofs start at the typed table and end at the values that the views are given. They take Stet's own libraries on trust, for large numbers, spaces and case.
 
@@ -57,34 +61,39 @@ Writing a cell isn't proved. So a row that the page writes is read back, and the
 
 - A row that's made from a gap matches just that gap (`with_row_for` in reading.stet).
 - A merged row matches just what its two rows did (`merge_rows`).
+- A row that's spelled out matches just the piece that it was written for (`spell_out`).
 
 ## What's only tested
 
 - That good text isn't marked as a mistake, and that the mistakes below are.
 - That ordinary tables with more combinations do get an answer, that gaps can be filled, and that rows which can be merged are.
+- That both settings divide the gaps in the same way, and which of its two places a merged row takes.
+- That Spell out is refused only for the reasons given, which rows go or keep their text, that the pieces stay in their row's place, and that no two of them could be merged.
 - Which characters count as invisible, beyond spaces and those of no width.
 - That no conflict is listed twice, and that "Try" only holds possible inputs.
-- That a downloaded table opens as it was, apart from spaces at the ends of an input's name and values. Its title comes from the file's name.
-- All that the page draws, including the map, and its keys, Undo, saving, asking before a table is replaced, and LaTeX. The LaTeX hasn't been run through TeX.
+- That a downloaded table opens as it was, with its setting, apart from spaces at the ends of an input's name and values. Its title comes from the file's name.
+- All that the page draws, including the map, and its keys, moving rows, Undo, saving, asking before a table is replaced, and LaTeX. The LaTeX hasn't been run through TeX.
 
-grammar.stet could itself be wrong. So small tables are also generated in many spellings, and the findings, counts and repairs are compared with a plain model that tries every combination (typed_tables.tests). The map's tiles are compared in the same way.
+grammar.stet could itself be wrong. So small tables are also generated in many spellings, and the findings, counts and repairs are compared with a plain model that tries every combination (typed_tables.tests), in both settings. The map's tiles are compared in the same way.
 
 ## Choices and limits
 
 - Where rows must agree, their order doesn't matter, and those that do agree may overlap. A combination that's in a conflict counts as covered.
 - Outcomes are compared exactly, apart from spaces at their ends. Choices ignore case. An outcome that has only invisible characters is missing, and such a choice is a mistake.
-- A row that has a blank or unreadable condition matches nothing. One that lacks only its outcome covers its inputs, and conflicts with nothing. Either keeps the table from being called complete, and neither is merged. A wholly blank row is ignored.
+- A row that has a blank or unreadable condition matches nothing. One that lacks only its outcome covers its inputs, conflicts with nothing, and can be unused too. Either keeps the table from being called complete, and neither is merged. A wholly blank row is ignored.
 - A range is clipped to its input's values, and one that's wholly outside them is a mistake. `1,500` could be one number or two, so it's refused in a number's cell, in a heading's range, and among choices that have spaces after their commas.
 - A heading has just one range. `0..9, 20..29` is a mistake, and `0-9, 20-29` is two choices with those names.
 - A comma means "or", and a "not" covers the whole list. A list of numbers that has a comparison or a "not" is a mistake if two of its items overlap, since "and" may have been meant. So `> 3, < 7` has to be written `4..6`.
 - Two rows merge if they have the same outcome, and either differ in one input or lie one inside the other. That may not reach the shortest possible table, and merging all of a thousand rows takes several seconds.
 - A cell that the page writes is a dash if it has all of its input's values. So it also covers any values that are added later.
-- On a Mac, the page takes Option+G, M and R even in a cell, so Option+M merges and doesn't type µ.
+- On a Mac, the page takes Option+G, M and R even in a cell, so Option+M merges and doesn't type µ. It takes Option+Up and Down too.
 - Finding gaps is as hard as SAT. Past 60,000 cuts, the page says that the table is too intricate, and lists only its conflicts. Rows that overlap partly in many inputs get there soonest, and near that limit a key can take half a second.
+- So is finding unused rows. If the rows' combinations fall into more than 60,000 pieces, the page says that the table is too intricate to check for unused rows. It still shows the gaps, but each row's count is "?", and a row's number may try inputs that it only matches. An unused row's number always does.
+- Spell out doesn't always find the fewest rows, and its limit is on those that it does find, counting blank ones. A trimmed row may still overlap one that has its outcome, if that takes fewer pieces.
 
 ## The code
 
-It's in site/src. The rules have no vars or views, and read best in this order: values, zones, rules, regions (with cuts), merging, coverage, notation, sheet, reading, report and plane. counting and grammar define what the claims mean by a count and by a cell's text, and the lemmas are in site/src/proofs. The state is in editor, checks and probe, and app.stet puts the views together.
+It's in site/src. The rules have no vars or views, and read best in this order: values, zones, rules, regions (with cuts), shares, merging, coverage, decisions, trimming, notation, sheet, reading, report, spelling and plane. counting and grammar define what the claims mean by a count and by a cell's text, and the lemmas are in site/src/proofs. The state is in editor, checks and probe, and app.stet puts the views together.
 
 The page uses Stet's look, data_table, undo, shortcuts, menus, dialog, toasts, tooltips, uploads and icons. It leaves out these parts:
 
