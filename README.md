@@ -14,7 +14,7 @@ Under each input's name, give its possible values: a range of 64-bit whole numbe
 | Key | What it does |
 |-|-|
 | Alt+G | Turns the gap that you're looking at, or else the first, into a row |
-| Alt+M | Merges two rows. With Shift, it goes on until no two can be merged |
+| Alt+M | Merges two rows. With Shift, it's Merge all, which also gathers each outcome's rows |
 | Alt+Up, Alt+Down | Moves the cursor's row one place. So do the arrows at the end of each row |
 | Enter | Goes to the next cell, and adds a row at the end |
 | Ctrl+Z or ⌘Z | Undoes a change. With Shift, it redoes it |
@@ -35,6 +35,22 @@ When the first match wins, the topmost row that matches a combination decides it
 - Two rows merge into the upper one's place, unless a row between them with a different or missing outcome overlaps the lower one. Failing that, they merge into the lower one's place, unless such a row overlaps the upper one.
 - **Spell out** rewrites the table as a "Rows must agree" one with the same outcomes. Unused rows go, and a row that loses combinations to a different outcome is trimmed or split in its place. The others keep their text, and blank rows stay. It's refused if the table has a mistake, is too intricate, or would come to more than 1,000 rows.
 - In CSV, the last heading then looks like `Action (first match wins)`. The LaTeX says so under the rows.
+
+## Merge all
+
+Merge all merges rows until no two can be merged, and then gathers the rows that have the same outcome. Its button shows when two or more merges are offered, and Alt+Shift+M works even with none. Its message says if rows were moved. With nothing to merge or move, it changes nothing and says so.
+
+- The groups come in the order in which their outcomes first appear, once the rows are merged. An outcome's rows keep their order, and wholly blank rows go to the bottom.
+- A table with a mistake is merged, but not gathered.
+- If the first match wins, a row stays below any row that decides some of its combinations, since passing it would change their outcome. So an outcome may be left in several groups. A row goes up to the nearest group that has its outcome. Failing that, the whole group comes down to it, if the outcomes still first appear in the same order.
+- Moving rows can let more of them merge, so it goes on until there's nothing to merge or move.
+
+These must always hold:
+
+- Merge all changes no outcome, in either setting.
+- Gathering neither adds nor loses a row, and changes no cell's text.
+- After Merge all, no two rows can be merged.
+- One Undo takes back the whole of a Merge all.
 
 ## What's proved
 
@@ -89,6 +105,7 @@ grammar.stet could itself be wrong. So small tables are also generated in many s
 - On a Mac, the page takes Option+G, M and R even in a cell, so Option+M merges and doesn't type µ. It takes Option+Up and Down too.
 - Finding gaps is as hard as SAT. Past 60,000 cuts, the page says that the table is too intricate, and lists only its conflicts. Rows that overlap partly in many inputs get there soonest, and near that limit a key can take half a second.
 - So is finding unused rows. If the rows' combinations fall into more than 60,000 pieces, the page says that the table is too intricate to check for unused rows. It still shows the gaps, but each row's count is "?", and a row's number may try inputs that it only matches. An unused row's number always does.
+- If the first match wins, gathering doesn't always reach the fewest groups. In a table that's too intricate to check for unused rows, it may keep a row below every row that it overlaps.
 - Spell out doesn't always find the fewest rows, and its limit is on those that it does find, counting blank ones. A trimmed row may still overlap one that has its outcome, if that takes fewer pieces.
 
 ## The code
