@@ -47,6 +47,21 @@ test "if the first match wins, a table that's too intricate calls no row unused,
   expect tab.is_visible("Merged row 2 into row 1. No outcome has changed.")
 }
 
+test "a table that's too intricate is gathered where its rows don't overlap" {
+  set_time_limit(120s)
+
+  // Nothing in the tangle has a 1000.
+  var lines = tangle()
+  lines[1] = List.filled(10, "0..1000").join("|")
+  lines.insert(2, "1000|0..4|{"-|".repeat(8)}high")
+  lines.push("1000|5..9|0|{"-|".repeat(7)}high")
+  tab = open_table(lines, policy: :first_wins)
+  expect decided_counts(tab)[0] == "?"
+  tab.press("alt+shift+m")
+  expect List.filled_by(6, row => tab.value(css("#cell-{row}-10")))
+    == ["high", "high", "0", "1", "0", "1"]
+}
+
 test "six rows that all overlap in ten inputs are still counted" {
   set_time_limit(120s)
   tab = open_table(tangle()[..8])

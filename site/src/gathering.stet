@@ -1,11 +1,34 @@
-// Finds an order for the rows that brings each outcome's together, and changes no outcome.
+// Brings the rows that have the same outcome together, where that makes no difference to any input.
 import ./decisions { decide, rows_deciding }
-import ./reading { Reading }
+import ./reading { Reading, merge_all, read_sheet }
 import ./rules { Rule }
+import ./sheet { Sheet }
+
+pub data Tidied { sheet: Sheet, has_moved_rows: Bool }
+
+// If the first match wins, gathering can take away what stood between two rows. So it takes turns
+// with merging, until neither has anything to do.
+pub fn merge_and_gather(typed: Sheet) -> Tidied {
+  var sheet = merge_all(typed), has_moved_rows = false
+  loop {
+    next = gathered(sheet)
+    if next == sheet { return Tidied { sheet, has_moved_rows } }
+    sheet = merge_all(next)
+    has_moved_rows = true
+  }
+}
+
+fn gathered(typed: Sheet) -> Sheet {
+  before = read_sheet(typed)
+  if not before.slips.is_empty() { return typed }
+  var after = copy typed
+  after.reorder_rows(gathered_order(before))
+  after
+}
 
 // Returns the rows' positions, in their new order. Rows that have no outcome go last, so those
 // have to be blank.
-pub fn gathered_order(meaning: Reading) -> List<Size> {
+fn gathered_order(meaning: Reading) -> List<Size> {
   var pins = pins_for_outcomes(meaning)
   pin_first_appearances(edit pins, meaning.rules)
   blank = positions(meaning.rules).filter(row => meaning.rules[row].outcome is none)

@@ -1,7 +1,7 @@
 import ./examples { from_lines, in_order }
-import ./reading { read_sheet }
-import ./sheet { Sheet }
+import ./merging { find_merges }
 import ./small_tables { CellPlan, RulePlan, Small, all_points, sheet_from }
+import ./typed_tables { Lines, typed_from }
 
 // The rows' numbers once they're gathered, if the first match wins.
 fn numbers_of(rows: [Str]) -> List<Int> {
@@ -82,4 +82,23 @@ test "if the first match wins, each outcome has one group unless that changes a 
 
   // Either way, the outcomes first appear in the same order, and so do each one's rows.
   expect plain_order(after).map(at => order[at]) == plain
+}
+
+test "Merge all changes no winner, and leaves nothing to merge or move" (rows: Drawn) {
+  for typed in [sheet_of(rows), in_order(sheet_of(rows))] {
+    sheet = merge_and_gather(typed).sheet
+    after = read_sheet(sheet).rules
+    expect find_merges(after, 1, typed.policy).is_empty()
+    expect merge_and_gather(sheet) == Tidied { sheet, has_moved_rows: false }
+    if typed.policy == :first_wins { expect winners(after) == winners(read_sheet(typed).rules) }
+  }
+}
+
+test "gathering keeps each row's text, and leaves a table with a mistake alone" (lines: Lines) {
+  for typed in [typed_from(lines), in_order(typed_from(lines))] {
+    after = gathered(typed)
+    expect after.rows.sorted_by(row => (row.cells, row.outcome))
+      == typed.rows.sorted_by(row => (row.cells, row.outcome))
+    if lines.any(line => line.outcome == :missing or line.has_bad_level()) { expect after == typed }
+  }
 }

@@ -32,6 +32,12 @@ pub view Help(on.close) {
       <b>"unused row"</b> " matches some inputs but decides none. " <b>"Spell out"</b>
       " rewrites the rows so that they hold in any order."
     </p>
+    <h3>"Merge all"</h3>
+    <p>
+      "This merges rows until no two can be. Unless the table has a mistake, it then "
+      <b>"gathers"</b> " each outcome's rows, and puts blank rows last. If the first match wins, "
+      "rows stay apart where moving them would change an outcome."
+    </p>
     <h3>"In a cell"</h3>
     <dl class="notation">
       for (typed, meant) in notation key typed { <dt><code>{typed}</code></dt><dd>{meant}</dd> }

@@ -11,7 +11,7 @@ pub const merge_keys = "alt+m"
 pub const commands = [
   Command { id: Action.fill_gap, label: "Turn a gap into a row", keys: fill_keys },
   Command { id: Action.merge, label: "Merge two rows", keys: merge_keys },
-  Command { id: Action.merge_all, label: "Merge all that can be", keys: "alt+shift+m" },
+  Command { id: Action.merge_all, label: "Merge all, and gather by outcome", keys: "alt+shift+m" },
   Command { id: Action.add_row, label: "Add an empty row", keys: "alt+r" },
   Command { id: Action.undo, label: "Undo", keys: "mod+z" },
   Command { id: Action.redo, label: "Redo", keys: "mod+shift+z" },

@@ -3,6 +3,7 @@ import widgets/toasts
 import ./checks
 import ./coverage { Gap }
 import ./editor
+import ./gathering
 import ./merging { Merge }
 import ./probe
 import ./reading
@@ -34,10 +35,17 @@ pub fn merge_next() {
 }
 
 pub fn merge_all() {
-  if checks.merges.is_empty() { return say_nothing_merges() }
-  before = editor.typed.rows.size
-  show_rewritten(reading.merge_all(editor.typed))
-  toasts.show("Merged {before} rows into {editor.typed.rows.size}. No outcome has changed.")
+  tidied = gathering.merge_and_gather(editor.typed)
+  (before, after) = (editor.typed.rows.size, tidied.sheet.rows.size)
+  done = match (after < before, tidied.has_moved_rows) {
+    (true, true) => "Merged {before} rows into {after}, and moved rows to gather them by outcome."
+    (true, false) => "Merged {before} rows into {after}."
+    (false, true) => "Moved rows to gather them by outcome."
+    (false, false) => return say_nothing_merges_or_moves()
+  }
+
+  show_rewritten(tidied.sheet)
+  toasts.show("{done} No outcome has changed.")
 }
 
 pub fn spell_out() {
@@ -63,3 +71,11 @@ fn show_rewritten(next: Sheet) {
 }
 
 fn say_nothing_merges() { toasts.show("No two rows can be merged.") }
+
+fn say_nothing_merges_or_moves() {
+  if editor.meaning.slips.is_empty() {
+    toasts.show("There's nothing to merge or move.")
+  } else {
+    toasts.show("No two rows can be merged, and a table with a mistake isn't gathered.")
+  }
+}

@@ -1,7 +1,7 @@
-import test_tabs { css, open_tab }
+import test_tabs { BrowserTab, css, open_tab }
 import ./page_helpers {
-  open_alarms, open_example, open_hidden_rows, open_table, open_twelve_alarms, setting, summary,
-  typed_rows,
+  decided_counts, open_alarms, open_example, open_hidden_rows, open_table, open_twelve_alarms,
+  setting, summary, typed_rows,
 }
 
 with test_tabs
@@ -46,7 +46,8 @@ test "merging keeps a gap open, and merging all is one step for Undo" {
   tab.click("Merge rows 1 and 3")
   expect typed_rows(tab)[0] == "ok | - | ok | run"
   tab.press("alt+shift+m")
-  expect typed_rows(tab)[2] == "- | trip | trip | stop" and summary(tab) == "1 gap 7 + 1 = 8"
+  expect typed_rows(tab)[3] == "- | trip | trip | stop" and outcomes(tab) == "run run run stop stop"
+  expect summary(tab) == "1 gap 7 + 1 = 8"
   tab.click("Undo")
   expect typed_rows(tab).size == 6
 }
@@ -64,6 +65,7 @@ test "the keys do nothing behind the help" {
   tab = open_tab("/")
   tab.click("Help")
   expect tab.has_text(css("dialog"), "Turn a gap into a row")
+  expect tab.has_text(css("dialog"), "gathers each outcome's rows")
   tab.press("alt+g")
   tab.click("Close")
   expect typed_rows(tab).size == 8
@@ -90,6 +92,136 @@ test "if the first match wins, a merge is offered only where it changes no outco
   tab.press("alt+m")
   expect typed_rows(tab) == ["3..6 | y", "0..2, 5..9 | x"]
   expect tab.is_visible("Merged row 1 into row 3. No outcome has changed.")
+}
+
+const scattered: List<Text> = [
+  "< 3 | off | heat",
+  "< 3 | on | idle",
+  "3..6 | off | idle",
+  "3..6 | on | heat",
+  "7..9 | off | cool",
+  "7..9 | on | cool",
+]
+
+const together: List<Text> = [
+  "< 3 | off | heat",
+  "3..6 | on | heat",
+  "< 3 | on | idle",
+  "3..6 | off | idle",
+  "7..9 | - | cool",
+]
+
+fn open_rows(rows: [Text]) -> BrowserTab {
+  headings: List<Text> = ["A | B | Out", "0..9 | off, on"]
+  open_table(headings + rows)
+}
+
+fn outcomes(tab: BrowserTab) -> Text {
+  typed_rows(tab).map(row => "{row.cut_last(' ').1 else ""}").join(" ")
+}
+
+test "Merge all gathers each outcome's rows, in one step for Undo" {
+  tab = open_rows(scattered)
+  tab.press("alt+shift+m")
+  expect typed_rows(tab) == together and summary(tab) == "Complete and consistent 20 + 0 = 20"
+  expect tab.is_visible(
+    "Merged 6 rows into 5, and moved rows to gather them by outcome. No outcome has changed."
+  )
+  tab.click("Undo")
+  expect typed_rows(tab) == scattered
+}
+
+test "one merge gathers nothing, and Merge all gathers even if nothing merges" {
+  tab = open_rows(scattered)
+  merged = scattered[..4].list() + ["7..9 | - | cool"]
+  tab.press("alt+m")
+  expect typed_rows(tab) == merged and not tab.is_visible("Merge all")
+  tab.press("alt+shift+m")
+  expect typed_rows(tab) == together
+  expect tab.is_visible("Moved rows to gather them by outcome. No outcome has changed.")
+  tab.press("alt+shift+m")
+  expect typed_rows(tab) == together and tab.is_visible("There's nothing to merge or move.")
+  tab.click("Undo")
+  expect typed_rows(tab) == merged
+}
+
+test "Merge all doesn't say that rows were moved if none was" {
+  tab = open_rows(together[..4].list() + scattered[4..])
+  tab.press("alt+shift+m")
+  expect tab.is_visible("Merged 6 rows into 5. No outcome has changed.")
+}
+
+test "Merge all puts a blank row last" {
+  tab = open_rows(scattered[..2].list() + ["||"] + scattered[2..])
+  tab.press("alt+shift+m")
+  expect typed_rows(tab) == together + [" |  | "]
+}
+
+test "a table with a mistake is merged, but not gathered" {
+  tab = open_rows(scattered)
+  tab.type("A, row 1", "zz")
+  merged = typed_rows(tab)[..4].list() + ["7..9 | - | cool"]
+  tab.press("alt+shift+m")
+  expect typed_rows(tab) == merged
+  expect tab.is_visible("Merged 6 rows into 5. No outcome has changed.")
+}
+
+test "a mistake in a heading keeps every row where it is" {
+  tab = open_rows(scattered)
+  tab.type("Values of A", "0..")
+  tab.press("alt+shift+m")
+  expect typed_rows(tab) == scattered
+  expect tab.is_visible("No two rows can be merged, and a table with a mistake isn't gathered.")
+}
+
+test "outcomes that differ in case are gathered apart" {
+  tab = open_rows(scattered)
+  tab.type("Out, row 4", "Heat")
+  tab.press("alt+shift+m")
+  expect outcomes(tab) == "heat idle idle Heat cool"
+}
+
+test "a conflict is gathered too, and is reported by its rows' new numbers" {
+  tab = open_rows(scattered)
+  tab.type("A, row 3", "2..6")
+  tab.press("alt+shift+m")
+  expect outcomes(tab) == "heat heat idle idle cool"
+  expect tab.texts(css(".is-conflict p")) == ["Row 1 says heat, but row 4 says idle."]
+  expect tab.texts(css(".is-conflict .witness")) == ["A = 2, B = off"]
+}
+
+test "if the first match wins, gathered rows take their counts with them" {
+  tab = open_rows(scattered)
+  tab.click("First match wins")
+  tab.press("alt+shift+m")
+  expect typed_rows(tab) == together and decided_counts(tab) == ["3", "4", "3", "4", "6"]
+}
+
+test "rows that can only merge once they're gathered are merged, in the same step for Undo" {
+  rows: List<Text> = [
+    "9 | on | y", "0..2 | - | x", "2..3 | on | z", "4..5 | off | y", "5..7 | - | x",
+  ]
+  tab = open_rows(rows)
+  tab.click("First match wins")
+  expect tab.count(css(".is-merge")) == 0
+  tab.press("alt+shift+m")
+  expect typed_rows(tab) == ["9 | on | y", "4..5 | off | y", "0..2, 5..7 | - | x", "2..3 | on | z"]
+  tab.click("Undo")
+  expect typed_rows(tab) == rows
+}
+
+test "the button and the key both gather a three-out-of-five voter" {
+  set_time_limit(120s)
+  var lines: List<Text> = ["A|B|C|D|E|Plant", List.filled(5, "ok, trip").join("|")]
+  for code in 0..32 {
+    votes = [16, 8, 4, 2, 1].map(bit => if code / bit % 2 == 1 { "trip" } else { "ok" })
+    plant = if votes.count(vote => vote == "trip") >= 3 { "stop" } else { "run" }
+    lines.push("{votes.join("|")}|{plant}")
+  }
+
+  tab = open_table(lines)
+  if each(true, false) { tab.click("Merge all") } else { tab.press("alt+shift+m") }
+  expect outcomes(tab) == ("run ".repeat(10) + "stop ".repeat(11)).trim()
 }
 
 test "spelling out makes the rows agree, in one step for Undo" {

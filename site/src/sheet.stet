@@ -64,6 +64,8 @@ pub fn Sheet.remove_row(edit self, row: Size) { _ = @rows.remove(row) }
 
 pub fn Sheet.swap_rows(edit self, a: Size, b: Size) { @rows.swap(a, b) }
 
+pub fn Sheet.reorder_rows(edit self, order: [Size]) { @rows = order.map(row => @rows[row]) }
+
 // Each row gets a dash for the new input, so that it still means what it did.
 pub fn Sheet.add_input(edit self) {
   @inputs.push(Input { name: "", values: "no, yes" })
