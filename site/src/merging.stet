@@ -124,19 +124,43 @@ pub fn merge_of(rules: [Rule], first: Size, second: Size, policy: Policy) -> Mer
   }
 }
 
+pub spec fn has_nothing_to_merge(rules: [Rule], policy: Policy) -> Bool {
+  every second in 0..rules.size {
+    every first in 0..second { merge_of(rules, first, second, policy) is none }
+  }
+}
+
 // Pairs each rule with the first earlier one that it can merge with, until it has `limit` pairs.
 pub fn find_merges(rules: [Rule], limit: Size, policy: Policy) -> List<Merge> {
   // What an offer says about its two rows is true.
   claim every merge in result { merge.is_faithful(rules) }
+  claim result.size <= limit
+
+  // If nothing is offered, no two rows can be merged.
+  claim if limit > 0 and result.is_empty() { has_nothing_to_merge(rules, policy) }
 
   var found = List<Merge>(), cannot_sink = rules.map(_ => false)
   for second, later in rules {
+    invariant if found.is_empty() {
+      every done in 0..second {
+        every first in 0..done { merge_of(rules, first, done, policy) is none }
+      }
+    }
+
+    invariant cannot_sink.size == rules.size and every first in 0..rules.size {
+      if cannot_sink[first] {
+        any at in first + 1..second { are_rivals(rules[first], rules[at]) }
+      }
+    }
+
     if found.size >= limit { break }
 
     // Noting where the rivals are saves searching between every two rules, which takes a cubic
     // time.
     rivals = if policy == :first_wins { rivals_of(later, rules[..second]) } else { [] }
     for first in 0..second {
+      invariant every done in 0..first { merge_of(rules, done, second, policy) is none }
+
       if cannot_sink[first] and rivals.last() is some(nearest) and nearest > first { continue }
       found.push(merge_of(rules, first, second, policy) else continue)
       break

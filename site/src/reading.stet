@@ -193,7 +193,7 @@ pub fn with_row_for(typed: Sheet, gap: Zone) -> Sheet? {
 }
 
 // The same outcomes match each point. If the first match wins, the same one also comes first.
-spec fn has_same_outcomes(a: Reading, b: Reading) -> Bool {
+pub spec fn has_same_outcomes(a: Reading, b: Reading) -> Bool {
   a.policy == b.policy
     and mean_the_same(a.rules, b.rules)
     and if b.policy == :first_wins { decide_the_same(a.rules, b.rules) }
@@ -254,6 +254,7 @@ fn rewritten(typed: Sheet, before: Reading, merge: Merge) -> Sheet {
 pub fn merge_all(typed: Sheet) -> Sheet {
   claim has_same_outcomes(read_sheet(result), read_sheet(typed))
   claim has_same_headings(result, typed)
+  claim merging.has_nothing_to_merge(read_sheet(result).rules, typed.policy)
 
   var shortest = copy typed
   loop {
