@@ -104,6 +104,7 @@ spec fn pins_the_overridden(pins: [Pins], rules: [Rule]) -> Bool {
   }
 }
 
+// No row has gone above one that pins it.
 spec fn obeys(order: [Size], pins: [Pins]) -> Bool {
   (every row in order { row < pins.size }) and every lower in 0..order.size {
     every upper in 0..lower {

@@ -147,6 +147,7 @@ pub fn find_merges(rules: [Rule], limit: Size, policy: Policy) -> List<Merge> {
       }
     }
 
+    // A rule is only marked once a rival has been seen below it.
     invariant cannot_sink.size == rules.size and every first in 0..rules.size {
       if cannot_sink[first] {
         any at in first + 1..second { are_rivals(rules[first], rules[at]) }

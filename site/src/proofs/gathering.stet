@@ -5,10 +5,10 @@ proof fn reordering_keeps_items<T: Exact>(items: [T], order: [Size]) {
   require is_order_of(order, items.size)
   claim is_permutation(order.map(row => items[row]), items)
 
+  // The order is a permutation of the positions, and it still is once their items are looked up.
   (moved, unmoved) = (order.map(row => Int(row)), range_list(0, items.size))
   prove every row: Int { unmoved.count_of(row) == Int(0 <= row < items.size) }
   prove every row: Int { moved.count_of(row) == Int(0 <= row < items.size) }
-  prove is_permutation(moved, unmoved)
   permutation_map(moved, unmoved, row => items[row])
   prove identical(unmoved.map(row => items[row]), items)
   prove identical(moved.map(row => items[row]), order.map(row => items[row]))
