@@ -42,7 +42,7 @@ Merge all merges rows until no two can be merged, and then gathers the rows that
 
 - The groups come in the order in which their outcomes first appear, once the rows are merged. An outcome's rows keep their order, and wholly blank rows go to the bottom.
 - A table with a mistake is merged, but not gathered.
-- If the first match wins, a row stays below any row that decides some of its combinations, since passing it would change their outcome. So an outcome may be left in several groups. A row goes up to the nearest group that has its outcome. Failing that, the whole group comes down to it, if the outcomes still first appear in the same order.
+- If the first match wins, a row stays below any row that decides some of its combinations differently, since passing it would change an outcome. So an outcome may be left in several groups. A row goes up to the nearest group that has its outcome. Failing that, the whole group comes down to it, if that changes no outcome, nor the order in which they first appear.
 - Moving rows can let more of them merge, so it goes on until there's nothing to merge or move.
 
 These must always hold:
@@ -66,6 +66,8 @@ These hold for any table. They're about the answers that the code gives, and don
 - **A row that's called unused decides nothing, and none is missed** unless the table is too intricate. Each is listed once, with inputs that it matches, and just the rows that decide its combinations (`decide` and `rows_deciding` in decisions.stet).
 - **Each row's count is the number of combinations that it decides.** Those counts add up to the covered count (`decide` and `examine`). The example that's found for a row is one that it decides, and there is one unless it decides nothing or the table is too intricate (`example_decided_by`).
 - **Merging never changes any outcome.** All inputs get the same outcomes as before, so gaps and conflicts stay too. If the first match wins, the same outcome also comes first (`merged` in merging.stet). One merge leaves the title, the setting, the headings and the other rows' text alone, and never takes a row that has a mistake (`merge_rows` in reading.stet).
+- **Nor does Merge all, and it leaves no two rows that can be merged.** That goes by the same test as a single merge does. It leaves the title, the setting and the headings alone (`merge_and_gather` in gathering.stet).
+- **Gathering neither adds nor loses a row, and changes no cell's text.** It leaves a table with a mistake as it is (`gathered`).
 - **Spelling out never changes any outcome.** All inputs get just the outcome that came first, so gaps stay gaps and nothing conflicts. The result has rows that must agree, at most 1,000 of them, and the same title and headings. A table with a mistake is never spelled out (`spell_out` in spelling.stet).
 - **"Try" finds just the rows that match, and the first of them is the topmost.** It gives just the outcomes of the rows that it's asked about (`matching` and `outcomes_at` in rules.stet). Asking about only the first, when that wins, is only tested.
 
@@ -78,12 +80,14 @@ Writing a cell isn't proved. So a row that the page writes is read back, and the
 - A row that's made from a gap matches just that gap (`with_row_for` in reading.stet).
 - A merged row matches just what its two rows did (`merge_rows`).
 - A row that's spelled out matches just the piece that it was written for (`spell_out`).
+- A row that's gathered says in its new place just what it did in its old one (`gathered`).
 
 ## What's only tested
 
 - That good text isn't marked as a mistake, and that the mistakes below are.
 - That ordinary tables with more combinations do get an answer, that gaps can be filled, and that rows which can be merged are.
 - That both settings divide the gaps in the same way, and which of its two places a merged row takes.
+- The order that gathering gives, that each outcome gets one group whenever that order changes no outcome and the table isn't too intricate, and that a second Merge all changes nothing.
 - That Spell out is refused only for the reasons given, which rows go or keep their text, that the pieces stay in their row's place, and that no two of them could be merged.
 - Which characters count as invisible, beyond spaces and those of no width.
 - That no conflict is listed twice, and that "Try" only holds possible inputs.
@@ -105,12 +109,12 @@ grammar.stet could itself be wrong. So small tables are also generated in many s
 - On a Mac, the page takes Option+G, M and R even in a cell, so Option+M merges and doesn't type µ. It takes Option+Up and Down too.
 - Finding gaps is as hard as SAT. Past 60,000 cuts, the page says that the table is too intricate, and lists only its conflicts. Rows that overlap partly in many inputs get there soonest, and near that limit a key can take half a second.
 - So is finding unused rows. If the rows' combinations fall into more than 60,000 pieces, the page says that the table is too intricate to check for unused rows. It still shows the gaps, but each row's count is "?", and a row's number may try inputs that it only matches. An unused row's number always does.
-- If the first match wins, gathering doesn't always reach the fewest groups. In a table that's too intricate to check for unused rows, it may keep a row below every row that it overlaps.
+- If the first match wins, gathering doesn't always reach the fewest groups. In a table that's too intricate to check for unused rows, it may keep a row below every row that it overlaps. Gathering a thousand or two rows can take a few seconds.
 - Spell out doesn't always find the fewest rows, and its limit is on those that it does find, counting blank ones. A trimmed row may still overlap one that has its outcome, if that takes fewer pieces.
 
 ## The code
 
-It's in site/src. The rules have no vars or views, and read best in this order: values, zones, rules, regions (with cuts), shares, merging, coverage, decisions, trimming, notation, sheet, reading, report, spelling and plane. counting and grammar define what the claims mean by a count and by a cell's text, and the lemmas are in site/src/proofs. The state is in editor, checks and probe, and app.stet puts the views together.
+It's in site/src. The rules have no vars or views, and read best in this order: values, zones, rules, regions (with cuts), shares, merging, coverage, decisions, trimming, notation, sheet, reading, report, spelling, gathering and plane. counting and grammar define what the claims mean by a count and by a cell's text, and the lemmas are in site/src/proofs. The state is in editor, checks and probe, and app.stet puts the views together.
 
 The page uses Stet's look, data_table, undo, shortcuts, menus, dialog, toasts, tooltips, uploads and icons. It leaves out these parts:
 
