@@ -54,24 +54,35 @@ These must always hold:
 
 ## What's proved
 
-These hold for any table. They're about the answers that the code gives, and don't rule out a panic or a long wait.
+These hold for any table, with three limits:
 
-- **"Complete and consistent" can be trusted.** Going by the text as it was typed, any possible inputs then match some row, and all the rows that they match give the same outcome. A table like that always gets this headline, unless something in it is marked as a mistake or it's too intricate (`headline_can_be_trusted` and `examine` in report.stet).
-- **So can "Complete, and every row is used".** Any possible inputs then match some row. Each row that matches any has an outcome, and is the topmost match for some. A first-match table like that always gets this headline, with the same exceptions (`ordered_headline_can_be_trusted` and `examine`).
-- **A table with up to 60,000 combinations is never too intricate,** in either setting (`examine`).
-- **A heading or a cell is read as what it says, or else is marked as a mistake** (`read_sheet` in reading.stet). What it says is defined in grammar.stet, one value at a time, and apart from the code that reads it. A list of numbers that overlaps itself and has a comparison or a "not", such as `> 3, < 7`, is always marked (`Domain.read_cell` in notation.stet).
+- A row that has a mistake in a condition counts as matching nothing. So a gap may be one that it was meant to cover, and a merge may pass it and change what it decides once it's mended.
+- A table that's too intricate gets no gaps and no totals, or else no unused rows and no rows' counts. The page says which.
+- The proofs are about the answers that the code gives. They don't rule out a panic or a long wait.
+
+About the findings:
+
+- **"Complete and consistent" can be trusted.** Every combination then matches some row as it was typed, and all the rows that it matches give the same outcome (`headline_can_be_trusted` in report.stet).
+- **So can "Complete, and every row is used".** Every combination then matches some row. Every row that matches anything has an outcome, and decides at least one combination (`ordered_headline_can_be_trusted`).
+- **A table that deserves its setting's headline gets it,** unless something in it is marked as a mistake or it's too intricate (`examine`).
+- **A table with up to 60,000 combinations is never too intricate to check,** in either setting (`examine`). The map has a lower limit of its own.
+- **A heading or a cell is read as what it says, or else is marked as a mistake** (`read_sheet` in reading.stet). What it says is defined in grammar.stet, apart from the code that reads it. A list of numbers is always marked if its items overlap and it has a comparison or a "not", as in `> 3, < 7` (`Domain.read_cell` in notation.stet).
 - **Every gap comes with possible inputs that match no row.** Together, the gaps hold all such inputs and no others, and no two overlap (`measure` in coverage.stet).
-- **Every conflict comes with possible inputs that match both rows,** whose outcomes differ. Where rows must agree, every pair of rows that has such inputs is reported, and otherwise none is (`find_conflicts` in rules.stet, and `examine`).
+- **Every conflict comes with possible inputs that match both rows,** whose outcomes differ. Where rows must agree, no such pair of rows is missed. If the first match wins, none is reported (`find_conflicts` in rules.stet, and `examine`).
 - **Each count is what you'd get by trying every combination,** however many there are. That covers the covered, uncovered, conflicting and total counts, and the count on each gap and conflict. The covered and uncovered counts add up to the total, and the gaps' counts to the uncovered one (`measure`, `Zone.count` in zones.stet, and `count_of` in report.stet).
-- **A row that's called unused decides nothing, and none is missed** unless the table is too intricate. Each is listed once, with inputs that it matches, and just the rows that decide its combinations (`decide` and `rows_deciding` in decisions.stet).
-- **Each row's count is the number of combinations that it decides.** Those counts add up to the covered count (`decide` and `examine`). The example that's found for a row is one that it decides, and there is one unless it decides nothing or the table is too intricate (`example_decided_by`).
-- **Merging never changes any outcome.** All inputs get the same outcomes as before, so gaps and conflicts stay too. If the first match wins, the same outcome also comes first (`merged` in merging.stet). One merge leaves the title, the setting, the headings and the other rows' text alone, and never takes a row that has a mistake (`merge_rows` in reading.stet).
-- **Nor does Merge all, and it leaves no two rows that can be merged.** That goes by the same test as a single merge does. It leaves the title, the setting and the headings alone (`merge_and_gather` in gathering.stet).
-- **Gathering neither adds nor loses a row, and changes no cell's text.** It leaves a table with a mistake as it is (`gathered`).
-- **Spelling out never changes any outcome.** All inputs get just the outcome that came first, so gaps stay gaps and nothing conflicts. The result has rows that must agree, at most 1,000 of them, and the same title and headings. A table with a mistake is never spelled out (`spell_out` in spelling.stet).
-- **"Try" finds just the rows that match, and the first of them is the topmost.** It gives just the outcomes of the rows that it's asked about (`matching` and `outcomes_at` in rules.stet). Asking about only the first, when that wins, is only tested.
+- **A row that's called unused decides nothing, and none is missed.** Each is listed once, with inputs that it matches, and just the rows that decide its combinations (`decide` and `rows_deciding` in decisions.stet).
+- **Each row's count is the number of combinations that it decides.** Those counts add up to the covered count (`decide` and `examine`). A row whose count is above 0 has an example that it decides (`example_decided_by`).
+- **"Try" finds just the rows that match, from the top, and just their outcomes** (`matching` and `outcomes_at` in rules.stet). That it shows only the top row's outcome when the first match wins is only tested.
 
-The proofs start at the typed table and end at the values that the views are given. They take Stet's own libraries on trust, for large numbers, spaces and case.
+About the changes that the page makes. These rely on reading the new rows back, which is checked on every call, as the next section says.
+
+- **Merging never changes any outcome.** All inputs get the same outcomes as before, so those in a gap or a conflict stay in one. If the first match wins, the same outcome also comes first (`merged` in merging.stet). One merge leaves the title, the setting, the headings and the other rows' text alone, and never takes a row that has a mistake (`merge_rows` in reading.stet).
+- **Gathering neither adds nor loses a row, and changes no cell's text.** It leaves a table with a mistake as it is (`gathered` in gathering.stet).
+- **Merge all changes no outcome,** nor the title, the setting or the headings (`merge_and_gather`). That it loses no other text, such as a row with a mistake, is proved of each merge and each gathering, but only tested of the whole.
+- **After Merge all, the page has no two rows left that it would merge** (`merge_and_gather`). That it spots all the rows that can be merged is only tested.
+- **Spelling out never changes any outcome.** All inputs get just the outcome that came first, so gaps stay gaps and nothing conflicts. The result has rows that must agree, at most 1,000 of them, and the same title and headings. A table with a mistake is never spelled out (`spell_out` in spelling.stet).
+
+The proofs start at the typed table and end at these functions' answers, so they don't cover how the page shows or saves them. They take Stet's own libraries on trust, for large numbers, spaces and case.
 
 ## What's checked on every call
 
@@ -87,7 +98,7 @@ Writing a cell isn't proved. So a row that the page writes is read back, and the
 - That good text isn't marked as a mistake, and that the mistakes below are.
 - That ordinary tables with more combinations do get an answer, that gaps can be filled, and that rows which can be merged are.
 - That both settings divide the gaps in the same way, and which of its two places a merged row takes.
-- The order that gathering gives, that each outcome gets one group whenever that order changes no outcome and the table isn't too intricate, and that a second Merge all changes nothing.
+- That gathering does bring each outcome's rows together, in the order given under "Merge all", and that a second Merge all changes nothing.
 - That Spell out is refused only for the reasons given, which rows go or keep their text, that the pieces stay in their row's place, and that no two of them could be merged.
 - Which characters count as invisible, beyond spaces and those of no width.
 - That no conflict is listed twice, and that "Try" only holds possible inputs.
