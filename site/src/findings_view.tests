@@ -67,6 +67,20 @@ test "a long list of conflicts is counted in full, and shown when asked for" {
   expect tab.count(css(".is-conflict")) == 8
 }
 
+test "up to 10,000 conflicts are counted, and past that every row is still marked" {
+  set_time_limit(120s)
+  headings: List<Text> = ["A | Out", "0..9"]
+  tab = open_table(headings + List.filled(100, "- | a") + List.filled(100, "- | b"))
+  expect summary(tab) == "10,000 conflicts 10 + 0 = 10"
+  tab.press("alt+r")
+  tab.type("A, row 201", "-")
+  tab.type("Out, row 201", "b")
+  expect summary(tab) == "More than 10,000 conflicts 10 + 0 = 10"
+  expect tab.is_visible("Show more conflicts (9,995 left)")
+  expect tab.texts(css(".in-conflict")).last() == "201"
+  expect tab.count(css(".row-number:not(.in-conflict)")) == 0
+}
+
 // Rows 1 and 2 share 2 levels in 2 modes, and rows 2 and 3 share 3 levels in 1.
 test "each card has its own count, where cells have holes in them" {
   tab = open_table([
