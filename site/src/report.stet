@@ -35,6 +35,9 @@ pub fn examine(meaning: Reading) -> Report {
     has_no_row(meaning.rules, gap.example) and meaning.is_possible(gap.example)
   }
 
+  // Pairs of rows can run to many millions, and a page that kept them all would crash.
+  claim result.conflicts.size <= 10_000
+
   // A table is called sound just when it has no flaw, and every kind could be looked for.
   claim result.standing.is_sound() == (result.is_whole() and is_flawless(meaning))
   claim if result.coverage is not none { meaning.has_inputs() }
