@@ -68,7 +68,8 @@ About the findings:
 - **A table with up to 60,000 combinations is never too intricate to check,** in either setting (`examine`). The map has a lower limit of its own.
 - **A heading or a cell is read as what it says, or else is marked as a mistake** (`read_sheet` in reading.stet). What it says is defined in grammar.stet, apart from the code that reads it. A list of numbers is always marked if its items overlap and it has a comparison or a "not", as in `> 3, < 7` (`Domain.read_cell` in notation.stet).
 - **Every gap comes with possible inputs that match no row.** Together, the gaps hold all such inputs and no others, and no two overlap (`measure` in coverage.stet).
-- **Every conflict comes with possible inputs that match both rows,** whose outcomes differ. Where rows must agree, no such pair of rows is missed. If the first match wins, none is reported (`find_conflicts` in rules.stet, and `examine`).
+- **Every conflict that's listed comes with possible inputs that match both rows,** whose outcomes differ. None is listed twice. If the first match wins, none is reported (`find_conflicts` in rules.stet, and `examine`).
+- **At most 10,000 conflicts are listed.** Where rows must agree, either no such pair of rows is missed, or 10,000 are listed and the report says that there are more. Either way, it marks just the rows that are in a conflict (`find_conflicts` and `examine`).
 - **Each count is what you'd get by trying every combination,** however many there are. That covers the covered, uncovered, conflicting and total counts, and the count on each gap and conflict. The covered and uncovered counts add up to the total, and the gaps' counts to the uncovered one (`measure`, `Zone.count` in zones.stet, and `count_of` in report.stet).
 - **A row that's called unused decides nothing, and none is missed.** Each is listed once, with inputs that it matches, and just the rows that decide its combinations (`decide` and `rows_deciding` in decisions.stet).
 - **Each row's count is the number of combinations that it decides.** Those counts add up to the covered count (`decide` and `examine`). A row whose count is above 0 has an example that it decides (`example_decided_by`).
@@ -101,7 +102,8 @@ Writing a cell isn't proved. So a row that the page writes is read back, and the
 - That gathering does bring each outcome's rows together, in the order given under "Merge all", and that a second Merge all changes nothing.
 - That Spell out is refused only for the reasons given, which rows go or keep their text, that the pieces stay in their row's place, and that no two of them could be merged.
 - Which characters count as invisible, beyond spaces and those of no width.
-- That no conflict is listed twice, and that "Try" only holds possible inputs.
+- That the headline says when there are more than 10,000 conflicts, and that "Try" only holds possible inputs.
+- How long things take. The scripts in site/test give the built page ten seconds for each step, on tables of thousands of rows.
 - That a downloaded table opens as it was, with its setting, apart from spaces at the ends of an input's name and values. Its title comes from the file's name.
 - All that the page draws, including the map, and its keys, moving rows, Undo, saving, asking before a table is replaced, and LaTeX. The LaTeX hasn't been run through TeX.
 
@@ -110,6 +112,7 @@ grammar.stet could itself be wrong. So small tables are also generated in many s
 ## Choices and limits
 
 - Where rows must agree, their order doesn't matter, and those that do agree may overlap. A combination that's in a conflict counts as covered.
+- The page lists at most 10,000 conflicts. Past that, the headline says "More than 10,000 conflicts". The counts of combinations are still exact, and every row that's in a conflict is still marked.
 - Outcomes are compared exactly, apart from spaces at their ends. Choices ignore case. An outcome that has only invisible characters is missing, and such a choice is a mistake.
 - A row that has a blank or unreadable condition matches nothing. One that lacks only its outcome covers its inputs, conflicts with nothing, and can be unused too. Either keeps the table from being called complete, and neither is merged. A wholly blank row is ignored.
 - A range is clipped to its input's values, and one that's wholly outside them is a mistake. `1,500` could be one number or two, so it's refused in a number's cell, in a heading's range, and among choices that have spaces after their commas.
@@ -118,7 +121,7 @@ grammar.stet could itself be wrong. So small tables are also generated in many s
 - Two rows merge if they have the same outcome, and either differ in one input or lie one inside the other. That may not reach the shortest possible table, and merging all of a thousand rows takes several seconds.
 - A cell that the page writes is a dash if it has all of its input's values. So it also covers any values that are added later.
 - On a Mac, the page takes Option+G, M and R even in a cell, so Option+M merges and doesn't type µ. It takes Option+Up and Down too.
-- Finding gaps is as hard as SAT. Past 60,000 cuts, the page says that the table is too intricate, and lists only its conflicts. Rows that overlap partly in many inputs get there soonest, and near that limit a key can take half a second.
+- Finding gaps is as hard as SAT. Past 60,000 cuts, the page says that the table is too intricate, and lists only its conflicts. Rows that overlap partly in many inputs get there soonest, and near that limit a key can take half a second. With 8,000 long ranges that overlap at random, it can take twenty seconds.
 - So is finding unused rows. If the rows' combinations fall into more than 60,000 pieces, the page says that the table is too intricate to check for unused rows. It still shows the gaps, but each row's count is "?", and a row's number may try inputs that it only matches. An unused row's number always does.
 - If the first match wins, gathering doesn't always reach the fewest groups. In a table that's too intricate to check for unused rows, it may keep a row below every row that it overlaps. Gathering a thousand or two rows can take a few seconds.
 - Spell out doesn't always find the fewest rows, and its limit is on those that it does find, counting blank ones. A trimmed row may still overlap one that has its outcome, if that takes fewer pieces.

@@ -7,10 +7,10 @@ import ./page_helpers {
 with test_tabs
 
 // Ten inputs, and rows whose ranges have nothing to do with each other.
-fn tangle() -> List<Text> {
+fn tangle(rows: Size = 150) -> List<Text> {
   var rng = random.new(1)
   var lines: List<Text> = ["|".repeat(10), List.filled(10, "0..999").join("|")]
-  for row in 0..150 {
+  for row in 0..rows {
     var line = ""
     for _ in 0..10 { line.add("{rng.below(400)}..{600 + rng.below(400)}|") }
     lines.push("{line}{row % 2}")
@@ -26,6 +26,13 @@ test "a table that's too intricate is never called complete, and still shows its
 
   // Each of the 75 odd rows overlaps each of the 75 even ones.
   expect tab.count(css(".is-conflict")) == 5 and tab.is_visible("Show more conflicts (5,620 left)")
+}
+
+test "a table that's too intricate still says that it has more than 10,000 conflicts" {
+  set_time_limit(120s)
+  tab = open_table(tangle(rows: 201))
+  expect summary(tab) == "Too intricate to check for gaps, and more than 10,000 conflicts"
+  expect tab.has_text(css(".summary .hint"), "Every row in a conflict is still marked.")
 }
 
 test "if the first match wins, a table that's too intricate calls no row unused, and still merges" {

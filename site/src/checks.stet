@@ -8,8 +8,8 @@ live found = examine(editor.meaning)
 pub live standing = @found.standing
 pub live measured = @found.coverage
 pub live gaps = @measured?.gaps else []
-pub live conflicts = @found.conflicts
-pub live rows_in_conflict = Set.of(@conflicts.map(it => it.first) + @conflicts.map(it => it.second))
+pub live conflicts = @found.conflicts.listed
+pub live is_in_conflict = @found.conflicts.is_in_one
 pub live decided = @found.decisions
 pub live unused = @decided?.unused else []
 pub live unused_rows = Set.of(@unused.map(it => it.row))

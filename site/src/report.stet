@@ -8,7 +8,7 @@ import ./grammar { cell_allows }
 import ./notation { is_invisible }
 import ./reading { Reading, read_sheet }
 import ./rules {
-  Conflict, Rule, clash_at, decides, find_conflicts, has_clash, has_no_row, is_unused,
+  Conflict, Conflicts, Rule, clash_at, decides, find_conflicts, has_clash, has_no_row, is_unused,
 }
 import ./sheet { Row, Sheet }
 import ./wording { Standing }
@@ -20,14 +20,14 @@ part proofs/report
 // none then too, and if the rows must agree, or are too intricate to share out.
 pub data Report {
   coverage: Coverage?,
-  conflicts: List<Conflict>,
+  conflicts: Conflicts,
   decisions: Decisions?,
   standing: Standing,
 }
 
 pub fn examine(meaning: Reading) -> Report {
   // Every example is among the inputs' possible values.
-  claim every conflict in result.conflicts {
+  claim every conflict in result.conflicts.listed {
     conflict.is_real(meaning.rules) and meaning.is_possible(conflict.example)
   }
 
@@ -36,7 +36,7 @@ pub fn examine(meaning: Reading) -> Report {
   }
 
   // Pairs of rows can run to many millions, and a page that kept them all would crash.
-  claim result.conflicts.size <= 10_000
+  claim result.conflicts.listed.size <= 10_000
 
   // A table is called sound just when it has no flaw, and every kind could be looked for.
   claim result.standing.is_sound() == (result.is_whole() and is_flawless(meaning))
@@ -52,7 +52,10 @@ pub fn examine(meaning: Reading) -> Report {
     result.conflicts == find_conflicts(meaning.rules) and result.decisions is none
   }
 
-  claim if meaning.policy == :first_wins { result.conflicts.is_empty() }
+  claim if meaning.policy == :first_wins {
+    result.conflicts.listed.is_empty() and not result.conflicts.has_more
+  }
+
   claim if meaning.has_inputs() {
     result.coverage == measure(meaning.space(), rules_to_compare(meaning))
   }
@@ -69,7 +72,8 @@ pub fn examine(meaning: Reading) -> Report {
   }
 
   // The headline counts what's listed.
-  claim result.standing.conflicts == result.conflicts.size
+  claim result.standing.conflicts == result.conflicts.listed.size
+  claim result.standing.has_more_conflicts == result.conflicts.has_more
   claim result.standing.gaps == result.coverage?.gaps.size
   claim result.standing.slips == meaning.slips.size
   claim if meaning.policy == :first_wins { result.standing.unused == result.decisions?.unused.size }
@@ -88,7 +92,8 @@ pub fn examine(meaning: Reading) -> Report {
   standing = Standing {
     policy: meaning.policy,
     gaps: coverage?.gaps.size,
-    conflicts: conflicts.size,
+    conflicts: conflicts.listed.size,
+    has_more_conflicts: conflicts.has_more,
     unused: if is_ordered { decisions?.unused.size } else { 0 },
     slips: meaning.slips.size,
   }
@@ -101,8 +106,8 @@ pub fn examine(meaning: Reading) -> Report {
   )
 
   // A conflict's example shows that the table has a flaw.
-  prove if conflicts.size > 0 {
-    has_clash(meaning.rules, conflicts[0].example) and meaning.is_possible(conflicts[0].example)
+  prove if conflicts.listed.first() is some(conflict) {
+    has_clash(meaning.rules, conflict.example) and meaning.is_possible(conflict.example)
   }
 
   Report { coverage, conflicts, decisions, standing }

@@ -37,7 +37,7 @@ test "the counts and the verdict agree with trying every combination" (lines: Li
 
 test "each conflict is listed once, with its count and a possible example" (lines: Lines) {
   meaning = read_sheet(typed_from(lines))
-  conflicts = examine(meaning).conflicts
+  conflicts = examine(meaning).conflicts.listed
   for second, b in lines {
     for first, a in lines[..second] {
       clashes = all_inputs().filter(point => a.clashes_with(b, point))
@@ -130,11 +130,23 @@ test "if the first match wins, the gaps are the same and nothing conflicts" (lin
   counts = found.coverage?.tally else panic("a small table can be measured")
   expect found.coverage?.gaps == usual.coverage?.gaps
   expect counts.covered == usual.coverage?.tally.covered
-  expect found.conflicts.is_empty() and counts.conflicting.is_zero()
+  expect found.conflicts.listed.is_empty() and counts.conflicting.is_zero()
 
   is_sound = usual.standing.gaps == 0
     and usual.standing.slips == 0
     and every row in 0..lines.size { all_inputs().any(point => first_match(lines, point) == row) }
 
   expect (found.standing.headline() == "Complete, and every row is used") == is_sound
+}
+
+test "past 10,000 conflicts, the gaps are still told, and just the rows that clash are marked" {
+  var typed = Sheet("", [Input { name: "A", values: "0..9" }], "")
+  for row in 0..201 {
+    typed.add_row(["0..4"], if row < 100 { "a" } else { "b" })
+  }
+
+  for (cell, outcome) in [("5", "a"), ("6..7", "a"), ("7", "b")] { typed.add_row([cell], outcome) }
+  found = examine(read_sheet(typed))
+  expect found.standing.headline() == "1 gap and more than 10,000 conflicts"
+  expect found.conflicts.is_in_one == List.filled(201, true) + [false, true, true]
 }

@@ -28,6 +28,8 @@ pub view Summary() {
       <p class="hint">
         "These rows cut the inputs into too many regions, so there may be gaps that aren't shown. "
         match editor.typed.policy {
+          :must_agree
+            if checks.standing.has_more_conflicts => "Every row in a conflict is still marked. "
           :must_agree => "Conflicts are still all found. "
           :first_wins => "Some rows may be unused too. "
         }

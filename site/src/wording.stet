@@ -35,7 +35,14 @@ expect rows_text([]) == "no row" and rows_text([2]) == "row 3"
 expect rows_text([0, 1, 4]) == "rows 1, 2 and 5"
 
 // `gaps` or `unused` is none if the table was too intricate to look for them.
-pub data Standing { policy: Policy, gaps: Size?, conflicts: Size, unused: Size?, slips: Size }
+pub data Standing {
+  policy: Policy,
+  gaps: Size?,
+  conflicts: Size,
+  has_more_conflicts: Bool,
+  unused: Size?,
+  slips: Size,
+}
 
 pub fn Standing.is_sound(self) -> Bool {
   @gaps == 0 and @conflicts == 0 and @unused == 0 and @slips == 0
@@ -52,11 +59,21 @@ pub fn Standing.headline(self) -> Text {
     }
   }
 
-  gap_count = @gaps else return "Too intricate to check for gaps"
+  too_many = "than {@conflicts.with_commas()} conflicts"
+  gap_count = @gaps else {
+    return "Too intricate to check for gaps"
+      + if @has_more_conflicts { ", and more {too_many}" } else { "" }
+  }
+
   unused_count = @unused else return "Too intricate to check for unused rows"
   var parts = List<Text>()
   if gap_count > 0 { parts.push(gap_count.with_noun("gap", "gaps")) }
-  if @conflicts > 0 { parts.push(@conflicts.with_noun("conflict", "conflicts")) }
+  if @has_more_conflicts {
+    parts.push(if parts.is_empty() { "More {too_many}" } else { "more {too_many}" })
+  } else if @conflicts > 0 {
+    parts.push(@conflicts.with_noun("conflict", "conflicts"))
+  }
+
   if unused_count > 0 {
     parts.push(unused_count.with_noun("unused row", "unused rows"))
   }
