@@ -1,5 +1,5 @@
 import ./coverage { Gap, measure }
-import ./examples { in_order }
+import ./examples { from_lines, in_order }
 import ./merging { find_merges }
 import ./rules { matching, outcomes_at }
 import ./sheet { Input }
@@ -180,6 +180,24 @@ test "a row with no outcome is in a merge's way, and one that can't be read isn'
   expect merge_rows(typed, 0, 2) is none
   mistyped = in_order(fan([["0..2", "-", "x"], ["-", "zz", "y"], ["5..9", "-", "x"]]))
   expect merge_all(mistyped) == in_order(fan([["0..2, 5..9", "-", "x"], ["-", "zz", "y"]]))
+}
+
+fn over_digits(rows: [Str]) -> Sheet {
+  headings: List<Str> = ["A | Out", "0..9"]
+  from_lines("", headings + rows)
+}
+
+test "rows merge on one side of a mistyped row, and across it only where rows must agree" {
+  typed = over_digits(["0..1 | run", "2 | run", "5..8. | stop", "3..6 | run"])
+  expect merge_all(in_order(typed))
+    == in_order(over_digits(["0..2 | run", "5..8. | stop", "3..6 | run"]))
+  expect merge_all(typed) == over_digits(["0..6 | run", "5..8. | stop"])
+}
+
+test "a wholly blank row stops no merge" {
+  (typed, wanted) =
+    (over_digits(["0..2 | run", "|", "3..6 | run"]), over_digits(["0..6 | run", "|"]))
+  expect merge_all(typed) == wanted and merge_all(in_order(typed)) == in_order(wanted)
 }
 
 test "if the first match wins, merging everything changes no outcome" (lines: Lines) {

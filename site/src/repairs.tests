@@ -94,6 +94,22 @@ test "if the first match wins, a merge is offered only where it changes no outco
   expect tab.is_visible("Merged row 1 into row 3. No outcome has changed.")
 }
 
+test "if the first match wins, no merge passes a row whose condition is still to be mended" {
+  middle = each("5..8. | stop", " | stop", "5..8. | run", "5..8. | ")
+  rows: List<Text> = ["0..2 | run", middle, "3..6 | run", "- | idle"]
+  headings: List<Text> = ["A | Out", "0..9"]
+  tab = open_table(headings + rows, policy: :first_wins)
+  expect tab.count(css(".is-merge")) == 0
+  tab.press("alt+m")
+  tab.press("alt+shift+m")
+  expect typed_rows(tab) == rows
+
+  tab.type("A, row 2", "5..8")
+  tab.type("Out, row 2", "stop")
+  tab.press("alt+shift+m")
+  expect typed_rows(tab) == ["5..8 | stop", "0..6 | run", "- | idle"]
+}
+
 const scattered: List<Text> = [
   "< 3 | off | heat",
   "< 3 | on | idle",
