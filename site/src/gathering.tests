@@ -1,5 +1,7 @@
 import ./examples { from_lines, in_order }
 import ./merging { find_merges }
+import ./reading { merge_rows }
+import ./sheet { Row }
 import ./small_tables { CellPlan, RulePlan, Small, all_points, sheet_from }
 import ./typed_tables { Lines, typed_from }
 
@@ -91,6 +93,50 @@ test "Merge all changes no winner, and leaves nothing to merge or move" (rows: D
     expect find_merges(after, 1, typed.policy).is_empty()
     expect merge_and_gather(sheet) == Tidied { sheet, has_moved_rows: false }
     if typed.policy == :first_wins { expect winners(after) == winners(read_sheet(typed).rules) }
+  }
+}
+
+type Typing = done | condition_blank | typo | only_typos
+type BeingTyped = List<(CellPlan, Bool, Typing)> where it.size <= 8
+
+fn spoil(edit typed: Sheet, row: Size, typing: Typing) {
+  match typing {
+    :done => {}
+    :condition_blank => typed.set_text(row, 0, "")
+    :typo => typed.set_text(row, 1, "1..")
+    :only_typos => for column, text in ["?", "?", "?", ""] { typed.set_text(row, column, text) }
+  }
+}
+
+// Gives the rows whose conditions are marked what was meant for them, from the top.
+fn mended(typed: Sheet, meant: [Row]) -> Sheet {
+  meaning = read_sheet(typed)
+  var whole = copy typed, next = 0
+  for row in 0..typed.rows.size {
+    if not meaning.has_slip(row, 0) and not meaning.has_slip(row, 1) { continue }
+    for column in 0..=3 { whole.set_text(row, column, meant[next].text_at(column)) }
+    next += 1
+  }
+
+  whole
+}
+
+test "merging and then mending gives the winners that mending alone does" (rows: BeingTyped) {
+  plans = rows.map(((a, is_on, _)) => RulePlan { a, b: :anything, c: :anything, is_on })
+  whole = in_order(sheet_from(plans))
+  var typed = copy whole, meant = List<Row>()
+  for at, row in rows {
+    spoil(edit typed, at, row.2)
+    if row.2 != :done { meant.push(whole.rows[at]) }
+  }
+
+  var results: List<Sheet> = [merge_and_gather(typed).sheet]
+  for second in 0..rows.size {
+    for first in 0..second { results.push(merge_rows(typed, first, second) else continue) }
+  }
+
+  for after in results {
+    expect winners(read_sheet(mended(after, meant)).rules) == winners(read_sheet(whole).rules)
   }
 }
 
