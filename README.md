@@ -33,6 +33,7 @@ When the first match wins, the topmost row that matches a combination decides it
 - An **unused row** matches some combinations but decides none. Its card names the rows that decide them. With no gap, mistake or unused row, the table is "Complete, and every row is used".
 - A row that lacks only its outcome still decides its inputs.
 - Two rows merge into the upper one's place, unless a row between them with a different or missing outcome overlaps the lower one. Failing that, they merge into the lower one's place, unless such a row overlaps the upper one.
+- Two rows aren't merged, or offered for merging, while a row between them has a blank or unreadable condition, whatever its outcome. A wholly blank row stops nothing.
 - **Spell out** rewrites the table as a "Rows must agree" one with the same outcomes. Unused rows go, and a row that loses combinations to a different outcome is trimmed or split in its place. The others keep their text, and blank rows stay. It's refused if the table has a mistake, is too intricate, or would come to more than 1,000 rows.
 - In CSV, the last heading then looks like `Action (first match wins)`. The LaTeX says so under the rows.
 
@@ -47,7 +48,7 @@ Merge all merges rows until no two can be merged, and then gathers the rows that
 
 These must always hold:
 
-- Merge all changes no outcome, in either setting.
+- Merging changes no outcome, in either setting, including those that a half-typed row will give once its conditions are mended.
 - Gathering neither adds nor loses a row, and changes no cell's text.
 - After Merge all, no two rows can be merged.
 - One Undo takes back the whole of a Merge all.
@@ -56,7 +57,7 @@ These must always hold:
 
 These hold for any table, with three limits:
 
-- A row that has a mistake in a condition counts as matching nothing. So a gap may be one that it was meant to cover, and a merge may pass it and change what it decides once it's mended.
+- A row that has a mistake in a condition counts as matching nothing. So a gap may be one that it was meant to cover.
 - A table that's too intricate gets no gaps and no totals, or else no unused rows and no rows' counts. The page says which.
 - The proofs are about the answers that the code gives. They don't rule out a panic or a long wait.
 
@@ -78,6 +79,7 @@ About the findings:
 About the changes that the page makes. These rely on reading the new rows back, which is checked on every call, as the next section says.
 
 - **Merging never changes any outcome.** All inputs get the same outcomes as before, so those in a gap or a conflict stay in one. If the first match wins, the same outcome also comes first (`merged` in merging.stet). One merge leaves the title, the setting, the headings and the other rows' text alone, and never takes a row that has a mistake (`merge_rows` in reading.stet).
+- **If the first match wins, a merge changes no outcome that a half-typed row will give,** however its conditions are mended (`merge_outlasts_mending` in merging.stet). That's proved of each merge, and only tested of a whole Merge all.
 - **Gathering neither adds nor loses a row, and changes no cell's text.** It leaves a table with a mistake as it is (`gathered` in gathering.stet).
 - **Merge all changes no outcome,** nor the title, the setting or the headings (`merge_and_gather`). That it loses no other text, such as a row with a mistake, is proved of each merge and each gathering, but only tested of the whole.
 - **After Merge all, the page has no two rows left that it would merge** (`merge_and_gather`). That it spots all the rows that can be merged is only tested.

@@ -36,7 +36,8 @@ pub view Help(on.close) {
     <p>
       "This merges rows until no two can be. Unless the table has a mistake, it then "
       <b>"gathers"</b> " each outcome's rows, and puts blank rows last. If the first match wins, "
-      "rows stay apart where moving them would change an outcome."
+      "rows stay apart where moving them would change an outcome, and no merge passes a row whose "
+      "condition is blank or can't be read."
     </p>
     <h3>"In a cell"</h3>
     <dl class="notation">

@@ -86,19 +86,38 @@ spec fn Merge.passes_no_rival(self, rules: [Rule]) -> Bool {
   }
 }
 
-pub spec fn is_finished(rule: Rule) -> Bool {
-  rule.outcome is not none and not rule.zone.is_empty()
+spec fn Merge.applied_to(self, rules: [Rule]) -> [Rule] {
+  require @first < @second < rules.size and (@kept == @first or @kept == @second)
+
+  rules.with_item_at(@kept, @rule).without(@dropped())
 }
+
+// Whatever the rows with bad conditions turn out to say, the merge will have changed no outcome.
+pub proof fn merge_outlasts_mending(rules: [Rule], mended: [Rule], first: Size, second: Size) {
+  require mended.size == rules.size
+  require every at in 0..rules.size { rules[at].has_bad_condition or mended[at] == rules[at] }
+  claim if merge_of(rules, first, second, :first_wins) returns some(merge) {
+    decide_the_same(merge.applied_to(mended), mended)
+  }
+
+  if merge_of(rules, first, second, :first_wins) returns some(merge) {
+    merge_decides_the_same(merge, mended, merge.applied_to(mended))
+  }
+}
+
+spec fn is_finished(rule: Rule) -> Bool { rule.outcome is not none and not rule.has_bad_condition }
 
 // A row that's still being typed is left alone.
 fn combine(a: Rule, b: Rule) -> Rule? {
   if a.outcome is none or a.outcome != b.outcome { return none }
-  if a.zone.is_empty() or b.zone.is_empty() { return none }
+  if a.has_bad_condition or b.has_bad_condition { return none }
   Rule { zone: try join(a.zone, b.zone), outcome: a.outcome }
 }
 
-// When the first match wins, swapping these two could change an outcome.
-fn are_rivals(a: Rule, b: Rule) -> Bool { a.outcome != b.outcome and a.zone.overlaps(b.zone) }
+// When the first match wins, swapping these two could change an outcome, now or once one is mended.
+fn are_rivals(a: Rule, b: Rule) -> Bool {
+  a.has_bad_condition or b.has_bad_condition or (a.outcome != b.outcome and a.zone.overlaps(b.zone))
+}
 
 fn can_pass(rule: Rule, others: [Rule]) -> Bool { not others.any(other => are_rivals(other, rule)) }
 
@@ -111,6 +130,10 @@ pub fn merge_of(rules: [Rule], first: Size, second: Size, policy: Policy) -> Mer
       and is_finished(rules[first])
       and is_finished(rules[second])
       and if policy == :must_agree { merge.kept == first } else { merge.passes_no_rival(rules) }
+  }
+
+  claim if result is not none and policy == :first_wins {
+    every at in first..=second { not rules[at].has_bad_condition }
   }
 
   if not (first < second < rules.size) { return none }

@@ -1,4 +1,5 @@
 import ./small_tables { CellPlan, RulePlan, all_points, rule_of, rules_from }
+import ./values { Values }
 
 test "neighbors merge, and so do rules with a hole between them" {
   low = rule_of(:between(0, 0), :between(1, 2), :anything, "on")
@@ -35,6 +36,7 @@ test "every merge that's offered can be made, and gives the rule that was shown"
 // The place that the two rules merge into, by README.md, if the first match wins.
 fn plain_place(listed: [Rule], first: Size, second: Size) -> Size? {
   if combine(listed[first], listed[second]) is none { return none }
+  if listed[first + 1..second].any(rule => rule.has_bad_condition) { return none }
   others = listed[first + 1..second].filter(rule => rule.outcome != listed[first].outcome)
   passed = all_points().filter(point => others.any(rule => rule.matches(point)))
   if not passed.any(point => listed[second].matches(point)) { return first }
@@ -55,10 +57,18 @@ test "if the first match wins, rules merge where README.md says, and decide the 
   stripes: Stripes,
   last: RulePlan,
   place: Size,
+  unread: (Size, Bool)?,
 ) {
   var plans = stripes.map(((a, is_on)) => RulePlan { a, b: :anything, c: :anything, is_on })
   plans.insert(place % (plans.size + 1), last)
-  before = rules_from(plans)
+  var before = rules_from(plans)
+
+  // This row is either half typed or wholly blank.
+  if unread is some((at, has_bad_condition)) {
+    nowhere = Zone { cells: List.filled(3, Values.empty()) }
+    before.insert(at % (before.size + 1), Rule { zone: nowhere, outcome: none, has_bad_condition })
+  }
+
   offered = find_merges(before, before.size, :first_wins)
   for second in 0..before.size {
     places = List.filled_by(second, first => plain_place(before, first, second))

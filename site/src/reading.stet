@@ -1,14 +1,12 @@
 // Turns a typed table into rules, fills its gaps and merges its rows.
 import unicode
 import ./grammar { cell_allows, heading_gives, is_possible }
-import ./merging { Merge, decide_the_same, is_finished, mean_the_same, merge_of, merged }
+import ./merging { Merge, decide_the_same, mean_the_same, merge_of, merged }
 import ./notation { Domain, is_invisible, read_domain }
 import ./rules { Policy, Rule }
 import ./sheet { Row, Sheet }
 import ./values { Values }
 import ./zones { Block, Zone }
-
-part proofs/reading
 
 // Something that's wrong or missing in a field. `row` is none if that's in a column's heading.
 pub data Slip { row: Size?, column: Size, reason: Text }
@@ -78,7 +76,9 @@ pub spec fn Reading.is_true_to(self, typed: Sheet) -> Bool {
 spec fn is_read_as(row: Row, at: Int, rule: Rule, domains: [Domain], slips: [Slip]) -> Bool {
   if row.cells.size != domains.size or rule.zone.cells.size != domains.size { return false }
   if row.is_blank() {
-    return rule.outcome is none and every cell in rule.zone.cells { cell.is_empty() }
+    return rule.outcome is none
+      and not rule.has_bad_condition
+      and every cell in rule.zone.cells { cell.is_empty() }
   }
 
   outcome = unicode.trim(row.outcome)
@@ -90,6 +90,7 @@ spec fn is_read_as(row: Row, at: Int, rule: Rule, domains: [Domain], slips: [Sli
       rule.zone.cells[column],
     )
   })
+    and rule.has_bad_condition == (any column in 0..domains.size { is_marked(slips, at, column) })
     and is_marked(slips, at, domains.size) == is_invisible(outcome)
     and if is_invisible(outcome) { rule.outcome is none } else { rule.outcome == outcome }
 }
@@ -116,7 +117,9 @@ fn read_row(row: Row, at: Size, domains: [Domain], edit slips: List<Slip>) -> Ru
   var cells = domains.map(_ => Values.empty())
   if row.is_blank() { return Rule { zone: Zone { cells }, outcome: none } }
 
+  var has_bad_condition = false
   for column, domain in domains {
+    invariant has_bad_condition == any done in 0..column { is_marked(slips, at, done) }
     invariant (old slips).is_prefix_of(slips) and every i in (old slips).size..slips.size {
       slips[i].row == at and slips[i].column < column
     }
@@ -129,6 +132,7 @@ fn read_row(row: Row, at: Size, domains: [Domain], edit slips: List<Slip>) -> Ru
 
     cells[column] = domain.read_cell(row.cells[column]) catch problem {
       slips.push(Slip { row: at, column, reason: problem.reason })
+      has_bad_condition = true
       continue
     }
   }
@@ -136,10 +140,10 @@ fn read_row(row: Row, at: Size, domains: [Domain], edit slips: List<Slip>) -> Ru
   outcome = unicode.trim(row.outcome)
   if is_invisible(outcome) {
     slips.push(Slip { row: at, column: domains.size, reason: "Type the outcome that's required." })
-    return Rule { zone: Zone { cells }, outcome: none }
+    return Rule { zone: Zone { cells }, outcome: none, has_bad_condition }
   }
 
-  Rule { zone: Zone { cells }, outcome }
+  Rule { zone: Zone { cells }, outcome, has_bad_condition }
 }
 
 pub fn Reading.has_inputs(self) -> Bool { not @domains.is_empty() }
@@ -229,8 +233,6 @@ pub fn merge_rows(typed: Sheet, first: Size, second: Size) -> Sheet? {
   before = read_sheet(typed)
   merge = try merge_of(before.rules, first, second, typed.policy)
   wanted = try merged(before.rules, first, second, typed.policy)
-  proof finished_row_is_unmarked(typed, before, first)
-  proof finished_row_is_unmarked(typed, before, second)
   after = rewritten(typed, before, merge)
   if read_sheet(after).rules == wanted { after } else { none }
 }

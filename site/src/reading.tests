@@ -175,11 +175,11 @@ test "if the first match wins, a merge goes up, or else down, or else isn't made
   }
 }
 
-test "a row with no outcome is in a merge's way, and one that can't be read isn't" {
+test "a row with no outcome is in a merge's way, and so is one that can't be read" {
   typed = in_order(fan([["0..2", "-", "x"], ["-", "a", ""], ["5..9", "-", "x"]]))
   expect merge_rows(typed, 0, 2) is none
   mistyped = in_order(fan([["0..2", "-", "x"], ["-", "zz", "y"], ["5..9", "-", "x"]]))
-  expect merge_all(mistyped) == in_order(fan([["0..2, 5..9", "-", "x"], ["-", "zz", "y"]]))
+  expect merge_all(mistyped) == mistyped
 }
 
 fn over_digits(rows: [Str]) -> Sheet {

@@ -10,8 +10,9 @@ pub table Policy | label: Str {
 
 pub Policy is Json
 
-// A row whose outcome hasn't been typed yet covers its inputs, but contradicts nothing.
-pub data Rule { zone: Zone, outcome: Text? }
+// A row whose outcome hasn't been typed yet covers its inputs, but contradicts nothing. One with a
+// blank or unreadable condition matches nothing for now, but could match anything once it's mended.
+pub data Rule { zone: Zone, outcome: Text?, has_bad_condition: Bool = false }
 
 pub fn Rule.matches(self, point: [Int]) -> Bool { @zone.has(point) }
 
