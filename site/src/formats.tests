@@ -113,6 +113,25 @@ test "another program's file opens with its values left to fill in" {
   expect from_csv("T", "Speed;Brake\n>3;on\n") == from_lines("T", ["Speed | Brake", "", ">3 | on"])
 }
 
+test "another program's file keeps the quotes round a cell, and loses a spreadsheet's marks" {
+  expect from_csv("T", "\"En: '0', '1'\",Q\n'0','Z'\n'1','1'\n")
+    == from_lines("T", ["En | Q", "'0', '1'", "'0' | 'Z'", "'1' | '1'"])
+  expect from_csv("T", "A: -9..9,Out\n'-9..-1,'=1+1\n0..4,'-'\n5..9,'5 bar'\n")
+    == from_lines("T", ["A | Out", "-9..9", "-9..-1 | =1+1", "0..4 | '-'", "5..9 | '5 bar'"])
+}
+
+test "a download's cells are marked for a spreadsheet, and open as they were typed" {
+  typed = from_lines("T", [
+    "A | Out", "0..9", "0 | 0'", "1 | '0'", "2 | -'", "3 | '-'", "4 | =A1'", "5..9 | =1+1",
+  ])
+  rows = [`0,0'`, `"1","''0'"`, `"2","'-'"`, `"3","''-'"`, `"4","'=A1'"`, `"'5..9","'=1+1"`]
+  file = "\"A: 0..9\",Out\r\n{rows.join("\r\n")}\r\n"
+  expect to_csv(typed) == file and from_csv("T", file) == typed
+
+  // The page's first version put no quotes round the first heading.
+  expect from_csv("T", file.replace(`"A: 0..9"`, "A: 0..9")) == typed
+}
+
 test "a file that isn't a table is refused" {
   for text in ["", "just words", "a,b\n1,2,3", "a,\"b"] {
     expect from_csv("T", text) fails Unreadable { .. }

@@ -50,6 +50,23 @@ test "a download keeps its setting, and a new table or a file that doesn't say h
   expect setting(tab) == "Rows must agree" and summary(tab) == "1 conflict 101 + 0 = 101"
 }
 
+test "a file of quoted bits is complete, and its download opens the same" {
+  tab = open_tab("/")
+  tab.add_file("Bits.csv", "text/csv", "\"En: '0', '1'\",Q\n'0','Z'\n'1','1'\n".bytes)
+  tab.type(css("input[type=file]"), "Bits.csv")
+  expect typed_rows(tab) == ["'0' | 'Z'", "'1' | '1'"]
+  expect summary(tab) == "Complete and consistent 2 + 0 = 2"
+
+  tab.type("Q, row 1", "-'")
+  tab.click("Export")
+  tab.click("Download as CSV")
+  [saved] = tab.downloads() else panic("there's one download")
+  tab.click("New")
+  tab.add_file("Again.csv", "text/csv", saved.body)
+  tab.type(css("input[type=file]"), "Again.csv")
+  expect typed_rows(tab) == ["'0' | -'", "'1' | '1'"]
+}
+
 test "a broken file is explained, and leaves the table alone" {
   tab = open_tab("/")
   tab.add_file("bad.csv", "text/csv", "a,b\n1\n".bytes)
