@@ -132,6 +132,35 @@ test "a download's cells are marked for a spreadsheet, and open as they were typ
   expect from_csv("T", file.replace(`"A: 0..9"`, "A: 0..9")) == typed
 }
 
+// Every text of up to four pieces that could make a spreadsheet's mark, or call for one.
+fn texts_with_quotes() -> List<Text> {
+  pieces: List<Text> = ["", "'", "=", "-", "1", "a", ",", " "]
+  pairs = pieces.flat_map(first => pieces.map(second => first + second))
+  Set.of(pairs.flat_map(first => pairs.map(second => first + second))).keys()
+}
+
+fn with_everywhere(text: Text) -> Sheet {
+  var typed = Sheet("T", List.filled(2, Input { name: "A", values: "0..9" }), text)
+  typed.add_row(["1", text], text)
+  typed
+}
+
+test "any text in quotes opens as it's written, unless the page wrote the file" {
+  separator = each(',', ';', '\t', '|')
+  for text in texts_with_quotes() {
+    var out = csv.Writer.for_programs(csv.Separator(separator))
+    out.write_row(["A: 0..9", "A: 0..9", text])
+    out.write_row(["1", text, text])
+    is_quoted = text.bytes is ['\'', second, ..] and second != '\'' and text.ends_with("'")
+    expect from_csv("T", out.take_text())
+      == with_everywhere(if is_quoted { text } else { csv.unescape_formula(text) })
+  }
+}
+
+test "any text in quotes comes back from a download as it was" {
+  for text in texts_with_quotes() { expect_round_trip(with_everywhere(text)) }
+}
+
 test "a file that isn't a table is refused" {
   for text in ["", "just words", "a,b\n1,2,3", "a,\"b"] {
     expect from_csv("T", text) fails Unreadable { .. }
