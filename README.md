@@ -23,6 +23,8 @@ Click an example, a row's number or the map to see what the table says for those
 
 The browser keeps one table, so the page asks before it replaces one that you've changed and not downloaded. Undo's history lasts until a reload or a change in another tab. To keep more tables, download them as CSV, where a heading looks like `Mode: on, off`, and a colon among its values is written `\:`. You can also copy a table as LaTeX.
 
+A download puts a `'` before any cell that a spreadsheet would take for a formula or a date, and opening a file takes those marks off. A downloaded table opens as it was. In any other file, a cell that begins with just one single quote and ends with another, such as `'0'`, opens as it's written. A file counts as a download if its text is just what the page would write, so one that has been saved again by a spreadsheet usually doesn't.
+
 ## When the first match wins
 
 Above the table, choose "Rows must agree" or "First match wins". That alters no cell. A new table, and a saved table or a file that doesn't say, is "Rows must agree".
@@ -106,7 +108,7 @@ Writing a cell isn't proved. So a row that the page writes is read back, and the
 - Which characters count as invisible, beyond spaces and those of no width.
 - That the headline says when there are more than 10,000 conflicts, and that "Try" only holds possible inputs.
 - How long things take. The scripts in site/test give the built page ten seconds for each step, on tables of thousands of rows.
-- That a downloaded table opens as it was, with its setting, apart from spaces at the ends of an input's name and values. Its title comes from the file's name.
+- That a downloaded table opens as it was, with its setting, apart from spaces at the ends of an input's name and values. Its title comes from the file's name. That other files keep their quotes.
 - All that the page draws, including the map, and its keys, moving rows, Undo, saving, asking before a table is replaced, and LaTeX. The LaTeX hasn't been run through TeX.
 
 grammar.stet could itself be wrong. So small tables are also generated in many spellings, and the findings, counts and repairs are compared with a plain model that tries every combination (typed_tables.tests), in both settings. The map's tiles are compared in the same way.

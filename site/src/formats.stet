@@ -6,12 +6,18 @@ import ./sheet { Input, Sheet }
 
 // Each input's heading is its name and its values, as in "Mode: on, off".
 pub fn to_csv(typed: Sheet) -> Text {
-  // A spreadsheet would otherwise take "3-7" for a date.
-  var out = csv.Writer.for_people(',', List.filled(typed.inputs.size + 1, csv.ColumnFormat.words))
-  for input in typed.inputs { out.write_cell(heading_text(input)) }
-  out.write_cell(outcome_heading(typed))
-  for row in typed.rows { out.write_row(row.cells + [row.outcome]) }
-  with_first_cell_quoted(out.take_text())
+  headings = typed.inputs.map(heading_text) + [outcome_heading(typed)]
+  with_first_cell_quoted(
+    for_spreadsheets(headings, typed.rows.map(row => row.cells + [row.outcome]))
+  )
+}
+
+// A ' marks each cell that a spreadsheet would run as a formula, or take for a date, as with "3-7".
+fn for_spreadsheets(headings: [Text], rows: [List<Text>]) -> Text {
+  var out = csv.Writer.for_people(',', List.filled(headings.size, csv.ColumnFormat.words))
+  for heading in headings { out.write_cell(heading) }
+  for row in rows { out.write_row(row) }
+  out.take_text()
 }
 
 // Only the separator may follow a closing quote, so the file can't be split in any other way.
@@ -47,7 +53,7 @@ fn has_good_headings(opened: Sheet) -> Bool {
 fn read_table(title: Str, text: Str, separator: csv.Separator) -> Sheet fails Unreadable {
   raw = csv.rows(text, separator) catch problem { fail Unreadable { reason: "{problem}" } }
 
-  lines = raw.map(line => line.map(cell => csv.unescape_formula(cell)))
+  lines = without_marks(raw, text)
   headings = lines.first() else []
   if headings.size < 2 {
     fail Unreadable { reason: "It needs a column for each input, and then one for the outcome." }
@@ -66,6 +72,31 @@ fn read_table(title: Str, text: Str, separator: csv.Separator) -> Sheet fails Un
   }
 
   opened
+}
+
+// In a download, '-' is a marked -'. In any other file, it's a dash in quotes.
+fn without_marks(raw: [List<Text>], file: Str) -> List<List<Text>> {
+  unmarked = raw.map(line => line.map(cell => csv.unescape_formula(cell)))
+  if not raw.any(line => line.any(is_in_quotes)) or is_download_of(unmarked, file) {
+    return unmarked
+  }
+
+  raw.map(line => line.map(unmarked_unless_in_quotes))
+}
+
+fn unmarked_unless_in_quotes(cell: Str) -> Text {
+  if is_in_quotes(cell) { cell } else { csv.unescape_formula(cell) }
+}
+
+fn is_in_quotes(cell: Str) -> Bool {
+  cell.size >= 2 and cell.starts_with("'") and not cell.starts_with("''") and cell.ends_with("'")
+}
+
+// The earliest downloads have no quotes added to their first cell.
+fn is_download_of(lines: [List<Text>], file: Str) -> Bool {
+  if lines[0].size < 2 { return false }
+  written = for_spreadsheets(lines[0], lines[1..])
+  file == with_first_cell_quoted(written) or file == written
 }
 
 // The name ends at the last colon that has no backslash before it. So a colon among the values is

@@ -162,7 +162,7 @@ test "any text in quotes comes back from a download as it was" {
 }
 
 test "a file that isn't a table is refused" {
-  for text in ["", "just words", "a,b\n1,2,3", "a,\"b"] {
+  for text in ["", "just words", "a,b\n1,2,3", "a,\"b", "'0'", "a,b\n'0'", "a,b\n\n'0',1,2"] {
     expect from_csv("T", text) fails Unreadable { .. }
   }
 }
