@@ -103,6 +103,10 @@ class Tab:
     def texts(self, selector):
         return self.run(f"[...document.querySelectorAll({json.dumps(selector)})].map(it => it.textContent)")
 
+    def saved_rows(self):
+        saved = json.loads(self.run("localStorage.getItem('decision-table')"))
+        return [row["cells"] + [row["outcome"]] for row in saved["rows"]]
+
     def summary(self):
         return " ".join(self.texts(".summary :is(h2, dd, .hint)"))
 
