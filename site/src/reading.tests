@@ -164,6 +164,22 @@ test "merging everything leaves nothing to merge, and every mistake to mend" (li
   expect read_sheet(shortest).slips.size == read_sheet(typed).slips.size
 }
 
+// What pressing Alt+M gives, until nothing is offered.
+fn merged_one_by_one(typed: Sheet) -> Sheet {
+  var shortest = copy typed
+  while find_merges(read_sheet(shortest).rules, 1, typed.policy) is [next] {
+    shortest = merge_rows(shortest, next.first, next.second) else panic("it was offered")
+  }
+
+  shortest
+}
+
+test "merging everything gives the text and order that merging one by one does" (lines: Lines) {
+  for typed in [typed_from(lines), in_order(typed_from(lines))] {
+    expect merge_all(typed) == merged_one_by_one(typed)
+  }
+}
+
 test "if the first match wins, a merge goes up, or else down, or else isn't made" {
   for (middle, wanted) in [
     ("2..6", [["0..2", "-", "x"], ["2..6", "-", "y"], ["5..9", "*", " x"]][..]),
