@@ -94,7 +94,7 @@ The proofs start at the typed table and end at these functions' answers, so they
 Writing a cell isn't proved. So a row that the page writes is read back, and the change isn't made unless it says the right thing.
 
 - A row that's made from a gap matches just that gap (`with_row_for` in reading.stet).
-- A merged row matches just what its two rows did (`merge_rows`).
+- A merged row matches just what its two rows did (`merge_rows`). Merge all reads its rows back once, when it has made all of its merges (`merge_all`).
 - A row that's spelled out matches just the piece that it was written for (`spell_out`).
 - A row that's gathered says in its new place just what it did in its old one (`gathered`).
 

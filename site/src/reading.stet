@@ -233,23 +233,20 @@ pub fn merge_rows(typed: Sheet, first: Size, second: Size) -> Sheet? {
   before = read_sheet(typed)
   merge = try merge_of(before.rules, first, second, typed.policy)
   wanted = try merged(before.rules, first, second, typed.policy)
-  after = rewritten(typed, before, merge)
+  var after = copy typed
+  write_merge(edit after, merge, before.rules, before.domains)
   if read_sheet(after).rules == wanted { after } else { none }
 }
 
 // A cell keeps its spelling if either row already had it, so "<= 4" doesn't turn into "-20..4".
-fn rewritten(typed: Sheet, before: Reading, merge: Merge) -> Sheet {
-  var after = copy typed
+fn write_merge(edit typed: Sheet, merge: Merge, rules: [Rule], domains: [Domain]) {
   for column, cell in merge.rule.zone.cells {
-    same =
-      [merge.kept, merge.dropped()].first_where(row => before.rules[row].zone.cells[column] == cell)
-    text =
-      same.map(row => typed.rows[row].text_at(column)) else before.domains[column].cell_text(cell)
-    after.set_text(merge.kept, column, text)
+    same = [merge.kept, merge.dropped()].first_where(row => rules[row].zone.cells[column] == cell)
+    text = same.map(row => typed.rows[row].text_at(column)) else domains[column].cell_text(cell)
+    typed.set_text(merge.kept, column, text)
   }
 
-  after.remove_row(merge.dropped())
-  after
+  typed.remove_row(merge.dropped())
 }
 
 // Merges rows until no two can be. Another order might end with fewer.
@@ -258,10 +255,15 @@ pub fn merge_all(typed: Sheet) -> Sheet {
   claim has_same_headings(result, typed)
   claim merging.has_nothing_to_merge(read_sheet(result).rules, typed.policy)
 
-  var shortest = copy typed
-  loop {
-    [next] = merging.find_merges(read_sheet(shortest).rules, 1, typed.policy) else return shortest
-    shortest =
-      merge_rows(shortest, next.first, next.second) else panic("an offered merge can be made")
+  before = read_sheet(typed)
+  var shortest = copy typed, rules = copy before.rules
+  while merging.find_merges(rules, 1, typed.policy) is [next] {
+    write_merge(edit shortest, next, rules, before.domains)
+    rules = merged(rules, next.first, next.second, typed.policy)
+      else panic("an offered merge can be made")
   }
+
+  // Reading a long table takes far longer than a merge, so it's read back only once.
+  if read_sheet(shortest).rules != rules { panic("a merged rule can be written as a row") }
+  shortest
 }
