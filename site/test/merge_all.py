@@ -1,5 +1,7 @@
 #!/usr/bin/env -S python3 -B
 """Merge all is done in time on tables of thousands of rows, in either setting."""
+import hashlib
+import itertools
 import random
 
 from browser import expect, open_tab
@@ -41,6 +43,20 @@ def drawn_names(setting):
         assert len(merged("Names", inputs, rows, setting, count * 2)) < len(rows) / 2
 
 
+def voter(setting):
+    # The digests are of the rows that merging one pair at a time gives, which takes minutes.
+    for sensors, size, digest in [(12, 2278, "a47d54e17b9e1829"), (11, 1100, "e45c5fae6301b8b7")]:
+        inputs = [f"S{n + 1}: ok, trip" for n in range(sensors)]
+        rows = [
+            [*votes, "stop" if votes.count("trip") >= 6 else "run"]
+            for votes in itertools.product(["ok", "trip"], repeat=sensors)
+        ]
+        after = merged("Voter", inputs, rows, setting, len(rows))
+        text = "\n".join(" | ".join(row) for row in after)
+        expect((len(after), hashlib.sha256(text.encode()).hexdigest()[:16]), (size, digest))
+
+
 for setting in SETTINGS:
+    voter(setting)
     fault_codes(setting)
     drawn_names(setting)
