@@ -1,3 +1,4 @@
+import random
 import ./coverage { Gap, measure }
 import ./examples { from_lines, in_order }
 import ./merging { find_merges }
@@ -176,6 +177,26 @@ fn merged_one_by_one(typed: Sheet) -> Sheet {
 
 test "merging everything gives the text and order that merging one by one does" (lines: Lines) {
   for typed in [typed_from(lines), in_order(typed_from(lines))] {
+    expect merge_all(typed) == merged_one_by_one(typed)
+  }
+}
+
+// Narrow rows seldom overlap, so one merge often leads to the next, or clears its way.
+fn crowded(seed: u32) -> Sheet {
+  var rng = random.new(seed), typed = fan([])
+  for _ in 0..30 {
+    low = rng.below(9)
+    heats: List<Text> = ["{low}", "{low} to {low + 1}", "= {low}", "{low}, 9"]
+    mode = if rng.below(30) == 0 { "" } else { ["a", "B", "c", "not a", "*"][rng.below(5)] }
+    outcome = if rng.below(30) == 0 { "" } else { ["x", " x", "y", "z"][rng.below(4)] }
+    typed.add_row([heats[rng.below(4)], mode], outcome)
+  }
+
+  typed
+}
+
+test "so it does in a crowded table" (seed: u32) {
+  for typed in [crowded(seed), in_order(crowded(seed))] {
     expect merge_all(typed) == merged_one_by_one(typed)
   }
 }

@@ -56,7 +56,23 @@ def voter(setting):
         expect((len(after), hashlib.sha256(text.encode()).hexdigest()[:16]), (size, digest))
 
 
+def drawn_truth_table(setting):
+    """Most rows stay, and those that merge lie anywhere."""
+    inputs = [f"N{n}: 0..3" for n in range(6)]
+    rows = [[*digits, draw.choice("abcde")] for digits in itertools.product("0123", repeat=6)]
+    draw.shuffle(rows)
+    assert len(merged("Shuffled", inputs, rows, setting, len(rows))) < len(rows)
+
+
+def drawn_chain():
+    """Any two rows with one outcome could be one, but nearly all have an overlap in their way."""
+    rows = [[f"{n}..{n + 1}", "ab"[n % 2] if draw.randrange(50) else "c"] for n in range(3000)]
+    assert len(merged("Chain", ["N: 0..3000"], rows, "first match wins", 3001)) < len(rows)
+
+
+drawn_chain()
 for setting in SETTINGS:
+    drawn_truth_table(setting)
     voter(setting)
     fault_codes(setting)
     drawn_names(setting)
