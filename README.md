@@ -103,6 +103,7 @@ Writing a cell isn't proved. So a row that the page writes is read back, and the
 - That good text isn't marked as a mistake, and that the mistakes below are.
 - That ordinary tables with more combinations do get an answer, that gaps can be filled, and that rows which can be merged are.
 - That both settings divide the gaps in the same way, and which of its two places a merged row takes.
+- That Merge all, before it gathers, gives the text and order that making the first merge on offer does, again and again.
 - That gathering does bring each outcome's rows together, in the order given under "Merge all", and that a second Merge all changes nothing.
 - That Spell out is refused only for the reasons given, which rows go or keep their text, that the pieces stay in their row's place, and that no two of them could be merged.
 - Which characters count as invisible, beyond spaces and those of no width.
@@ -122,17 +123,18 @@ grammar.stet could itself be wrong. So small tables are also generated in many s
 - A range is clipped to its input's values, and one that's wholly outside them is a mistake. `1,500` could be one number or two, so it's refused in a number's cell, in a heading's range, and among choices that have spaces after their commas.
 - A heading has just one range. `0..9, 20..29` is a mistake, and `0-9, 20-29` is two choices with those names.
 - A comma means "or", and a "not" covers the whole list. A list of numbers that has a comparison or a "not" is a mistake if two of its items overlap, since "and" may have been meant. So `> 3, < 7` has to be written `4..6`.
-- Two rows merge if they have the same outcome, and either differ in one input or lie one inside the other. That may not reach the shortest possible table, and merging all of a thousand rows takes several seconds.
+- Two rows merge if they have the same outcome, and either differ in one input or lie one inside the other. That may not reach the shortest possible table.
+- Merge all takes under a second on a thousand named choices, and one to four seconds on a full truth table of 4,096 rows, in either setting. Twice the rows take about four times as long, and the page doesn't answer until it's done.
 - A cell that the page writes is a dash if it has all of its input's values. So it also covers any values that are added later.
 - On a Mac, the page takes Option+G, M and R even in a cell, so Option+M merges and doesn't type µ. It takes Option+Up and Down too.
 - Finding gaps is as hard as SAT. Past 60,000 cuts, the page says that the table is too intricate, and lists only its conflicts. Rows that overlap partly in many inputs get there soonest, and near that limit a key can take half a second. With 8,000 long ranges that overlap at random, it can take twenty seconds.
 - So is finding unused rows. If the rows' combinations fall into more than 60,000 pieces, the page says that the table is too intricate to check for unused rows. It still shows the gaps, but each row's count is "?", and a row's number may try inputs that it only matches. An unused row's number always does.
-- If the first match wins, gathering doesn't always reach the fewest groups. In a table that's too intricate to check for unused rows, it may keep a row below every row that it overlaps. Gathering a thousand or two rows can take a few seconds.
+- If the first match wins, gathering doesn't always reach the fewest groups. In a table that's too intricate to check for unused rows, it may keep a row below every row that it overlaps.
 - Spell out doesn't always find the fewest rows, and its limit is on those that it does find, counting blank ones. A trimmed row may still overlap one that has its outcome, if that takes fewer pieces.
 
 ## The code
 
-It's in site/src. The rules have no vars or views, and read best in this order: values, zones, rules, regions (with cuts), shares, merging, coverage, decisions, trimming, notation, sheet, reading, report, spelling, gathering and plane. counting and grammar define what the claims mean by a count and by a cell's text, and the lemmas are in site/src/proofs. The state is in editor, checks and probe, and app.stet puts the views together.
+It's in site/src. The rules have no vars or views, and read best in this order: values, zones, rules, regions (with cuts), shares, merging, shortening, coverage, decisions, trimming, notation, sheet, reading, report, spelling, gathering and plane. counting and grammar define what the claims mean by a count and by a cell's text, and the lemmas are in site/src/proofs. The state is in editor, checks and probe, and app.stet puts the views together.
 
 The page uses Stet's look, data_table, undo, shortcuts, menus, dialog, toasts, tooltips, uploads and icons. It leaves out these parts:
 

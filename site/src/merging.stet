@@ -86,7 +86,16 @@ spec fn Merge.passes_no_rival(self, rules: [Rule]) -> Bool {
   }
 }
 
-spec fn Merge.applied_to(self, rules: [Rule]) -> [Rule] {
+pub spec fn Merge.is_allowed(self, rules: [Rule], policy: Policy) -> Bool {
+  @is_faithful(rules)
+    and if policy == :must_agree {
+      @kept == @first
+    } else {
+      @passes_no_rival(rules) and every at in @first..=@second { not rules[at].has_bad_condition }
+    }
+}
+
+pub spec fn Merge.applied_to(self, rules: [Rule]) -> [Rule] {
   require @first < @second < rules.size and (@kept == @first or @kept == @second)
 
   rules.with_item_at(@kept, @rule).without(@dropped())
@@ -115,32 +124,37 @@ fn combine(a: Rule, b: Rule) -> Rule? {
 }
 
 // When the first match wins, swapping these two could change an outcome, now or once one is mended.
-fn are_rivals(a: Rule, b: Rule) -> Bool {
+pub fn are_rivals(a: Rule, b: Rule) -> Bool {
   a.has_bad_condition or b.has_bad_condition or (a.outcome != b.outcome and a.zone.overlaps(b.zone))
 }
 
-fn can_pass(rule: Rule, others: [Rule]) -> Bool { not others.any(other => are_rivals(other, rule)) }
+// The two can be combined, and if the first match wins, one of them has no rival between them.
+pub spec fn can_merge(rules: [Rule], first: Int, second: Int, policy: Policy) -> Bool {
+  0 <= first < second < rules.size
+    and combine(rules[first], rules[second]) is not none
+    and (policy == :must_agree
+      or (every at in first + 1..second { not are_rivals(rules[at], rules[second]) })
+      or every at in first + 1..second { not are_rivals(rules[at], rules[first]) })
+}
 
-// Returns none if the two can't be combined, or if neither can pass the rules between them.
 pub fn merge_of(rules: [Rule], first: Size, second: Size, policy: Policy) -> Merge? {
+  claim (result is not none) == can_merge(rules, first, second, policy)
   claim if result is some(merge) {
     merge.first == first
       and merge.second == second
-      and merge.is_faithful(rules)
+      and merge.is_allowed(rules, policy)
       and is_finished(rules[first])
       and is_finished(rules[second])
-      and if policy == :must_agree { merge.kept == first } else { merge.passes_no_rival(rules) }
-  }
-
-  claim if result is not none and policy == :first_wins {
-    every at in first..=second { not rules[at].has_bad_condition }
   }
 
   if not (first < second < rules.size) { return none }
   rule = try combine(rules[first], rules[second])
-  if policy == :must_agree or can_pass(rules[second], rules[first + 1..second]) {
+
+  // A rival is usually close to its rule, so each search starts from there.
+  between = rules[first + 1..second]
+  if policy == :must_agree or between.find_last_where(it => are_rivals(it, rules[second])) is none {
     Merge { first, second, kept: first, rule }
-  } else if can_pass(rules[first], rules[first + 1..second]) {
+  } else if between.find_where(it => are_rivals(it, rules[first])) is none {
     Merge { first, second, kept: second, rule }
   } else {
     none
@@ -196,7 +210,7 @@ pub fn find_merges(rules: [Rule], limit: Size, policy: Policy) -> List<Merge> {
   found
 }
 
-fn rivals_of(rule: Rule, others: [Rule]) -> List<Size> {
+pub fn rivals_of(rule: Rule, others: [Rule]) -> List<Size> {
   List.filled_by(others.size, at => Size(at)).filter(at => are_rivals(others[at], rule))
 }
 
@@ -212,8 +226,17 @@ pub fn merged(rules: [Rule], first: Size, second: Size, policy: Policy) -> List<
 
   merge = try merge_of(rules, first, second, policy)
   var after = rules.list()
-  after[merge.kept] = merge.rule
-  _ = after.remove(merge.dropped())
-  proof if policy == :first_wins { merge_decides_the_same(merge, rules, after) }
+  merge.make(edit after, policy)
   after
+}
+
+pub fn Merge.make(self, edit rules: List<Rule>, policy: Policy) {
+  proved require @is_allowed(rules, policy)
+  claim rules == @applied_to(old rules) and mean_the_same(rules, old rules)
+  claim if policy == :first_wins { decide_the_same(rules, old rules) }
+
+  spec before = rules
+  rules[@kept] = @rule
+  _ = rules.remove(@dropped())
+  proof if policy == :first_wins { merge_decides_the_same(self, before, rules) }
 }

@@ -5,6 +5,7 @@ import ./merging { Merge, decide_the_same, mean_the_same, merge_of, merged }
 import ./notation { Domain, is_invisible, read_domain }
 import ./rules { Policy, Rule }
 import ./sheet { Row, Sheet }
+import ./shortening { Shortening }
 import ./values { Values }
 import ./zones { Block, Zone }
 
@@ -256,14 +257,13 @@ pub fn merge_all(typed: Sheet) -> Sheet {
   claim merging.has_nothing_to_merge(read_sheet(result).rules, typed.policy)
 
   before = read_sheet(typed)
-  var shortest = copy typed, rules = copy before.rules
-  while merging.find_merges(rules, 1, typed.policy) is [next] {
-    write_merge(edit shortest, next, rules, before.domains)
-    rules = merged(rules, next.first, next.second, typed.policy)
-      else panic("an offered merge can be made")
+  var shortest = copy typed, work = Shortening(before.rules, typed.policy)
+  while work.next_merge() is some(next) {
+    write_merge(edit shortest, next, work.rules, before.domains)
+    work.make(next)
   }
 
   // Reading a long table takes far longer than a merge, so it's read back only once.
-  if read_sheet(shortest).rules != rules { panic("a merged rule can be written as a row") }
+  if read_sheet(shortest).rules != work.rules { panic("a merged rule can be written as a row") }
   shortest
 }

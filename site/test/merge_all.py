@@ -10,12 +10,12 @@ draw = random.Random(1)
 SETTINGS = {"rows must agree": "Complete and consistent", "first match wins": "Complete, and every row is used"}
 
 
-def merged(title, inputs, rows, setting, total):
+def merged(title, inputs, rows, setting, total, headline=None):
     """Returns the rows that Merge all makes of a complete table, and checks that one Undo is enough."""
     with open_tab() as tab:
         tab.open_csv(f"{title}, {setting}", [inputs + [f"Action ({setting})"]] + rows)
         tab.click("Merge all")
-        expect(tab.summary(), f"{SETTINGS[setting]} {total:,} + 0 = {total:,}")
+        expect(tab.summary(), f"{headline or SETTINGS[setting]} {total:,} + 0 = {total:,}")
         after = tab.saved_rows()
         tab.click("Undo")
         expect(tab.saved_rows(), rows)
@@ -67,7 +67,8 @@ def drawn_truth_table(setting):
 def drawn_chain():
     """Any two rows with one outcome could be one, but nearly all have an overlap in their way."""
     rows = [[f"{n}..{n + 1}", "ab"[n % 2] if draw.randrange(50) else "c"] for n in range(3000)]
-    assert len(merged("Chain", ["N: 0..3000"], rows, "first match wins", 3001)) < len(rows)
+    after = merged("Chain", ["N: 0..3000"], rows, "first match wins", 3001, headline="1 unused row")
+    assert len(after) < len(rows)
 
 
 drawn_chain()
