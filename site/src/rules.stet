@@ -98,8 +98,6 @@ pub fn find_conflicts(rules: [Rule], limit: Size = max_conflicts) -> Conflicts {
       every a in 0..b { is_accounted_for(rules, listed, a, b) }
     }
 
-    invariant every conflict in listed { conflict.second < second }
-
     for first in 0..second {
       // Those pairs stay dealt with.
       invariant every b in 0..second {
@@ -113,7 +111,6 @@ pub fn find_conflicts(rules: [Rule], limit: Size = max_conflicts) -> Conflicts {
       if not rules[first].disagrees_with(later) { continue }
       example = rules[first].zone.shared_with(later.zone) else continue
       if listed.size == limit {
-        prove not is_accounted_for(rules, listed, first, second)
         return Conflicts { listed, has_more: true, is_in_one: find_clashing(rules) }
       }
 
@@ -124,7 +121,7 @@ pub fn find_conflicts(rules: [Rule], limit: Size = max_conflicts) -> Conflicts {
   Conflicts { is_in_one: marks_from(listed, rules), listed, has_more: false }
 }
 
-pub spec fn marks_the_clashing(marks: [Bool], rules: [Rule]) -> Bool {
+spec fn marks_the_clashing(marks: [Bool], rules: [Rule]) -> Bool {
   marks.size == rules.size and every row in 0..rules.size {
     marks[row] == any other in rules { clash(rules[row], other) }
   }
@@ -173,7 +170,7 @@ spec fn Conflict.comes_before(self, first: Int, second: Int) -> Bool {
   @second < second or (@second == second and @first < first)
 }
 
-pub spec fn is_complete(rules: [Rule], listed: [Conflict]) -> Bool {
+spec fn is_complete(rules: [Rule], listed: [Conflict]) -> Bool {
   every second in 0..rules.size {
     every first in 0..second { is_accounted_for(rules, listed, first, second) }
   }

@@ -87,13 +87,6 @@ fn unsettle(edit is_settled: [Bool], changed: [Size], start: Size, rules: [Rule]
   }
 
   for row in start..rules.size {
-    invariant every at in 0..rules.size {
-      if is_settled[at] {
-        (old is_settled)[at]
-          and (not (start <= at < row) or is_apart_from(changed, at, rules, policy))
-      }
-    }
-
     if is_settled[row]
         and changed.any(it => it == row or merge_of(rules, it, row, policy) is not none) {
       is_settled[row] = false

@@ -17,7 +17,10 @@ proof fn new_merge_has_a_cause(before: [Rule], merge: Merge, above: Int, row: In
         and (are_rivals(after[above], gone) or are_rivals(after[row], gone)))
   }
 
+  // Any other rule that stood in the upper one's way still does.
   rival_stays(before, merge, before[a], policy)
+
+  // So does any that stood in the lower one's.
   rival_stays(before, merge, before[b], policy)
 }
 
