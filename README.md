@@ -127,7 +127,7 @@ grammar.stet could itself be wrong. So small tables are also generated in many s
 - Merge all takes under a second on a thousand named choices, and one to four seconds on a full truth table of 4,096 rows, in either setting. Twice the rows take about four times as long, and the page doesn't answer until it's done.
 - A cell that the page writes is a dash if it has all of its input's values. So it also covers any values that are added later.
 - On a Mac, the page takes Option+G, M and R even in a cell, so Option+M merges and doesn't type µ. It takes Option+Up and Down too.
-- Finding gaps is as hard as SAT. Past 60,000 cuts, the page says that the table is too intricate, and lists only its conflicts. Rows that overlap partly in many inputs get there soonest, and near that limit a key can take half a second. With 8,000 long ranges that overlap at random, it can take twenty seconds.
+- Finding gaps is as hard as SAT. Past 60,000 cuts, the page says that the table is too intricate, and lists only its conflicts. Rows that overlap partly in many inputs get there soonest, and near that limit a key can take half a second. It can take ten seconds with 400 such rows over 30 inputs, and twenty with 8,000 long ranges that overlap at random.
 - So is finding unused rows. If the rows' combinations fall into more than 60,000 pieces, the page says that the table is too intricate to check for unused rows. It still shows the gaps, but each row's count is "?", and a row's number may try inputs that it only matches. An unused row's number always does.
 - If the first match wins, gathering doesn't always reach the fewest groups. In a table that's too intricate to check for unused rows, it may keep a row below every row that it overlaps.
 - Spell out doesn't always find the fewest rows, and its limit is on those that it does find, counting blank ones. A trimmed row may still overlap one that has its outcome, if that takes fewer pieces.
