@@ -166,3 +166,21 @@ test "the boiler has a row that can never fire, until it's moved up" {
   tab.click("Move row 4 up")
   expect summary(tab) == "Complete, and every row is used 40,602 + 0 = 40,602"
 }
+
+test "a mistyped row, a blank one and one with no outcome are in no conflict, and aren't unused" {
+  tab = open_table(["A | Out", "0..9", "0..4 | x", "5.. | y", "|", "3..9 |", "4 | z"])
+  expect summary(tab) == "1 conflict 10 + 0 = 10" and tab.texts(css(".in-conflict")) == ["1", "5"]
+  tab.click("First match wins")
+  expect summary(tab) == "1 unused row 10 + 0 = 10" and tab.is_visible("Row 5 is hidden by row 1.")
+  expect decided_counts(tab) == ["5", "0", "5", "unused 0"]
+  expect tab.texts(css("tr:has(.decided-count) .row-number")) == ["1", "2", "4", "5"]
+}
+
+test "an outcome of “?” or “-” is finished, and the heading [0, 100] is two choices" {
+  tab = open_table(["A | B | Out", "0..9 | [0, 100]", "< 5 | - | run", ">= 5 | - | ?"])
+  expect summary(tab) == "Complete and consistent 20 + 0 = 20"
+  tab.type("Out, row 2", "-")
+  expect summary(tab) == "Complete and consistent 20 + 0 = 20"
+  tab.type("Out, row 2", "")
+  expect summary(tab) == "1 cell to finish 20 + 0 = 20"
+}

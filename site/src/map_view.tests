@@ -88,3 +88,12 @@ test "if the first match wins, the map shows the deciding outcome" {
   tab.type("Action, row 2", "")
   expect drawn(tab) == ["0,0 1x1 run", "1,0 1x1 no outcome yet", "2,0 1x1 trip"]
 }
+
+test "an input with many bands has thumbnails for the nearest six" {
+  headings: List<Text> = ["A | B | C | Out", "0..1 | 0..1 | 0..7"]
+  tab = open_table(headings + List.filled_by(8, n => "- | - | {n} | out {n}"))
+  expect tab.texts(css(".held h3 small")) == ["nearest 6 of 8"]
+  expect tab.texts(css(".thumbnails button")) == ["0", "1", "2", "3", "4", "5"]
+  tab.click("Try row 8")
+  expect tab.texts(css(".thumbnails button")) == ["2", "3", "4", "5", "6", "7"]
+}

@@ -272,3 +272,44 @@ test "a table with a mistake isn't spelled out" {
   expect typed_rows(tab) == ["> 90 | trip", "> 70 | ", "- | run"]
   expect setting(tab) == "First match wins"
 }
+
+test "a merged row keeps the spelling of the row whose place it takes" {
+  tab = open_rows(["<= 2 | ON | run", "3..6 | - | stop", ">= 5 | not off | run"])
+  tab.click("First match wins")
+  expect decided_counts(tab) == ["3", "8", "3"] and summary(tab).ends_with(" 14 + 6 = 20")
+  tab.press("alt+m")
+  expect typed_rows(tab) == ["3..6 | - | stop", "0..2, 5..9 | not off | run"]
+  expect decided_counts(tab) == ["8", "6"] and summary(tab).ends_with(" 14 + 6 = 20")
+
+  tab.click("Undo")
+  tab.click("Rows must agree")
+  expect summary(tab).ends_with(" 14 + 6 = 20")
+  tab.press("alt+m")
+  expect typed_rows(tab) == ["0..2, 5..9 | ON | run", "3..6 | - | stop"]
+  expect summary(tab).ends_with(" 14 + 6 = 20")
+}
+
+test "a merge that writes a dash covers a choice that's added later" {
+  tab = open_table(["Mode | Out", "home, away", "home | heat", "away | heat"])
+  tab.press("alt+m")
+  expect typed_rows(tab) == ["- | heat"]
+  tab.type("Values of Mode", "home, away, off")
+  expect summary(tab) == "Complete and consistent 3 + 0 = 3"
+}
+
+test "a merge that writes a range doesn't cover numbers that are added later" {
+  tab = open_table(["A | Out", "0..100", "< 50 | off", "50..70 | on", "> 70 | on"])
+  tab.press("alt+m")
+  expect typed_rows(tab) == ["< 50 | off", "50..100 | on"]
+  tab.type("Values of A", "0..120")
+  expect summary(tab) == "1 gap 101 + 20 = 121"
+}
+
+test "spelling out rewrites only the cell that it trims" {
+  tab = open_rows(["≥ 7 | ON | trip", "3 to 8 | On | warn", "* | not on | idle"])
+  tab.click("First match wins")
+  expect summary(tab) == "1 gap 17 + 3 = 20"
+  tab.click("Spell out")
+  expect typed_rows(tab) == ["≥ 7 | ON | trip", "3..6 | On | warn", "* | not on | idle"]
+  expect summary(tab) == "1 gap 17 + 3 = 20"
+}

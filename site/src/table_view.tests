@@ -1,5 +1,5 @@
 import test_tabs { BrowserTab, css, open_blank_tab, open_tab, wait }
-import ./page_helpers { open_example, open_table, typed_rows }
+import ./page_helpers { open_example, open_table, setting, typed_rows }
 
 with test_tabs
 
@@ -74,6 +74,27 @@ test "typing in the same field after an Undo is a new step" {
   expect tab.is_disabled("Redo")
   tab.press("ctrl+z")
   expect tab.value("Action, row 1") == "heat"
+}
+
+test "the Undo key in a “Try” field undoes the table's last change" {
+  tab = open_table(["A | Out", "0..9", "- | x"])
+  tab.type("Out, row 1", "y")
+  tab.type("Try A", "7")
+  tab.press_in("Try A", "ctrl+z")
+  expect typed_rows(tab) == ["- | x"]
+}
+
+test "Undo keeps 200 steps" {
+  set_time_limit(120s)
+  tab = open_table(["A | Out", "0..9", "- | x"])
+  for step in 0..201 {
+    tab.click(if step % 2 == 0 { "First match wins" } else { "Rows must agree" })
+  }
+
+  for _ in 0..199 { tab.click("Undo") }
+  expect not tab.is_disabled("Undo")
+  tab.click("Undo")
+  expect tab.is_disabled("Undo") and setting(tab) == "First match wins"
 }
 
 fn three_rows() -> BrowserTab { open_table(["N | Out", "0..9", "1 | a", "2 | bcd", "3 | e"]) }

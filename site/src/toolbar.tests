@@ -75,6 +75,25 @@ test "a broken file is explained, and leaves the table alone" {
   expect typed_rows(tab).size == 8
 }
 
+test "a file that isn't UTF-8 is refused, and leaves the table alone" {
+  tab = open_table(["A | Out", "0..9", "<= 9 | v <= 1"])
+  tab.add_file("old.csv", "text/csv", concat(["A: 0..9,", [u8(0xe9)], "\n"]))
+  tab.type(css("input[type=file]"), "old.csv")
+  expect tab.is_visible("old.csv couldn't be opened. It isn't UTF-8 text.")
+  expect typed_rows(tab) == ["<= 9 | v <= 1"]
+}
+
+test "a table with no title is downloaded as table.csv, and LaTeX rewrites its outcome too" {
+  tab = open_table(["A | Out", "0..9", "<= 9 | v <= 1"])
+  tab.type("Title", "")
+  tab.click("Export")
+  tab.click("Download as CSV")
+  expect tab.downloads().map(it => it.name) == ["table.csv"]
+  tab.click("Export")
+  tab.click("Copy as LaTeX")
+  expect (tab.copied() else "").lines().has(`  $\le$ 9 & v $\le$ 1 \\`)
+}
+
 test "a table that was never downloaded outlasts a click on New and a reload" {
   tab = open_tab("/")
   tab.type("Action, row 1", "warm")
