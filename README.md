@@ -21,7 +21,7 @@ Under each input's name, give its possible values: a range of 64-bit whole numbe
 
 Click an example, a row's number or the map to see what the table says for those inputs. The map shows two inputs at a time, with thumbnails for the values of the others.
 
-The browser keeps one table, so the page asks before it replaces one that you've changed and not downloaded. Undo's history lasts until a reload or a change in another tab. To keep more tables, download them as CSV, where a heading looks like `Mode: on, off`, and a colon among its values is written `\:`. You can also copy a table as LaTeX.
+The browser keeps one table, so the page asks before it replaces one that you've changed and not downloaded. Undo keeps 200 steps, until a reload or a change in another tab. To keep more tables, download them as CSV, where a heading looks like `Mode: on, off`, and a colon among its values is written `\:`. You can also copy a table as LaTeX.
 
 A download puts a `'` before any cell that a spreadsheet would take for a formula or a date, and opening a file takes those marks off. A downloaded table opens as it was. In any other file, a cell that begins with just one single quote and ends with another, such as `'0'`, opens as it's written. A file counts as a download if its text is just what the page would write, so one that has been saved again by a spreadsheet usually doesn't.
 
@@ -131,6 +131,13 @@ grammar.stet could itself be wrong. So small tables are also generated in many s
 - So is finding unused rows. If the rows' combinations fall into more than 60,000 pieces, the page says that the table is too intricate to check for unused rows. It still shows the gaps, but each row's count is "?", and a row's number may try inputs that it only matches. An unused row's number always does.
 - If the first match wins, gathering doesn't always reach the fewest groups. In a table that's too intricate to check for unused rows, it may keep a row below every row that it overlaps.
 - Spell out doesn't always find the fewest rows, and its limit is on those that it does find, counting blank ones. A trimmed row may still overlap one that has its outcome, if that takes fewer pieces.
+- Ctrl+Z in a "Try" field undoes the table's last change.
+- A download counts as a copy even if the browser refuses it.
+- A line break in a CSV cell is kept, but isn't shown.
+- A choice can't have a colon, and the heading `[0, 100]` is two choices.
+- An outcome of `?` or `-` counts as finished.
+- LaTeX rewrites `<=` in outcomes too.
+- A double click on a row's × deletes two rows.
 
 ## The code
 
