@@ -2,7 +2,7 @@
 import big { Integer }
 import ./counting { block_is_as_large_as_its_zone, points_of, sizes_add_up, zone_is_counted }
 import ./rules { Rule, decides, has_no_row, is_unused }
-import ./shares { Share, is_decided_by, is_sharing, share_out }
+import ./shares { Share, is_sharing, share_out }
 import ./zones { Block, Zone, combinations }
 
 part proofs/decisions

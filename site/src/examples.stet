@@ -52,7 +52,7 @@ pub fn Example.sheet(self) -> Sheet {
       "250..2000     | >= 5000       | >= 3    | restart",
       "> 2000        | > 5000        | -       | restart",
     ])
-    :boiler => in_order(from_lines(@label, [
+    :boiler => with_first_wins(from_lines(@label, [
       "Pressure | Water  | Flame   | Action",
       "0..200   | 0..100 | out, on",
       "> 180    | -      | -       | trip",
@@ -66,7 +66,7 @@ pub fn Example.sheet(self) -> Sheet {
   }
 }
 
-pub fn in_order(take typed: Sheet) -> Sheet {
+pub fn with_first_wins(take typed: Sheet) -> Sheet {
   typed.policy = :first_wins
   typed
 }

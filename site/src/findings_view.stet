@@ -2,6 +2,7 @@
 import widgets/shortcuts { KeyCaps }
 import ./checks
 import ./coverage { Gap }
+import ./cursor
 import ./decisions { Unused, rows_deciding }
 import ./editor
 import ./keyboard
@@ -11,7 +12,6 @@ import ./reading { Slip }
 import ./repairs
 import ./report
 import ./rules { Conflict }
-import ./table_view { focus_cell }
 import ./wording { combinations_text, rows_text }
 import ./zones { Zone }
 
@@ -57,7 +57,7 @@ view SlipCard(slip: Slip) {
     <header>
       if slip.row is some(row) {
         <h3>
-          <button class="link" on.click={focus_cell(row, slip.column)}>
+          <button class="link" on.click={cursor.focus_cell(row, slip.column)}>
             "Row {row + 1}, {name}"
           </button>
         </h3>

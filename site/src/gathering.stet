@@ -2,7 +2,7 @@
 import ./decisions { decide, rows_deciding }
 import ./merging { decide_the_same, has_nothing_to_merge, mean_the_same }
 import ./reading { Reading, has_same_headings, has_same_outcomes, merge_all, read_sheet }
-import ./rules { Rule, decides, gives, gives_first, some_row_decides }
+import ./rules { Rule, decides, gives_first, some_row_decides }
 import ./sheet { Sheet }
 
 part proofs/gathering
@@ -60,7 +60,7 @@ fn gathered_order(meaning: Reading) -> List<Size> {
   var pins = pins_for_outcomes(meaning)
   pin_first_appearances(edit pins, meaning.rules)
   blank = positions(meaning.rules, rule => rule.outcome is none)
-  grouped(meaning.rules, pins) + blank
+  order_by_outcome(meaning.rules, pins) + blank
 }
 
 // Each position is there once.
@@ -148,7 +148,7 @@ fn pin_first_appearances(edit pins: [Pins], rules: [Rule]) {
 }
 
 // Each row goes up to the last group that has its outcome, or else that group comes down to it.
-fn grouped(rules: [Rule], pins: [Pins]) -> List<Size> {
+fn order_by_outcome(rules: [Rule], pins: [Pins]) -> List<Size> {
   proved require pins.size == rules.size
   claim obeys(result, pins)
   claim every row: Size {

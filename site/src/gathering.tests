@@ -1,4 +1,4 @@
-import ./examples { from_lines, in_order }
+import ./examples { from_lines, with_first_wins }
 import ./merging { find_merges }
 import ./reading { merge_rows }
 import ./sheet { Row }
@@ -8,7 +8,7 @@ import ./typed_tables { Lines, typed_from }
 // The rows' numbers once they're gathered, if the first match wins.
 fn numbers_of(rows: [Str]) -> List<Int> {
   headings: List<Str> = ["A | Out", "0..9"]
-  gathered_order(read_sheet(in_order(from_lines("", headings + rows)))).map(row => row + 1)
+  gathered_order(read_sheet(with_first_wins(from_lines("", headings + rows)))).map(row => row + 1)
 }
 
 test "a row stays below one that overrides it, and the others are still gathered" {
@@ -75,7 +75,7 @@ test "where rows must agree, each outcome has one group" (rows: Drawn) {
 test "if the first match wins, each outcome has one group unless that changes a winner" (
   rows: Drawn,
 ) {
-  meaning = read_sheet(in_order(sheet_of(rows)))
+  meaning = read_sheet(with_first_wins(sheet_of(rows)))
   (before, order, plain) = (meaning.rules, gathered_order(meaning), plain_order(meaning.rules))
   expect (order == plain) == (winners(plain.map(row => before[row])) == winners(before))
 
@@ -87,7 +87,7 @@ test "if the first match wins, each outcome has one group unless that changes a 
 }
 
 test "Merge all changes no winner, and leaves nothing to merge or move" (rows: Drawn) {
-  for typed in [sheet_of(rows), in_order(sheet_of(rows))] {
+  for typed in [sheet_of(rows), with_first_wins(sheet_of(rows))] {
     sheet = merge_and_gather(typed).sheet
     after = read_sheet(sheet).rules
     expect find_merges(after, 1, typed.policy).is_empty()
@@ -123,7 +123,7 @@ fn mended(typed: Sheet, meant: [Row]) -> Sheet {
 
 test "merging and then mending gives the winners that mending alone does" (rows: BeingTyped) {
   plans = rows.map(((a, is_on, _)) => RulePlan { a, b: :anything, c: :anything, is_on })
-  whole = in_order(sheet_from(plans))
+  whole = with_first_wins(sheet_from(plans))
   var typed = copy whole, meant = List<Row>()
   for at, row in rows {
     spoil(edit typed, at, row.2)
@@ -141,7 +141,7 @@ test "merging and then mending gives the winners that mending alone does" (rows:
 }
 
 test "gathering keeps each row's text, and leaves a table with a mistake alone" (lines: Lines) {
-  for typed in [typed_from(lines), in_order(typed_from(lines))] {
+  for typed in [typed_from(lines), with_first_wins(typed_from(lines))] {
     after = gathered(typed)
     expect after.rows.sorted_by(row => (row.cells, row.outcome))
       == typed.rows.sorted_by(row => (row.cells, row.outcome))

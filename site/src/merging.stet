@@ -1,5 +1,5 @@
 // Combines two rules into one, where that makes no difference to any input.
-import ./rules { Policy, Rule, decides, gives, gives_first, has_no_row, some_row_decides }
+import ./rules { Policy, Rule, gives, gives_first, some_row_decides }
 import ./zones { Zone }
 
 part proofs/merging

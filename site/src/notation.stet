@@ -58,7 +58,8 @@ fn read_choices(text: Str) -> Choices fails Unreadable {
 
   var names = List<Text>()
   for name in items(text) {
-    // In a CSV file, a colon separates an input's name from its values.
+    // In a cell, a dash means any value. That a choice can't have a colon is just one of the limits
+    // in README.md.
     if is_dash(name) or name.has(':') { fail Unreadable { reason: "“{name}” can't be a choice." } }
 
     // A row that had only such a choice would be taken for a blank one.

@@ -1,6 +1,6 @@
 import random
 import ./coverage { Gap, measure }
-import ./examples { from_lines, in_order }
+import ./examples { from_lines, with_first_wins }
 import ./merging { find_merges }
 import ./rules { matching, outcomes_at }
 import ./sheet { Input }
@@ -176,7 +176,7 @@ fn merged_one_by_one(typed: Sheet) -> Sheet {
 }
 
 test "merging everything gives the text and order that merging one by one does" (lines: Lines) {
-  for typed in [typed_from(lines), in_order(typed_from(lines))] {
+  for typed in [typed_from(lines), with_first_wins(typed_from(lines))] {
     expect merge_all(typed) == merged_one_by_one(typed)
   }
 }
@@ -196,7 +196,7 @@ fn crowded(seed: u32) -> Sheet {
 }
 
 test "so it does in a crowded table" (seed: u32) {
-  for typed in [crowded(seed), in_order(crowded(seed))] {
+  for typed in [crowded(seed), with_first_wins(crowded(seed))] {
     expect merge_all(typed) == merged_one_by_one(typed)
   }
 }
@@ -207,15 +207,15 @@ test "if the first match wins, a merge goes up, or else down, or else isn't made
     ("2..4", [["0..2, 5..9", "-", "x"], ["2..4", "-", "y"]][..]),
     ("3..6", [["3..6", "-", "y"], ["0..2, 5..9", "*", " x"]][..]),
   ] {
-    typed = in_order(fan([["0..2", "-", "x"], [middle, "-", "y"], ["5..9", "*", " x"]]))
-    expect merge_all(typed) == in_order(fan(wanted))
+    typed = with_first_wins(fan([["0..2", "-", "x"], [middle, "-", "y"], ["5..9", "*", " x"]]))
+    expect merge_all(typed) == with_first_wins(fan(wanted))
   }
 }
 
 test "a row with no outcome is in a merge's way, and so is one that can't be read" {
-  typed = in_order(fan([["0..2", "-", "x"], ["-", "a", ""], ["5..9", "-", "x"]]))
+  typed = with_first_wins(fan([["0..2", "-", "x"], ["-", "a", ""], ["5..9", "-", "x"]]))
   expect merge_rows(typed, 0, 2) is none
-  mistyped = in_order(fan([["0..2", "-", "x"], ["-", "zz", "y"], ["5..9", "-", "x"]]))
+  mistyped = with_first_wins(fan([["0..2", "-", "x"], ["-", "zz", "y"], ["5..9", "-", "x"]]))
   expect merge_all(mistyped) == mistyped
 }
 
@@ -226,19 +226,19 @@ fn over_digits(rows: [Str]) -> Sheet {
 
 test "rows merge on one side of a mistyped row, and across it only where rows must agree" {
   typed = over_digits(["0..1 | run", "2 | run", "5..8. | stop", "3..6 | run"])
-  expect merge_all(in_order(typed))
-    == in_order(over_digits(["0..2 | run", "5..8. | stop", "3..6 | run"]))
+  expect merge_all(with_first_wins(typed))
+    == with_first_wins(over_digits(["0..2 | run", "5..8. | stop", "3..6 | run"]))
   expect merge_all(typed) == over_digits(["0..6 | run", "5..8. | stop"])
 }
 
 test "a wholly blank row stops no merge" {
   (typed, wanted) =
     (over_digits(["0..2 | run", "|", "3..6 | run"]), over_digits(["0..6 | run", "|"]))
-  expect merge_all(typed) == wanted and merge_all(in_order(typed)) == in_order(wanted)
+  expect merge_all(typed) == wanted and merge_all(with_first_wins(typed)) == with_first_wins(wanted)
 }
 
 test "if the first match wins, merging everything changes no outcome" (lines: Lines) {
-  shortest = read_sheet(merge_all(in_order(typed_from(lines))))
+  shortest = read_sheet(merge_all(with_first_wins(typed_from(lines))))
   expect find_merges(shortest.rules, 1, :first_wins).is_empty()
   for point in all_inputs() {
     expect shortest.rules

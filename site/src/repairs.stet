@@ -2,6 +2,7 @@
 import widgets/toasts
 import ./checks
 import ./coverage { Gap }
+import ./cursor
 import ./editor
 import ./gathering
 import ./merging { Merge }
@@ -9,14 +10,13 @@ import ./probe
 import ./reading
 import ./sheet { Sheet }
 import ./spelling
-import ./table_view { focus_cell }
 
 // The cursor goes to the outcome, which is left blank.
 pub fn fill(gap: Gap) {
   next = reading.with_row_for(editor.typed, gap.zone) else panic("a gap can be written as a row")
   editor.replace_with(next)
   probe.move_to(gap.example)
-  focus_cell(editor.typed.rows.size - 1, next.inputs.size)
+  cursor.focus_cell(editor.typed.rows.size - 1, next.inputs.size)
 }
 
 pub fn fill_next() {

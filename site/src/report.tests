@@ -1,5 +1,5 @@
 import ./decisions { example_decided_by, rows_deciding }
-import ./examples { in_order }
+import ./examples { with_first_wins }
 import ./reading { merge_all }
 import ./rules { matching }
 import ./sheet { Input }
@@ -101,14 +101,14 @@ test "a table isn't complete if its outcome is only a direction mark" {
   expect headline_of(typed) == "1 cell to finish"
 }
 
-fn examine_in_order(typed: Sheet) -> Report { examine(read_sheet(in_order(typed))) }
+fn examine_first_wins(typed: Sheet) -> Report { examine(read_sheet(with_first_wins(typed))) }
 
 fn first_match(lines: [Line], point: [Int]) -> Size? {
   lines.find_where(line => line.matches(point))
 }
 
 test "what each row decides agrees with trying every combination" (lines: Lines) {
-  found = examine_in_order(typed_from(lines)).decisions else panic("a small table can be decided")
+  found = examine_first_wins(typed_from(lines)).decisions else panic("a small table can be decided")
   rules = read_sheet(typed_from(lines)).rules
   for row, line in lines {
     matched = all_inputs().filter(point => line.matches(point))
@@ -126,7 +126,7 @@ test "what each row decides agrees with trying every combination" (lines: Lines)
 }
 
 test "if the first match wins, the gaps are the same and nothing conflicts" (lines: Lines) {
-  (found, usual) = (examine_in_order(typed_from(lines)), examine(read_sheet(typed_from(lines))))
+  (found, usual) = (examine_first_wins(typed_from(lines)), examine(read_sheet(typed_from(lines))))
   counts = found.coverage?.tally else panic("a small table can be measured")
   expect found.coverage?.gaps == usual.coverage?.gaps
   expect counts.covered == usual.coverage?.tally.covered

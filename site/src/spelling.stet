@@ -3,7 +3,7 @@ import ./reading { Reading, has_same_headings, read_sheet }
 import ./report { examine }
 import ./rules { Rule, decides, gives, gives_first, has_clash, has_no_row, some_row_decides }
 import ./sheet { Sheet }
-import ./trimming { is_in, pieces_of }
+import ./trimming { pieces_of }
 import ./zones { Zone }
 
 part proofs/spelling

@@ -1,10 +1,10 @@
-import ./examples { from_lines, in_order }
+import ./examples { from_lines, with_first_wins }
 import ./merging { join }
 import ./rules { outcomes_at }
 import ./small_tables { RulePlan, all_points, rules_from, sheet_from }
 import ./typed_tables { Lines, all_inputs, typed_from }
 
-fn spelled(typed: Sheet) -> Sheet { spell_out(in_order(typed)) }
+fn spelled(typed: Sheet) -> Sheet { spell_out(with_first_wins(typed)) }
 
 fn table_of(lines: [Text]) -> Sheet { from_lines("T", lines.map(line => line[..])) }
 

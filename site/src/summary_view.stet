@@ -4,7 +4,7 @@ import icons { Icon }
 import ./checks
 import ./editor
 import ./regions { Tally }
-import ./wording { grouped }
+import ./wording { count_text }
 
 pub view Summary() {
   <section class="panel summary" class.sound={checks.standing.is_sound()} aria-label="Summary">
@@ -41,24 +41,25 @@ pub view Summary() {
 
 view Counts(tally: Tally) {
   <div class="shares" aria-hidden="true">
-    <Share kind="covered" count={tally.covered.sub(tally.conflicting)} total={tally.total}/>
-    <Share kind="conflict" count={tally.conflicting} total={tally.total}/>
-    <Share kind="gap" count={tally.uncovered} total={tally.total}/>
+    <BarSegment kind="covered" count={tally.covered.sub(tally.conflicting)} total={tally.total}/>
+    <BarSegment kind="conflict" count={tally.conflicting} total={tally.total}/>
+    <BarSegment kind="gap" count={tally.uncovered} total={tally.total}/>
   </div>
   <dl class="sum">
-    <div><dt>"Covered"</dt><dd>{grouped(tally.covered)}</dd></div>
-    <div><dt>"Uncovered"</dt><dd>"+ {grouped(tally.uncovered)}"</dd></div>
-    <div><dt>"All combinations"</dt><dd>"= {grouped(tally.total)}"</dd></div>
+    <div><dt>"Covered"</dt><dd>{count_text(tally.covered)}</dd></div>
+    <div><dt>"Uncovered"</dt><dd>"+ {count_text(tally.uncovered)}"</dd></div>
+    <div><dt>"All combinations"</dt><dd>"= {count_text(tally.total)}"</dd></div>
   </dl>
   if not tally.conflicting.is_zero() {
-    <p class="hint">"Rows disagree on {grouped(tally.conflicting)} of those covered."</p>
+    <p class="hint">"Rows disagree on {count_text(tally.conflicting)} of those covered."</p>
   }
 }
 
-view Share(kind: Literal, count: Integer, total: Integer) {
+// One kind's part of the bar above the counts.
+view BarSegment(kind: Literal, count: Integer, total: Integer) {
   if count.is_zero() { return }
 
-  share = count.divide_to_float(total) else return
+  fraction = count.divide_to_float(total) else return
 
-  <span class="fill {kind}" style.width="{share * 100.0}%"></span>
+  <span class="fill {kind}" style.width="{fraction * 100.0}%"></span>
 }

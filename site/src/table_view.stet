@@ -3,13 +3,14 @@ import fields
 import icons { Icon }
 import extra/data_table
 import ./checks
+import ./cursor
 import ./editor
 import ./probe
 import ./repairs
 import ./rules { Policy }
 import ./sheet { Row }
 import ./tiles_view { tint_of }
-import ./wording { grouped }
+import ./wording { count_text }
 
 data Line { at: Size, row: Row }
 pub Line is fields.Fields
@@ -21,15 +22,9 @@ table Direction | step: Int {
 
 live outcome_column = editor.typed.inputs.size
 
-pub fn focus_cell(row: Size, column: Size) {
-  // A long table draws only the rows that are in view.
-  Window.reveal_row("rows", "{row}")
-  Window.focus("cell-{row}-{column}")
-}
-
 pub fn add_row() {
   editor.change((edit it) => it.add_blank_row())
-  focus_cell(editor.typed.rows.size - 1, 0)
+  cursor.focus_cell(editor.typed.rows.size - 1, 0)
 }
 
 pub fn add_input() {
@@ -59,13 +54,13 @@ fn press_on_button(key: KeyEvent, row: Size, button: Str) {
 
 fn press_arrow_in_cell(key: KeyEvent, row: Size, column: Size, direction: Direction) {
   if not key.alt {
-    if Size.of(row + direction.step) is some(next) { focus_cell(next, column) }
+    if Size.of(row + direction.step) is some(next) { cursor.focus_cell(next, column) }
     return
   }
 
   text = editor.typed.rows[row].text_at(column)
   place = move_row(row, direction) else return
-  focus_cell(place, column)
+  cursor.focus_cell(place, column)
   if key.selection is some((_, end)) {
     Window.place_caret("cell-{place}-{column}", text.first_bytes(end))
   }
@@ -218,7 +213,7 @@ view DecidedCount(row: Size) {
 
   <span class="decided-count">
     if checks.unused_rows.has(row) { <span class="unused">"unused"</span> " " }
-    {checks.decided?.counts.get(row).map(count => grouped(count)) else "?"}
+    {checks.decided?.counts.get(row).map(count => count_text(count)) else "?"}
   </span>
 }
 
@@ -246,9 +241,9 @@ view Cell(row: Size, column: Size, text: Text) {
 // Enter goes along the row, and then to the start of the next, which it adds if it has to.
 fn move_on_from(row: Size, column: Size) {
   if column < @outcome_column {
-    focus_cell(row, column + 1)
+    cursor.focus_cell(row, column + 1)
   } else if row + 1 < editor.typed.rows.size {
-    focus_cell(row + 1, 0)
+    cursor.focus_cell(row + 1, 0)
   } else if not editor.typed.rows[row].is_blank() {
     add_row()
   }

@@ -1,8 +1,8 @@
 // Trims the rules of a table whose first match wins, so that they hold in any order.
 import ./decisions { has_all_deciders, rows_deciding }
 import ./merging { join }
-import ./rules { Rule, decides, gives_first, has_no_row, some_row_decides }
-import ./shares { Share, is_sharing, share_out }
+import ./rules { Rule, decides, gives_first, some_row_decides }
+import ./shares { Share, share_out }
 import ./zones { Zone }
 
 // Cutting round the rivals is only tried in the hope of fewer pieces, so it's soon given up.

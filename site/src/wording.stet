@@ -2,7 +2,7 @@
 import big { Integer }
 import ./rules { Policy }
 
-pub fn grouped(count: Integer) -> Text {
+pub fn count_text(count: Integer) -> Text {
   digits = count.decimal()
   var text = ""
   for at, digit in digits.bytes {
@@ -13,15 +13,15 @@ pub fn grouped(count: Integer) -> Text {
   text
 }
 
-expect [0, 999, 1000, 123_456].map(n => grouped(Integer.from_int(n)))
+expect [0, 999, 1000, 123_456].map(n => count_text(Integer.from_int(n)))
   == ["0", "999", "1,000", "123,456"]
 
 test "a count is written as any other number is" (count: Size) {
-  expect grouped(Integer.from_int(count)) == count.with_commas()
+  expect count_text(Integer.from_int(count)) == count.with_commas()
 }
 
 pub fn combinations_text(count: Integer) -> Text {
-  if count.to_int() == 1 { "1 combination" } else { "{grouped(count)} combinations" }
+  if count.to_int() == 1 { "1 combination" } else { "{count_text(count)} combinations" }
 }
 
 // Takes positions, which count from 0.
