@@ -4,10 +4,12 @@ import uploads
 import widgets/dialog
 import widgets/menus
 import widgets/toasts
+import ./csv_reading { from_csv }
+import ./csv_writing { to_csv }
 import ./editor
 import ./examples { Example }
-import ./formats
 import ./help_view { Help }
+import ./latex { to_latex }
 import ./probe
 import ./sheet { Sheet }
 
@@ -50,7 +52,7 @@ action open_file(file: File) {
     return
   }
 
-  open(formats.from_csv(name.strip_suffix(".csv") else name, text)) catch problem {
+  open(from_csv(name.strip_suffix(".csv") else name, text)) catch problem {
     toasts.show("{name} couldn't be opened. {problem.reason}", kind: :error)
   }
 }
@@ -59,14 +61,14 @@ fn download() {
   name = if editor.typed.title.is_blank() { "table" } else { editor.typed.title.trim() }
 
   // Excel needs the byte-order mark to read the file as UTF-8.
-  Files.download(File(["\u{feff}{formats.to_csv(editor.typed)}"], "{name}.csv"))
+  Files.download(File(["\u{feff}{to_csv(editor.typed)}"], "{name}.csv"))
   @on_file = editor.typed
 }
 
 action copy_latex() {
   skip if running
 
-  is_copied = await Clipboard.write(formats.to_latex(editor.typed))
+  is_copied = await Clipboard.write(to_latex(editor.typed))
   toasts.show(if is_copied { "Copied as LaTeX." } else { "This browser wouldn't copy it." })
 }
 
