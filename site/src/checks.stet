@@ -9,7 +9,7 @@ pub live standing = @found.standing
 pub live measured = @found.coverage
 pub live gaps = @measured?.gaps else []
 pub live conflicts = @found.conflicts.listed
-pub live is_in_conflict = @found.conflicts.is_in_one
+pub live is_row_in_conflict = @found.conflicts.is_row_in_conflict
 pub live decided = @found.decisions
 pub live unused = @decided?.unused else []
 pub live unused_rows = Set.of(@unused.map(it => it.row))

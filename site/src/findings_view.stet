@@ -1,6 +1,7 @@
 // The list of what's wrong with the table, with an example of each fault.
 import widgets/shortcuts { KeyCaps }
 import ./checks
+import ./conflicts { Conflict }
 import ./coverage { Gap }
 import ./cursor
 import ./decisions { Unused, rows_deciding }
@@ -11,7 +12,6 @@ import ./probe
 import ./reading { Slip }
 import ./repairs
 import ./report
-import ./rules { Conflict }
 import ./wording { combinations_text, rows_text }
 import ./zones { Zone }
 

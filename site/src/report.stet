@@ -1,17 +1,17 @@
 // All that's wrong with a table, and the verdict on it. This is where the proofs meet.
 import big { Integer }
 import unicode
+import ./conflicts { Conflict, Conflicts, find_conflicts }
 import ./counting { points_of, zone_is_counted }
 import ./coverage { Coverage, measure }
 import ./decisions { Decisions, decide }
 import ./grammar { cell_allows }
 import ./notation { is_invisible }
 import ./reading { Reading, read_sheet }
-import ./rules {
-  Conflict, Conflicts, Rule, clash_at, decides, find_conflicts, has_clash, has_no_row, is_unused,
-}
+import ./rules { Rule, clash_at, decides, has_clash, has_no_row, is_unused }
 import ./sheet { Row, Sheet }
-import ./wording { Standing }
+import ./standing { Standing }
+import ./wording { headline }
 import ./zones { combinations }
 
 part proofs/report
@@ -35,7 +35,7 @@ pub fn examine(meaning: Reading) -> Report {
     has_no_row(meaning.rules, gap.example) and meaning.is_possible(gap.example)
   }
 
-  // Pairs of rows can run to many millions, and a page that kept them all would crash.
+  // However many conflicts there are, few enough are kept for a page to hold.
   claim result.conflicts.listed.size <= 10_000
 
   // A table is called sound just when it has no flaw, and every kind could be looked for.
@@ -155,7 +155,7 @@ pub spec fn is_flawless(meaning: Reading) -> Bool {
 pub proof fn headline_can_be_trusted(typed: Sheet, point: List<Int>) {
   claim if read_sheet(typed) returns meaning
       and examine(meaning) returns found
-      and found.standing.headline() == "Complete and consistent"
+      and headline(found.standing) == "Complete and consistent"
       and meaning.is_possible(point) {
     has_one_outcome(typed, meaning, point)
   }
@@ -174,7 +174,7 @@ pub proof fn headline_can_be_trusted(typed: Sheet, point: List<Int>) {
 pub proof fn ordered_headline_can_be_trusted(typed: Sheet, point: List<Int>) {
   claim if read_sheet(typed) returns meaning
       and examine(meaning) returns found
-      and found.standing.headline() == "Complete, and every row is used"
+      and headline(found.standing) == "Complete, and every row is used"
       and meaning.is_possible(point) {
     has_only_used_rows(typed, meaning, point)
   }

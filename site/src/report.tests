@@ -51,11 +51,13 @@ test "each conflict is listed once, with its count and a possible example" (line
   }
 }
 
+fn headline_of(typed: Sheet) -> Text { headline(examine(read_sheet(typed)).standing) }
+
 test "rows that disagree only on impossible inputs aren't in conflict" {
   var typed = typed_from([])
   typed.add_row(["not 0..2", "-"], "heat")
   typed.add_row([">= 0", "-"], "cool")
-  expect examine(read_sheet(typed)).standing.headline() == "Complete and consistent"
+  expect headline_of(typed) == "Complete and consistent"
 }
 
 test "a table whose heading can't be read is never called sound" {
@@ -74,8 +76,6 @@ test "a comma that was meant as “and” can't hide a gap" {
     expect not examine(meaning).standing.is_sound() and meaning.has_slip(0, 0)
   }
 }
-
-fn headline_of(typed: Sheet) -> Text { examine(read_sheet(typed)).standing.headline() }
 
 test "a table of 512 codes is still complete once it's merged into two rows" {
   set_time_limit(120s)
@@ -136,7 +136,7 @@ test "if the first match wins, the gaps are the same and nothing conflicts" (lin
     and usual.standing.slips == 0
     and every row in 0..lines.size { all_inputs().any(point => first_match(lines, point) == row) }
 
-  expect (found.standing.headline() == "Complete, and every row is used") == is_sound
+  expect (headline(found.standing) == "Complete, and every row is used") == is_sound
 }
 
 test "past 10,000 conflicts, the gaps are still told, and just the rows that clash are marked" {
@@ -147,6 +147,6 @@ test "past 10,000 conflicts, the gaps are still told, and just the rows that cla
 
   for (cell, outcome) in [("5", "a"), ("6..7", "a"), ("7", "b")] { typed.add_row([cell], outcome) }
   found = examine(read_sheet(typed))
-  expect found.standing.headline() == "1 gap and more than 10,000 conflicts"
-  expect found.conflicts.is_in_one == List.filled(201, true) + [false, true, true]
+  expect headline(found.standing) == "1 gap and more than 10,000 conflicts"
+  expect found.conflicts.is_row_in_conflict == List.filled(201, true) + [false, true, true]
 }

@@ -4,14 +4,14 @@ import icons { Icon }
 import ./checks
 import ./editor
 import ./regions { Tally }
-import ./wording { count_text }
+import ./wording { count_text, headline }
 
 pub view Summary() {
   <section class="panel summary" class.sound={checks.standing.is_sound()} aria-label="Summary">
     <h2 aria-live="polite">
       if checks.standing.is_sound() { <Icon name={icons.badge_check}/> }
       if editor.meaning.has_inputs() {
-        {checks.standing.headline()}
+        {headline(checks.standing)}
       } else {
         "An input needs its values"
       }

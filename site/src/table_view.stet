@@ -251,7 +251,7 @@ fn move_on_from(row: Size, column: Size) {
 
 view RowNumber(row: Size) {
   live matches_any = editor.meaning.rules.get(row)?.zone.is_empty() == false
-  live has_conflict = checks.is_in_conflict.get(row) == true
+  live has_conflict = checks.is_row_in_conflict.get(row) == true
   live is_unused = checks.unused_rows.has(row)
 
   <button

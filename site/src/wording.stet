@@ -1,6 +1,6 @@
 // Puts numbers and findings into words.
 import big { Integer }
-import ./rules { Policy }
+import ./standing { Standing }
 
 pub fn count_text(count: Integer) -> Text {
   digits = count.decimal()
@@ -34,53 +34,39 @@ pub fn rows_text(rows: [Size]) -> Text {
 expect rows_text([]) == "no row" and rows_text([2]) == "row 3"
 expect rows_text([0, 1, 4]) == "rows 1, 2 and 5"
 
-// `gaps` or `unused` is none if the table was too intricate to look for them.
-pub data Standing {
-  policy: Policy,
-  gaps: Size?,
-  conflicts: Size,
-  has_more_conflicts: Bool,
-  unused: Size?,
-  slips: Size,
-}
+pub fn headline(standing: Standing) -> Text {
+  claim (result == "Complete and consistent")
+    == (standing.is_sound() and standing.policy == :must_agree)
+  claim (result == "Complete, and every row is used")
+    == (standing.is_sound() and standing.policy == :first_wins)
 
-pub fn Standing.is_sound(self) -> Bool {
-  @gaps == 0 and @conflicts == 0 and @unused == 0 and @slips == 0
-}
-
-pub fn Standing.headline(self) -> Text {
-  claim (result == "Complete and consistent") == (@is_sound() and @policy == :must_agree)
-  claim (result == "Complete, and every row is used") == (@is_sound() and @policy == :first_wins)
-
-  if @is_sound() {
-    return match @policy {
+  if standing.is_sound() {
+    return match standing.policy {
       :must_agree => "Complete and consistent"
       :first_wins => "Complete, and every row is used"
     }
   }
 
-  too_many = "than {@conflicts.with_commas()} conflicts"
-  gap_count = @gaps else {
+  gaps = standing.gaps else {
     return "Too intricate to check for gaps"
-      + if @has_more_conflicts { ", and more {too_many}" } else { "" }
+      + if standing.has_more_conflicts { ", and {conflicts_text(standing)}" } else { "" }
   }
 
-  unused_count = @unused else return "Too intricate to check for unused rows"
-  var parts = List<Text>()
-  if gap_count > 0 { parts.push(gap_count.with_noun("gap", "gaps")) }
-  if @has_more_conflicts {
-    parts.push(if parts.is_empty() { "More {too_many}" } else { "more {too_many}" })
-  } else if @conflicts > 0 {
-    parts.push(@conflicts.with_noun("conflict", "conflicts"))
+  unused = standing.unused else return "Too intricate to check for unused rows"
+  var faults = List<Text>()
+  if gaps > 0 { faults.push(gaps.with_noun("gap", "gaps")) }
+  if standing.conflicts > 0 { faults.push(conflicts_text(standing)) }
+  if unused > 0 { faults.push(unused.with_noun("unused row", "unused rows")) }
+  if faults.is_empty() {
+    return "{standing.slips.with_noun("cell", "cells")} to finish"
   }
 
-  if unused_count > 0 {
-    parts.push(unused_count.with_noun("unused row", "unused rows"))
-  }
-
-  if parts.is_empty() {
-    "{@slips.with_noun("cell", "cells")} to finish"
-  } else {
-    parts.join(" and ")
-  }
+  capitalized(faults.join(" and "))
 }
+
+fn conflicts_text(standing: Standing) -> Text {
+  listed = standing.conflicts.with_noun("conflict", "conflicts")
+  if standing.has_more_conflicts { "more than {listed}" } else { listed }
+}
+
+fn capitalized(phrase: Str) -> Text { phrase[..1].upper_ascii() + phrase[1..] }
