@@ -1,5 +1,5 @@
 import ./examples { from_lines, with_first_wins }
-import ./merging { find_merges }
+import ./merge_search { find_merges }
 import ./reading { merge_rows }
 import ./sheet { Row }
 import ./small_tables { CellPlan, RulePlan, Small, all_points, sheet_from }
@@ -90,7 +90,7 @@ test "Merge all changes no winner, and leaves nothing to merge or move" (rows: D
   for typed in [sheet_of(rows), with_first_wins(sheet_of(rows))] {
     sheet = merge_and_gather(typed).sheet
     after = read_sheet(sheet).rules
-    expect find_merges(after, 1, typed.policy).is_empty()
+    expect find_merges(after, typed.policy).is_empty()
     expect merge_and_gather(sheet) == Tidied { sheet, has_moved_rows: false }
     if typed.policy == :first_wins { expect winners(after) == winners(read_sheet(typed).rules) }
   }

@@ -57,6 +57,15 @@ pub spec fn decide_the_same(a: [Rule], b: [Rule]) -> Bool {
   }
 }
 
+// Two rules are rivals if, when the first match wins, swapping them could change an outcome. Either
+// they overlap and their outcomes differ, or one has a bad condition, and so might once it's
+// mended.
+pub fn are_rivals(a: Rule, b: Rule) -> Bool {
+  a.has_bad_condition or b.has_bad_condition or (a.outcome != b.outcome and a.zone.overlaps(b.zone))
+}
+
+spec fn is_finished(rule: Rule) -> Bool { rule.outcome is not none and not rule.has_bad_condition }
+
 // Two rules, by their positions, and the one that can replace them. It takes the place of `kept`.
 pub data Merge { first: Size, second: Size, kept: Size, rule: Rule }
 
@@ -64,10 +73,12 @@ pub fn Merge.dropped(self) -> Size {
   if @kept == @first { @second } else { @first }
 }
 
+// The new rule says just what the two did, and neither of those is still being typed.
 pub spec fn Merge.is_faithful(self, rules: [Rule]) -> Bool {
   @first < @second < rules.size
     and (@kept == @first or @kept == @second)
-    and @rule.outcome is not none
+    and is_finished(rules[@first])
+    and is_finished(rules[@second])
     and rules[@first].outcome == @rule.outcome
     and rules[@second].outcome == @rule.outcome
     and every point: List<Int> {
@@ -75,10 +86,11 @@ pub spec fn Merge.is_faithful(self, rules: [Rule]) -> Bool {
     }
 }
 
-// Wherever the dropped rule matches, any rule that it passes on its way has the same outcome.
+// No rule between the two is a rival of the dropped one. This says so point by point, and without
+// `are_rivals`, so that a slip there would be caught.
 spec fn Merge.passes_no_rival(self, rules: [Rule]) -> Bool {
   @first < @second < rules.size and every at in @first + 1..@second {
-    every point: List<Int> {
+    not rules[at].has_bad_condition and every point: List<Int> {
       if rules[at].matches(point) and rules[@dropped()].matches(point) {
         rules[at].outcome == @rule.outcome
       }
@@ -88,11 +100,7 @@ spec fn Merge.passes_no_rival(self, rules: [Rule]) -> Bool {
 
 pub spec fn Merge.is_allowed(self, rules: [Rule], policy: Policy) -> Bool {
   @is_faithful(rules)
-    and if policy == :must_agree {
-      @kept == @first
-    } else {
-      @passes_no_rival(rules) and every at in @first..=@second { not rules[at].has_bad_condition }
-    }
+    and if policy == :must_agree { @kept == @first } else { @passes_no_rival(rules) }
 }
 
 pub spec fn Merge.applied_to(self, rules: [Rule]) -> [Rule] {
@@ -114,18 +122,11 @@ pub proof fn merge_outlasts_mending(rules: [Rule], mended: [Rule], first: Size, 
   }
 }
 
-spec fn is_finished(rule: Rule) -> Bool { rule.outcome is not none and not rule.has_bad_condition }
-
 // A row that's still being typed is left alone.
 fn combine(a: Rule, b: Rule) -> Rule? {
   if a.outcome is none or a.outcome != b.outcome { return none }
   if a.has_bad_condition or b.has_bad_condition { return none }
   Rule { zone: try join(a.zone, b.zone), outcome: a.outcome }
-}
-
-// When the first match wins, swapping these two could change an outcome, now or once one is mended.
-pub fn are_rivals(a: Rule, b: Rule) -> Bool {
-  a.has_bad_condition or b.has_bad_condition or (a.outcome != b.outcome and a.zone.overlaps(b.zone))
 }
 
 // The two can be combined, and if the first match wins, one of them has no rival between them.
@@ -165,53 +166,6 @@ pub spec fn has_nothing_to_merge(rules: [Rule], policy: Policy) -> Bool {
   every second in 0..rules.size {
     every first in 0..second { merge_of(rules, first, second, policy) is none }
   }
-}
-
-// Pairs each rule with the first earlier one that it can merge with, until it has `limit` pairs.
-pub fn find_merges(rules: [Rule], limit: Size, policy: Policy) -> List<Merge> {
-  // What an offer says about its two rows is true.
-  claim every merge in result { merge.is_faithful(rules) }
-  claim result.size <= limit
-
-  // If nothing is offered, no two rows can be merged.
-  claim if limit > 0 and result.is_empty() { has_nothing_to_merge(rules, policy) }
-
-  var found = List<Merge>(), cannot_sink = rules.map(_ => false)
-  for second, later in rules {
-    invariant if found.is_empty() {
-      every done in 0..second {
-        every first in 0..done { merge_of(rules, first, done, policy) is none }
-      }
-    }
-
-    // A rule is only marked once a rival has been seen below it.
-    invariant cannot_sink.size == rules.size and every first in 0..rules.size {
-      if cannot_sink[first] {
-        any at in first + 1..second { are_rivals(rules[first], rules[at]) }
-      }
-    }
-
-    if found.size >= limit { break }
-
-    // Noting where the rivals are saves searching between every two rules, which takes a cubic
-    // time.
-    rivals = if policy == :first_wins { rivals_of(later, rules[..second]) } else { [] }
-    for first in 0..second {
-      invariant every done in 0..first { merge_of(rules, done, second, policy) is none }
-
-      if cannot_sink[first] and rivals.last() is some(nearest) and nearest > first { continue }
-      found.push(merge_of(rules, first, second, policy) else continue)
-      break
-    }
-
-    for rival in rivals { cannot_sink[rival] = true }
-  }
-
-  found
-}
-
-pub fn rivals_of(rule: Rule, others: [Rule]) -> List<Size> {
-  List.filled_by(others.size, at => Size(at)).filter(at => are_rivals(others[at], rule))
 }
 
 // Returns the rules with two made one, or none if they can't be.

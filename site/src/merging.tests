@@ -1,3 +1,4 @@
+import ./merge_search { find_merges }
 import ./small_tables { CellPlan, RulePlan, all_points, rule_of, rules_from }
 import ./values { Values }
 
@@ -27,7 +28,7 @@ test "every merge that's offered can be made, and gives the rule that was shown"
   plans: List<RulePlan>,
 ) {
   before = rules_from(plans)
-  for merge in find_merges(before, 5, :must_agree) {
+  for merge in find_merges(before, :must_agree) {
     after = merged(before, merge.first, merge.second, :must_agree) else panic("it was offered")
     expect after[merge.first] == merge.rule
   }
@@ -69,7 +70,7 @@ test "if the first match wins, rules merge where README.md says, and decide the 
     before.insert(at % (before.size + 1), Rule { zone: nowhere, outcome: none, has_bad_condition })
   }
 
-  offered = find_merges(before, before.size, :first_wins)
+  offered = find_merges(before, :first_wins)
   for second in 0..before.size {
     places = List.filled_by(second, first => plain_place(before, first, second))
     expect offered.first_where(it => it.second == second)?.first

@@ -1,11 +1,11 @@
 // Turns a typed table into rules, fills its gaps and merges its rows.
 import unicode
 import ./grammar { cell_allows, heading_gives, is_possible }
+import ./merge_search { Shortening }
 import ./merging { Merge, decide_the_same, mean_the_same, merge_of, merged }
 import ./notation { Domain, is_invisible, read_domain }
 import ./rules { Policy, Rule }
 import ./sheet { Row, Sheet }
-import ./shortening { Shortening }
 import ./values { Values }
 import ./zones { Block, Zone }
 

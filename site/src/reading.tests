@@ -1,7 +1,7 @@
 import random
 import ./coverage { Gap, measure }
 import ./examples { from_lines, with_first_wins }
-import ./merging { find_merges }
+import ./merge_search { find_merges }
 import ./rules { matching, outcomes_at }
 import ./sheet { Input }
 import ./typed_tables { Line, Lines, all_inputs, typed_from }
@@ -144,7 +144,7 @@ fn expect_same_outcomes(typed: Sheet, lines: [Line]) {
 
 test "rows merge, and are offered, just when README.md says that they can" (lines: Lines) {
   typed = typed_from(lines)
-  offered = find_merges(read_sheet(typed).rules, lines.size, :must_agree)
+  offered = find_merges(read_sheet(typed).rules, :must_agree)
   for second, b in lines {
     expect offered.first_where(it => it.second == second)?.first
       == lines[..second].find_where(a => can_merge(a, b))
@@ -161,14 +161,14 @@ test "merging everything leaves nothing to merge, and every mistake to mend" (li
   typed = typed_from(lines)
   shortest = merge_all(typed)
   expect_same_outcomes(shortest, lines)
-  expect find_merges(read_sheet(shortest).rules, 1, :must_agree).is_empty()
+  expect find_merges(read_sheet(shortest).rules, :must_agree).is_empty()
   expect read_sheet(shortest).slips.size == read_sheet(typed).slips.size
 }
 
 // What pressing Alt+M gives, until nothing is offered.
 fn merged_one_by_one(typed: Sheet) -> Sheet {
   var shortest = copy typed
-  while find_merges(read_sheet(shortest).rules, 1, typed.policy) is [next] {
+  while find_merges(read_sheet(shortest).rules, typed.policy).first() is some(next) {
     shortest = merge_rows(shortest, next.first, next.second) else panic("it was offered")
   }
 
@@ -239,7 +239,7 @@ test "a wholly blank row stops no merge" {
 
 test "if the first match wins, merging everything changes no outcome" (lines: Lines) {
   shortest = read_sheet(merge_all(with_first_wins(typed_from(lines))))
-  expect find_merges(shortest.rules, 1, :first_wins).is_empty()
+  expect find_merges(shortest.rules, :first_wins).is_empty()
   for point in all_inputs() {
     expect shortest.rules
         .first_where(rule => rule.matches(point))

@@ -59,7 +59,7 @@ test "each row goes, stays as it was typed or is split in its place" (drawn: Lis
   }
 }
 
-test "a row keeps its text if it overlaps a rival only where its own outcome wins" {
+test "a row keeps its text if it overlaps another outcome only where its own wins" {
   expect spelled(table_of(["N | Out", "0..9", "<= 4 | x", "3..6 | y", "|", "not 5..6 | x"]))
     == table_of(["N | Out", "0..9", "<= 4 | x", "5..6 | y", "|", "not 5..6 | x"])
 }

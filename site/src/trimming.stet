@@ -5,7 +5,7 @@ import ./rules { Rule, decides, gives_first, some_row_decides }
 import ./shares { Share, share_out }
 import ./zones { Zone }
 
-// Cutting round the rivals is only tried in the hope of fewer pieces, so it's soon given up.
+// Cutting round other rows is only tried in the hope of fewer pieces, so it's soon given up.
 const max_trial_shares = 5000
 
 // The zones have all that the row decides, and only points where it matches and its outcome wins.
@@ -32,38 +32,37 @@ pub fn pieces_of(row: Size, rules: [Rule], shares: [Share]) -> List<Zone> {
   if rule.zone.is_empty() { return [rule.zone] }
   decided = zones_of(row, shares)
   if decided.is_empty() { return [] }
-  rivals = rows_deciding(rule.zone, shares).filter(other => rules[other].outcome != rule.outcome)
+
+  // These are the rows to which it loses some points, and that give them another outcome.
+  lost_to = rows_deciding(rule.zone, shares).filter(other => rules[other].outcome != rule.outcome)
   prove every point: List<Int> {
-    if rule.matches(point) and every other in rivals { not rules[other].matches(point) } {
+    if rule.matches(point) and every other in lost_to { not rules[other].matches(point) } {
       gives_first(rules, point, rule.outcome)
     }
   } by {
     some_row_decides(rules, point)
   }
 
-  if rivals.is_empty() { return [rule.zone] }
+  if lost_to.is_empty() { return [rule.zone] }
 
   // A row may keep what it loses to its own outcome, and sometimes that takes far fewer pieces.
   least = joined(decided)
   if least.size == 1 { return least }
-  most = joined(cut_round(rule.zone, rivals, rules) else return least)
+  most = joined(cut_round(rule.zone, lost_to, rules) else return least)
   if most.size < least.size { most } else { least }
 }
 
-// Returns the parts of the zone that none of the rivals matches.
-fn cut_round(zone: Zone, rivals: [Size], rules: [Rule]) -> List<Zone>? {
-  proved require every other in rivals { other < rules.size }
+// Returns the parts of the zone that none of these rows matches.
+fn cut_round(zone: Zone, rows: [Size], rules: [Rule]) -> List<Zone>? {
+  proved require every row in rows { row < rules.size }
   claim if result is some(parts) {
     every point: List<Int> {
       is_in(parts, point)
-        == (zone.has(point) and every other in rivals { not rules[other].matches(point) })
+        == (zone.has(point) and every row in rows { not rules[row].matches(point) })
     }
   }
 
-  zones_of(
-    none,
-    try share_out(zone, rivals.map(other => rules[other]), max_shares: max_trial_shares),
-  )
+  zones_of(none, try share_out(zone, rows.map(row => rules[row]), max_shares: max_trial_shares))
 }
 
 fn zones_of(row: Size?, shares: [Share]) -> List<Zone> {

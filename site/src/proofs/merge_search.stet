@@ -1,5 +1,5 @@
 // Why a merge leaves most rules settled.
-part of shortening
+part of merge_search
 
 // `above` and `row` are places after the merge.
 proof fn new_merge_has_a_cause(before: [Rule], merge: Merge, above: Int, row: Int, policy: Policy) {

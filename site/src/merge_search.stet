@@ -1,12 +1,64 @@
-// Makes one merge after another. Starting the search afresh for each would take a cubic time.
+// Two searches for rules that can be merged. They agree on which merge comes first, but each is
+// quick at a different job:
+// - `find_merges` lists all the offers for a table that stays as it is. It runs at every key.
+// - `Shortening` finds just the first, again and again as Merge all changes the table. It remembers
+//   what it has ruled out, since calling `find_merges` after each merge would take a cubic time.
 import ./merging {
   Merge, are_rivals, can_merge, decide_the_same, has_nothing_to_merge, mean_the_same, merge_of,
-  rivals_of,
 }
 import ./rules { Policy, Rule }
 
-part proofs/shortening
+part proofs/merge_search
 
+// Pairs each rule with the first earlier one that it can merge with.
+pub fn find_merges(rules: [Rule], policy: Policy) -> List<Merge> {
+  // What an offer says about its two rows is true.
+  claim every merge in result { merge.is_faithful(rules) }
+  claim result.size <= rules.size
+
+  // If nothing is offered, no two rows can be merged.
+  claim if result.is_empty() { has_nothing_to_merge(rules, policy) }
+
+  var found = List<Merge>(), has_rival_below = rules.map(_ => false)
+  for second, later in rules {
+    invariant found.size <= second
+      and if found.is_empty() {
+        every done in 0..second {
+          every first in 0..done { merge_of(rules, first, done, policy) is none }
+        }
+      }
+
+    // Only the rivals above `second` have been noted so far.
+    invariant has_rival_below.size == rules.size and every first in 0..rules.size {
+      if has_rival_below[first] {
+        any at in first + 1..second { are_rivals(rules[first], rules[at]) }
+      }
+    }
+
+    rivals_above = if policy == :first_wins { rivals_of(later, rules[..second]) } else { [] }
+    for first in 0..second {
+      invariant every done in 0..first { merge_of(rules, done, second, policy) is none }
+
+      // If each has a rival between them, neither can go to the other. `merge_of` would find that
+      // too, but searching between every two rules takes a cubic time.
+      are_both_blocked =
+        has_rival_below[first] and rivals_above.last() is some(nearest) and nearest > first
+      if are_both_blocked { continue }
+      found.push(merge_of(rules, first, second, policy) else continue)
+      break
+    }
+
+    for rival in rivals_above { has_rival_below[rival] = true }
+  }
+
+  found
+}
+
+fn rivals_of(rule: Rule, others: [Rule]) -> List<Size> {
+  List.filled_by(others.size, at => Size(at)).filter(at => are_rivals(others[at], rule))
+}
+
+// The rules of a table, partway through Merge all.
 pub type Shortening {
   pub readonly rules: List<Rule>,
   pub readonly policy: Policy,
