@@ -13,6 +13,7 @@ import ./reading { Slip }
 import ./repairs
 import ./report
 import ./wording { combinations_text, rows_text }
+import ./writing { cell_texts }
 import ./zones { Zone }
 
 const page_size = 5
@@ -151,7 +152,7 @@ view Witness(point: List<Int>) {
 
 fn zone_text(zone: Zone) -> Text {
   var parts = List<Text>()
-  for input, text in editor.meaning.cell_texts(zone) {
+  for input, text in cell_texts(zone, editor.meaning.domains) {
     if text != "-" {
       parts.push("{editor.typed.heading(input)} {text.replace(", ", " or ")}")
     }

@@ -1,9 +1,9 @@
 // Brings the rows that have the same outcome together, where that makes no difference to any input.
 import ./decisions { decide, rows_deciding }
 import ./merging { decide_the_same, has_nothing_to_merge, mean_the_same }
-import ./reading { Reading, has_same_headings, has_same_outcomes, merge_all, read_sheet }
+import ./reading { Reading, has_same_outcomes, merge_all, read_sheet }
 import ./rules { Rule, decides, gives_first, some_row_decides }
-import ./sheet { Sheet }
+import ./sheet { Sheet, has_same_headings }
 
 part proofs/gathering
 

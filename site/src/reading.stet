@@ -1,12 +1,13 @@
-// Turns a typed table into rules, fills its gaps and merges its rows.
+// Turns a typed table into rules, and merges its rows.
 import unicode
 import ./grammar { cell_allows, heading_gives, is_possible }
 import ./merge_search { Shortening }
 import ./merging { Merge, decide_the_same, mean_the_same, merge_of, merged }
 import ./notation { Domain, is_invisible, read_domain }
 import ./rules { Policy, Rule }
-import ./sheet { Row, Sheet }
+import ./sheet { Row, Sheet, has_same_headings }
 import ./values { Values }
+import ./writing { cell_texts_from }
 import ./zones { Block, Zone }
 
 // Something that's wrong or missing in a field. `row` is none if that's in a column's heading.
@@ -164,39 +165,6 @@ pub spec fn Reading.is_possible(self, point: [Int]) -> Bool {
   point.size == @domains.size and every at in 0..point.size { is_possible(@domains[at], point[at]) }
 }
 
-// The cells of a row that matches just this zone.
-pub fn Reading.cell_texts(self, zone: Zone) -> List<Text> {
-  List.filled_by(@domains.size, at => @domains[at].cell_text(zone.cells[at]))
-}
-
-pub spec fn has_same_headings(a: Sheet, b: Sheet) -> Bool {
-  a.title == b.title and a.inputs == b.inputs and a.outcome_name == b.outcome_name
-}
-
-// Returns the table with a row added for a gap. Only the person knows its outcome, so that's left
-// blank. The new text is read back, and this returns none if it says anything else.
-pub fn with_row_for(typed: Sheet, gap: Zone) -> Sheet? {
-  // The new row matches just the gap, and the other rows say what they did.
-  claim if result is some(after) {
-    read_sheet(after).rules == read_sheet(typed).rules + [Rule { zone: gap, outcome: none }]
-  }
-
-  claim if result is some(after) {
-    has_same_headings(after, typed)
-      and after.policy == typed.policy
-      and typed.rows.is_prefix_of(after.rows)
-  }
-
-  before = read_sheet(typed)
-  var after = copy typed
-  after.add_row(before.cell_texts(gap))
-  if read_sheet(after).rules == before.rules + [Rule { zone: gap, outcome: none }] {
-    after
-  } else {
-    none
-  }
-}
-
 // The same outcomes match each point. If the first match wins, the same one also comes first.
 pub spec fn has_same_outcomes(a: Reading, b: Reading) -> Bool {
   a.policy == b.policy
@@ -239,14 +207,10 @@ pub fn merge_rows(typed: Sheet, first: Size, second: Size) -> Sheet? {
   if read_sheet(after).rules == wanted { after } else { none }
 }
 
-// A cell keeps its spelling if either row already had it, so "<= 4" doesn't turn into "-20..4".
+// The merged row is spelled like the one whose place it takes, or failing that, like the other.
 fn write_merge(edit typed: Sheet, merge: Merge, rules: [Rule], domains: [Domain]) {
-  for column, cell in merge.rule.zone.cells {
-    same = [merge.kept, merge.dropped()].first_where(row => rules[row].zone.cells[column] == cell)
-    text = same.map(row => typed.rows[row].text_at(column)) else domains[column].cell_text(cell)
-    typed.set_text(merge.kept, column, text)
-  }
-
+  sources = [merge.kept, merge.dropped()]
+  typed.set_cells(merge.kept, cell_texts_from(sources, merge.rule.zone, domains, typed.rows, rules))
   typed.remove_row(merge.dropped())
 }
 

@@ -4,6 +4,7 @@ import ./checks
 import ./coverage { Gap }
 import ./cursor
 import ./editor
+import ./filling
 import ./gathering
 import ./merging { Merge }
 import ./probe
@@ -13,7 +14,7 @@ import ./spelling
 
 // The cursor goes to the outcome, which is left blank.
 pub fn fill(gap: Gap) {
-  next = reading.with_row_for(editor.typed, gap.zone) else panic("a gap can be written as a row")
+  next = filling.with_row_for(editor.typed, gap.zone) else panic("a gap can be written as a row")
   editor.replace_with(next)
   probe.move_to(gap.example)
   cursor.focus_cell(editor.typed.rows.size - 1, next.inputs.size)

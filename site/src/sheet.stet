@@ -35,6 +35,10 @@ pub fn Sheet.new(title: Str, take inputs: List<Input>, outcome_name: Str) -> She
   Sheet { title, inputs, outcome_name, rows: [] }
 }
 
+pub spec fn has_same_headings(a: Sheet, b: Sheet) -> Bool {
+  a.title == b.title and a.inputs == b.inputs and a.outcome_name == b.outcome_name
+}
+
 // What to call a column, even if it hasn't been named.
 pub fn Sheet.heading(self, column: Size) -> Text {
   name = @inputs.get(column)?.name else @outcome_name
@@ -50,6 +54,12 @@ pub fn Sheet.set_input_values(edit self, input: Size, values: Str) {
 
 pub fn Sheet.set_text(edit self, row: Size, column: Size, text: Str) {
   if column < @inputs.size { @rows[row].cells[column] = text } else { @rows[row].outcome = text }
+}
+
+pub fn Sheet.set_cells(edit self, row: Size, take cells: List<Text>) {
+  require cells.size == @inputs.size
+
+  @rows[row].cells = cells
 }
 
 pub fn Sheet.add_row(edit self, take cells: List<Text>, outcome: Str = "") {

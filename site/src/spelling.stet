@@ -1,10 +1,10 @@
 // Rewrites a table whose first match wins as one whose rows must agree.
-import ./reading { Reading, has_same_headings, read_sheet }
+import ./reading { read_sheet }
 import ./report { examine }
 import ./rules { Rule, decides, gives, gives_first, has_clash, has_no_row, some_row_decides }
-import ./sheet { Sheet }
+import ./sheet { Sheet, has_same_headings }
 import ./trimming { pieces_of }
-import ./zones { Zone }
+import ./writing { cell_texts_from }
 
 part proofs/spelling
 
@@ -47,7 +47,8 @@ pub fn spell_out(typed: Sheet) -> Sheet fails Refusal {
     if wanted.size + pieces.size > max_rows { fail Refusal.too_long }
     wanted.append(pieces.map(zone => Rule { zone, outcome: rule.outcome }))
     for zone in pieces {
-      after.add_row(piece_texts(zone, row, typed, before), typed.rows[row].outcome)
+      cells = cell_texts_from([row], zone, before.domains, typed.rows, before.rules)
+      after.add_row(cells, typed.rows[row].outcome)
     }
   }
 
@@ -72,16 +73,4 @@ spec fn gives_only_what_wins(piece: Rule, before: [Rule]) -> Bool {
   every point: List<Int> {
     if piece.matches(point) { gives_first(before, point, piece.outcome) }
   }
-}
-
-// A cell that hasn't been trimmed keeps its spelling.
-fn piece_texts(piece: Zone, row: Size, typed: Sheet, before: Reading) -> List<Text> {
-  List.filled_by(typed.inputs.size, column => {
-    cell = piece.cells[column]
-    if cell == before.rules[row].zone.cells[column] {
-      typed.rows[row].cells[column]
-    } else {
-      before.domains[column].cell_text(cell)
-    }
-  })
 }
