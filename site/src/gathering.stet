@@ -1,34 +1,12 @@
 // Brings the rows that have the same outcome together, where that makes no difference to any input.
 import ./decisions { decide, rows_deciding }
-import ./merging { decide_the_same, has_nothing_to_merge, mean_the_same }
-import ./reading { Reading, has_same_outcomes, merge_all, read_sheet }
-import ./rules { Rule, decides, gives_first, some_row_decides }
+import ./reading { Reading, has_same_outcomes, read_sheet }
+import ./rules { Rule, decide_the_same, decides, gives_first, mean_the_same, some_row_decides }
 import ./sheet { Sheet, has_same_headings }
 
 part proofs/gathering
 
-pub data Tidied { sheet: Sheet, has_moved_rows: Bool }
-
-// If the first match wins, gathering can take away what stood between two rows. So it takes turns
-// with merging, until neither has anything to do.
-pub fn merge_and_gather(typed: Sheet) -> Tidied {
-  claim has_same_outcomes(read_sheet(result.sheet), read_sheet(typed))
-  claim has_same_headings(result.sheet, typed)
-  claim has_nothing_to_merge(read_sheet(result.sheet).rules, typed.policy)
-
-  var sheet = merge_all(typed), has_moved_rows = false
-  loop {
-    invariant sheet.policy == typed.policy
-    invariant has_nothing_to_merge(read_sheet(sheet).rules, typed.policy)
-
-    next = gathered(sheet)
-    if next == sheet { return Tidied { sheet, has_moved_rows } }
-    sheet = merge_all(next)
-    has_moved_rows = true
-  }
-}
-
-fn gathered(typed: Sheet) -> Sheet {
+pub fn gathered(typed: Sheet) -> Sheet {
   claim has_same_outcomes(read_sheet(result), read_sheet(typed))
 
   // No row is added or lost, and no cell's text changes.

@@ -1,7 +1,4 @@
 import ./examples { from_lines, with_first_wins }
-import ./merge_search { find_merges }
-import ./reading { merge_rows }
-import ./sheet { Row }
 import ./small_tables { CellPlan, RulePlan, Small, all_points, sheet_from }
 import ./typed_tables { Lines, typed_from }
 
@@ -31,9 +28,9 @@ test "blank rows go to the bottom, even past an “otherwise”" {
 }
 
 // A row whose outcome is none is blank.
-type Drawn = List<(CellPlan, CellPlan, Small?)> where it.size <= 10
+pub type Drawn = List<(CellPlan, CellPlan, Small?)> where it.size <= 10
 
-fn sheet_of(rows: Drawn) -> Sheet {
+pub fn sheet_of(rows: Drawn) -> Sheet {
   var typed = sheet_from(rows.map(((a, b, _)) => RulePlan { a, b, c: :anything, is_on: none }))
   for at, row in rows {
     if row.2 is some(outcome) {
@@ -63,7 +60,7 @@ fn plain_order(rules: [Rule]) -> List<Size> {
   order
 }
 
-fn winners(rules: [Rule]) -> List<Text?> {
+pub fn winners(rules: [Rule]) -> List<Text?> {
   all_points().map(point => rules.first_where(rule => rule.matches(point))?.outcome)
 }
 
@@ -84,60 +81,6 @@ test "if the first match wins, each outcome has one group unless that changes a 
 
   // Either way, the outcomes first appear in the same order, and so do each one's rows.
   expect plain_order(after).map(at => order[at]) == plain
-}
-
-test "Merge all changes no winner, and leaves nothing to merge or move" (rows: Drawn) {
-  for typed in [sheet_of(rows), with_first_wins(sheet_of(rows))] {
-    sheet = merge_and_gather(typed).sheet
-    after = read_sheet(sheet).rules
-    expect find_merges(after, typed.policy).is_empty()
-    expect merge_and_gather(sheet) == Tidied { sheet, has_moved_rows: false }
-    if typed.policy == :first_wins { expect winners(after) == winners(read_sheet(typed).rules) }
-  }
-}
-
-type Typing = done | condition_blank | typo | only_typos
-type BeingTyped = List<(CellPlan, Bool, Typing)> where it.size <= 8
-
-fn spoil(edit typed: Sheet, row: Size, typing: Typing) {
-  match typing {
-    :done => {}
-    :condition_blank => typed.set_text(row, 0, "")
-    :typo => typed.set_text(row, 1, "1..")
-    :only_typos => for column, text in ["?", "?", "?", ""] { typed.set_text(row, column, text) }
-  }
-}
-
-// Gives the rows whose conditions are marked what was meant for them, from the top.
-fn mended(typed: Sheet, meant: [Row]) -> Sheet {
-  meaning = read_sheet(typed)
-  var whole = copy typed, next = 0
-  for row in 0..typed.rows.size {
-    if not meaning.has_slip(row, 0) and not meaning.has_slip(row, 1) { continue }
-    for column in 0..=3 { whole.set_text(row, column, meant[next].text_at(column)) }
-    next += 1
-  }
-
-  whole
-}
-
-test "merging and then mending gives the winners that mending alone does" (rows: BeingTyped) {
-  plans = rows.map(((a, is_on, _)) => RulePlan { a, b: :anything, c: :anything, is_on })
-  whole = with_first_wins(sheet_from(plans))
-  var typed = copy whole, meant = List<Row>()
-  for at, row in rows {
-    spoil(edit typed, at, row.2)
-    if row.2 != :done { meant.push(whole.rows[at]) }
-  }
-
-  var results: List<Sheet> = [merge_and_gather(typed).sheet]
-  for second in 0..rows.size {
-    for first in 0..second { results.push(merge_rows(typed, first, second) else continue) }
-  }
-
-  for after in results {
-    expect winners(read_sheet(mended(after, meant)).rules) == winners(read_sheet(whole).rules)
-  }
 }
 
 test "gathering keeps each row's text, and leaves a table with a mistake alone" (lines: Lines) {

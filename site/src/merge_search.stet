@@ -3,10 +3,8 @@
 // - `find_merges` lists all the offers for a table that stays as it is. It runs at every key.
 // - `Shortening` finds just the first, again and again as Merge all changes the table. It remembers
 //   what it has ruled out, since calling `find_merges` after each merge would take a cubic time.
-import ./merging {
-  Merge, are_rivals, can_merge, decide_the_same, has_nothing_to_merge, mean_the_same, merge_of,
-}
-import ./rules { Policy, Rule }
+import ./merging { Merge, are_rivals, can_merge, has_nothing_to_merge, merge_of }
+import ./rules { Policy, Rule, decide_the_same, mean_the_same }
 
 part proofs/merge_search
 

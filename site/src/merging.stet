@@ -1,5 +1,5 @@
 // Combines two rules into one, where that makes no difference to any input.
-import ./rules { Policy, Rule, gives, gives_first, some_row_decides }
+import ./rules { Policy, Rule, decide_the_same, gives_first, mean_the_same, some_row_decides }
 import ./zones { Zone }
 
 part proofs/merging
@@ -40,23 +40,6 @@ fn only_difference(a: Zone, b: Zone) -> Size? {
   found
 }
 
-// Every point gets the same outcomes from both tables. So a gap stays a gap, and a conflict stays a
-// conflict.
-pub spec fn mean_the_same(a: [Rule], b: [Rule]) -> Bool {
-  every point: List<Int> {
-    every outcome: Text? { gives(a, point, outcome) == gives(b, point, outcome) }
-  }
-}
-
-// The topmost match has the same outcome in both tables, or neither has a match.
-pub spec fn decide_the_same(a: [Rule], b: [Rule]) -> Bool {
-  every point: List<Int> {
-    every outcome: Text? {
-      gives_first(a, point, outcome) == gives_first(b, point, outcome)
-    }
-  }
-}
-
 // Two rules are rivals if, when the first match wins, swapping them could change an outcome. Either
 // they overlap and their outcomes differ, or one has a bad condition, and so might once it's
 // mended.
@@ -73,7 +56,8 @@ pub fn Merge.dropped(self) -> Size {
   if @kept == @first { @second } else { @first }
 }
 
-// The new rule says just what the two did, and neither of those is still being typed.
+// The new rule says just what the two did. Neither of those is half typed: swallowing such a row
+// would change no outcome, but would lose its text.
 pub spec fn Merge.is_faithful(self, rules: [Rule]) -> Bool {
   @first < @second < rules.size
     and (@kept == @first or @kept == @second)
@@ -138,14 +122,11 @@ pub spec fn can_merge(rules: [Rule], first: Int, second: Int, policy: Policy) ->
       or every at in first + 1..second { not are_rivals(rules[at], rules[first]) })
 }
 
+// Returns the merge of two rules, or none if they can't be merged.
 pub fn merge_of(rules: [Rule], first: Size, second: Size, policy: Policy) -> Merge? {
   claim (result is not none) == can_merge(rules, first, second, policy)
   claim if result is some(merge) {
-    merge.first == first
-      and merge.second == second
-      and merge.is_allowed(rules, policy)
-      and is_finished(rules[first])
-      and is_finished(rules[second])
+    merge.first == first and merge.second == second and merge.is_allowed(rules, policy)
   }
 
   if not (first < second < rules.size) { return none }
@@ -168,25 +149,11 @@ pub spec fn has_nothing_to_merge(rules: [Rule], policy: Policy) -> Bool {
   }
 }
 
-// Returns the rules with two made one, or none if they can't be.
-pub fn merged(rules: [Rule], first: Size, second: Size, policy: Policy) -> List<Rule>? {
-  claim if result is some(after) { mean_the_same(after, rules) and after.size == rules.size - 1 }
-  claim if result is some(after) and policy == :first_wins { decide_the_same(after, rules) }
-
-  // Swallowing a row that's half typed would change no outcome, but would lose its text.
-  claim if result is not none {
-    first < second < rules.size and is_finished(rules[first]) and is_finished(rules[second])
-  }
-
-  merge = try merge_of(rules, first, second, policy)
-  var after = rules.list()
-  merge.make(edit after, policy)
-  after
-}
-
+// Every merge is made here, whether it's the only one or part of Merge all.
 pub fn Merge.make(self, edit rules: List<Rule>, policy: Policy) {
   proved require @is_allowed(rules, policy)
-  claim rules == @applied_to(old rules) and mean_the_same(rules, old rules)
+  claim rules == @applied_to(old rules) and rules.size == (old rules).size - 1
+  claim mean_the_same(rules, old rules)
   claim if policy == :first_wins { decide_the_same(rules, old rules) }
 
   spec before = rules

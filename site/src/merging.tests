@@ -24,6 +24,13 @@ test "rules stay apart if they differ in two inputs, or in outcome, or have no o
   expect combine(blank, blank) is none
 }
 
+fn merged(listed: [Rule], first: Size, second: Size, policy: Policy) -> List<Rule>? {
+  merge = try merge_of(listed, first, second, policy)
+  var after = listed.list()
+  merge.make(edit after, policy)
+  after
+}
+
 test "every merge that's offered can be made, and gives the rule that was shown" (
   plans: List<RulePlan>,
 ) {

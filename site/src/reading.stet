@@ -1,13 +1,10 @@
-// Turns a typed table into rules, and merges its rows.
+// Turns a typed table into rules, and marks its mistakes.
 import unicode
 import ./grammar { cell_allows, heading_gives, is_possible }
-import ./merge_search { Shortening }
-import ./merging { Merge, decide_the_same, mean_the_same, merge_of, merged }
 import ./notation { Domain, is_invisible, read_domain }
-import ./rules { Policy, Rule }
-import ./sheet { Row, Sheet, has_same_headings }
+import ./rules { Policy, Rule, decide_the_same, mean_the_same }
+import ./sheet { Row, Sheet }
 import ./values { Values }
-import ./writing { cell_texts_from }
 import ./zones { Block, Zone }
 
 // Something that's wrong or missing in a field. `row` is none if that's in a column's heading.
@@ -104,7 +101,7 @@ spec fn is_cell_read_as(text: Str, domain: Domain, is_mistake: Bool, cell: Value
   }
 }
 
-spec fn is_marked(slips: [Slip], row: Int, column: Int) -> Bool {
+pub spec fn is_marked(slips: [Slip], row: Int, column: Int) -> Bool {
   any slip in slips { slip.row == row and slip.column == column }
 }
 
@@ -170,64 +167,4 @@ pub spec fn has_same_outcomes(a: Reading, b: Reading) -> Bool {
   a.policy == b.policy
     and mean_the_same(a.rules, b.rules)
     and if b.policy == :first_wins { decide_the_same(a.rules, b.rules) }
-}
-
-// Returns the table with two rows made one, or none if they can't be. The new text is read back and
-// compared with the merged rules, so the claim doesn't depend on how a cell is written.
-pub fn merge_rows(typed: Sheet, first: Size, second: Size) -> Sheet? {
-  // Merging rows never changes any outcome.
-  claim if result is some(after) { has_same_outcomes(read_sheet(after), read_sheet(typed)) }
-
-  // Nothing that was typed is lost, outside those two rows.
-  claim if result is some(after) {
-    first < second < typed.rows.size
-      and has_same_headings(after, typed)
-      and after.rows.size == typed.rows.size - 1
-  }
-
-  claim if result is some(after) {
-    others = typed.rows.without(second).without(first)
-    after.rows.without(first) == others
-      or (typed.policy == :first_wins and after.rows.without(second - 1) == others)
-  }
-
-  // Neither of them has a mistake in it, which would be lost before it could be mended.
-  claim if result is not none {
-    every column in 0..=typed.inputs.size {
-      not is_marked(read_sheet(typed).slips, first, column)
-        and not is_marked(read_sheet(typed).slips, second, column)
-    }
-  }
-
-  before = read_sheet(typed)
-  merge = try merge_of(before.rules, first, second, typed.policy)
-  wanted = try merged(before.rules, first, second, typed.policy)
-  var after = copy typed
-  write_merge(edit after, merge, before.rules, before.domains)
-  if read_sheet(after).rules == wanted { after } else { none }
-}
-
-// The merged row is spelled like the one whose place it takes, or failing that, like the other.
-fn write_merge(edit typed: Sheet, merge: Merge, rules: [Rule], domains: [Domain]) {
-  sources = [merge.kept, merge.dropped()]
-  typed.set_cells(merge.kept, cell_texts_from(sources, merge.rule.zone, domains, typed.rows, rules))
-  typed.remove_row(merge.dropped())
-}
-
-// Merges rows until no two can be. Another order might end with fewer.
-pub fn merge_all(typed: Sheet) -> Sheet {
-  claim has_same_outcomes(read_sheet(result), read_sheet(typed))
-  claim has_same_headings(result, typed)
-  claim merging.has_nothing_to_merge(read_sheet(result).rules, typed.policy)
-
-  before = read_sheet(typed)
-  var shortest = copy typed, work = Shortening(before.rules, typed.policy)
-  while work.next_merge() is some(next) {
-    write_merge(edit shortest, next, work.rules, before.domains)
-    work.make(next)
-  }
-
-  // Reading a long table takes far longer than a merge, so it's read back only once.
-  if read_sheet(shortest).rules != work.rules { panic("a merged rule can be written as a row") }
-  shortest
 }

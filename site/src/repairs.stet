@@ -5,10 +5,9 @@ import ./coverage { Gap }
 import ./cursor
 import ./editor
 import ./filling
-import ./gathering
 import ./merging { Merge }
 import ./probe
-import ./reading
+import ./row_merging
 import ./sheet { Sheet }
 import ./spelling
 
@@ -25,7 +24,7 @@ pub fn fill_next() {
 }
 
 pub fn merge(pair: Merge) {
-  next = reading.merge_rows(editor.typed, pair.first, pair.second)
+  next = row_merging.merge_rows(editor.typed, pair.first, pair.second)
     else panic("an offered merge can be made")
   show_rewritten(next)
   toasts.show("Merged row {pair.dropped() + 1} into row {pair.kept + 1}. No outcome has changed.")
@@ -36,16 +35,16 @@ pub fn merge_next() {
 }
 
 pub fn merge_all() {
-  tidied = gathering.merge_and_gather(editor.typed)
-  (before, after) = (editor.typed.rows.size, tidied.sheet.rows.size)
-  done = match (after < before, tidied.has_moved_rows) {
+  merged = row_merging.merge_all(editor.typed)
+  (before, after) = (editor.typed.rows.size, merged.sheet.rows.size)
+  done = match (after < before, merged.has_moved_rows) {
     (true, true) => "Merged {before} rows into {after}, and moved rows to gather them by outcome."
     (true, false) => "Merged {before} rows into {after}."
     (false, true) => "Moved rows to gather them by outcome."
     (false, false) => return say_nothing_merges_or_moves()
   }
 
-  show_rewritten(tidied.sheet)
+  show_rewritten(merged.sheet)
   toasts.show("{done} No outcome has changed.")
 }
 

@@ -1,6 +1,6 @@
 import ./decisions { example_decided_by, rows_deciding }
 import ./examples { with_first_wins }
-import ./reading { merge_all }
+import ./row_merging { merge_all }
 import ./rules { matching }
 import ./sheet { Input }
 import ./typed_tables { Line, Lines, all_inputs, typed_from }
@@ -81,7 +81,7 @@ test "a table of 512 codes is still complete once it's merged into two rows" {
   set_time_limit(120s)
   var typed = Sheet("", [Input { name: "Code", values: "0..511" }], "Parity")
   for code in 0..512 { typed.add_row(["{code}"], "{code % 2}") }
-  shortest = merge_all(typed)
+  shortest = merge_all(typed).sheet
   expect shortest.rows.size == 2 and headline_of(shortest) == "Complete and consistent"
 }
 

@@ -67,6 +67,23 @@ pub spec fn has_clash(rules: [Rule], point: [Int]) -> Bool {
   }
 }
 
+// Every point gets the same outcomes from both tables. So a gap stays a gap, and a conflict stays a
+// conflict.
+pub spec fn mean_the_same(a: [Rule], b: [Rule]) -> Bool {
+  every point: List<Int> {
+    every outcome: Text? { gives(a, point, outcome) == gives(b, point, outcome) }
+  }
+}
+
+// The topmost match has the same outcome in both tables, or neither has a match.
+pub spec fn decide_the_same(a: [Rule], b: [Rule]) -> Bool {
+  every point: List<Int> {
+    every outcome: Text? {
+      gives_first(a, point, outcome) == gives_first(b, point, outcome)
+    }
+  }
+}
+
 // Returns the positions of the rules that match a point.
 pub fn matching(rules: [Rule], point: [Int]) -> List<Size> {
   claim result
