@@ -1,9 +1,9 @@
 import ./coverage { Gap, measure }
-import ./examples { from_lines }
 import ./rules { matching }
 import ./sheet { Input }
 import ./typed_tables { Lines, all_inputs, typed_from }
 import ./values { Span }
+import ./written_tables { digit_and_letter, table_of }
 import ./zones { Block }
 
 fn gaps_in(typed: Sheet) -> List<Gap> {
@@ -44,7 +44,7 @@ test "a gap can be filled whatever the choices are called" (picks: List<(u8, Boo
 }
 
 test "a row isn't added if its text would say something else" {
-  typed = from_lines("", ["Heat | Mode | Out", "0..9 | a, b, c"])
+  typed = table_of(digit_and_letter)
   beyond = Block { spans: [Span { low: 5, high: 20 }, Span.only(0)] }
   expect with_row_for(typed, beyond.zone()) is none
 }

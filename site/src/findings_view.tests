@@ -3,6 +3,7 @@ import ./page_helpers {
   answer, decided_counts, open_alarms, open_example, open_hidden_rows, open_table,
   open_twelve_alarms, setting, summary, typed_rows,
 }
+import ./written_tables { digit }
 
 with test_tabs
 
@@ -69,8 +70,7 @@ test "a long list of conflicts is counted in full, and shown when asked for" {
 
 test "up to 10,000 conflicts are counted, and past that every row is still marked" {
   set_time_limit(120s)
-  headings: List<Text> = ["A | Out", "0..9"]
-  tab = open_table(headings + List.filled(100, "- | a") + List.filled(100, "- | b"))
+  tab = open_table(digit + List.filled(100, "- | a") + List.filled(100, "- | b"))
   expect summary(tab) == "10,000 conflicts 10 + 0 = 10"
   tab.press("alt+r")
   tab.type("A, row 201", "-")
@@ -168,7 +168,7 @@ test "the boiler has a row that can never fire, until it's moved up" {
 }
 
 test "a mistyped row, a blank one and one with no outcome are in no conflict, and aren't unused" {
-  tab = open_table(["A | Out", "0..9", "0..4 | x", "5.. | y", "|", "3..9 |", "4 | z"])
+  tab = open_table(digit + ["0..4 | x", "5.. | y", "|", "3..9 |", "4 | z"])
   expect summary(tab) == "1 conflict 10 + 0 = 10" and tab.texts(css(".in-conflict")) == ["1", "5"]
   tab.click("First match wins")
   expect summary(tab) == "1 unused row 10 + 0 = 10" and tab.is_visible("Row 5 is hidden by row 1.")

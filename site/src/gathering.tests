@@ -1,46 +1,30 @@
-import ./examples { from_lines, with_first_wins }
-import ./small_tables { CellPlan, RulePlan, Small, all_points, sheet_from }
+import ./examples { with_first_wins }
+import ./small_tables { FinishedRows, finished_sheet, first_outcomes }
 import ./typed_tables { Lines, typed_from }
+import ./written_tables { digit, table_of }
 
 // The rows' numbers once they're gathered, if the first match wins.
-fn numbers_of(rows: [Str]) -> List<Int> {
-  headings: List<Str> = ["A | Out", "0..9"]
-  gathered_order(read_sheet(with_first_wins(from_lines("", headings + rows)))).map(row => row + 1)
+fn gathered_numbers(rows: [Text]) -> List<Int> {
+  gathered_order(read_sheet(table_of(digit + rows, policy: :first_wins))).map(row => row + 1)
 }
 
 test "a row stays below one that overrides it, and the others are still gathered" {
-  expect numbers_of(["0 | x", "1 | y", "1..2 | x"]) == [1, 2, 3]
-  expect numbers_of(["0 | x", "1 | y", "1..2 | x", "3 | y", "4 | x"]) == [1, 2, 4, 3, 5]
+  expect gathered_numbers(["0 | x", "1 | y", "1..2 | x"]) == [1, 2, 3]
+  expect gathered_numbers(["0 | x", "1 | y", "1..2 | x", "3 | y", "4 | x"]) == [1, 2, 4, 3, 5]
 }
 
 test "a row passes one that it overlaps, if a higher row decides all that they share" {
-  expect numbers_of(["3..5 | x", "0..4 | y", "4..9 | x"]) == [1, 3, 2]
+  expect gathered_numbers(["3..5 | x", "0..4 | y", "4..9 | x"]) == [1, 3, 2]
 }
 
 test "a group comes down to a row that can't go up, unless that would change an outcome" {
-  expect numbers_of(["0 | x", "1 | y", "1..2 | x", "3 | z", "3..4 | x"]) == [1, 2, 4, 3, 5]
-  expect numbers_of(["0 | x", "1 | y", "1..2 | x", "2..3 | z", "3..4 | x"]) == [1, 2, 3, 4, 5]
+  expect gathered_numbers(["0 | x", "1 | y", "1..2 | x", "3 | z", "3..4 | x"]) == [1, 2, 4, 3, 5]
+  expect gathered_numbers(["0 | x", "1 | y", "1..2 | x", "2..3 | z", "3..4 | x"]) == [1, 2, 3, 4, 5]
 }
 
 test "blank rows go to the bottom, even past an “otherwise”" {
-  expect numbers_of(["|", "0 | x", "|", "- | y"]) == [2, 4, 1, 3]
-  expect numbers_of(["|", "|"]) == [1, 2] and numbers_of([]).is_empty()
-}
-
-// A row whose outcome is none is blank.
-pub type Drawn = List<(CellPlan, CellPlan, Small?)> where it.size <= 10
-
-pub fn sheet_of(rows: Drawn) -> Sheet {
-  var typed = sheet_from(rows.map(((a, b, _)) => RulePlan { a, b, c: :anything, is_on: none }))
-  for at, row in rows {
-    if row.2 is some(outcome) {
-      typed.set_text(at, 3, "{outcome}" + " ".repeat(at))
-    } else {
-      for column in 0..3 { typed.set_text(at, column, "") }
-    }
-  }
-
-  typed
+  expect gathered_numbers(["|", "0 | x", "|", "- | y"]) == [2, 4, 1, 3]
+  expect gathered_numbers(["|", "|"]) == [1, 2] and gathered_numbers([]).is_empty()
 }
 
 // Each outcome once, from the top.
@@ -60,24 +44,21 @@ fn plain_order(rules: [Rule]) -> List<Size> {
   order
 }
 
-pub fn winners(rules: [Rule]) -> List<Text?> {
-  all_points().map(point => rules.first_where(rule => rule.matches(point))?.outcome)
-}
-
-test "where rows must agree, each outcome has one group" (rows: Drawn) {
-  meaning = read_sheet(sheet_of(rows))
+test "where rows must agree, each outcome has one group" (rows: FinishedRows) {
+  meaning = read_sheet(finished_sheet(rows))
   expect gathered_order(meaning) == plain_order(meaning.rules)
 }
 
 test "if the first match wins, each outcome has one group unless that changes a winner" (
-  rows: Drawn,
+  rows: FinishedRows,
 ) {
-  meaning = read_sheet(with_first_wins(sheet_of(rows)))
+  meaning = read_sheet(with_first_wins(finished_sheet(rows)))
   (before, order, plain) = (meaning.rules, gathered_order(meaning), plain_order(meaning.rules))
-  expect (order == plain) == (winners(plain.map(row => before[row])) == winners(before))
+  expect (order == plain)
+    == (first_outcomes(plain.map(row => before[row])) == first_outcomes(before))
 
   after = order.map(row => before[row])
-  expect winners(after) == winners(before)
+  expect first_outcomes(after) == first_outcomes(before)
 
   // Either way, the outcomes first appear in the same order, and so do each one's rows.
   expect plain_order(after).map(at => order[at]) == plain

@@ -1,5 +1,5 @@
 import ./merge_search { find_merges }
-import ./small_tables { CellPlan, RulePlan, all_points, rule_of, rules_from }
+import ./small_tables { CellPlan, RulePlan, all_points, first_outcomes, rule_of, rules_from }
 import ./values { Values }
 
 test "neighbors merge, and so do rules with a hole between them" {
@@ -50,12 +50,6 @@ fn plain_place(listed: [Rule], first: Size, second: Size) -> Size? {
   if not passed.any(point => listed[second].matches(point)) { return first }
   if not passed.any(point => listed[first].matches(point)) { return second }
   none
-}
-
-fn first_outcomes(listed: [Rule]) -> List<Text> {
-  all_points().map(point => {
-    listed.first_where(rule => rule.matches(point)).map(rule => rule.outcome else "?") else "gap"
-  })
 }
 
 // Rules that differ in just one input can be combined, so most pairs get as far as the order.

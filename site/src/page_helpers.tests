@@ -1,7 +1,7 @@
 import json
 import test_tabs { BrowserTab, css, open_tab }
-import ./examples
 import ./rules { Policy }
+import ./written_tables { table_of }
 
 // The table's rows as they're typed, each with bars between its cells.
 pub fn typed_rows(tab: BrowserTab) -> List<Text> {
@@ -19,12 +19,10 @@ pub fn open_example(tab: BrowserTab, label: Str) {
 // The headline, and then the covered, uncovered and total counts.
 pub fn summary(tab: BrowserTab) -> Text { tab.texts(css(".summary h2, .sum dd")).join(" ") }
 
-// Opens the page on a table that's written as `examples.from_lines` takes it.
+// Opens the page on a table that's written as `table_of` takes it.
 pub fn open_table(lines: [Text], policy: Policy = :must_agree) -> BrowserTab {
   tab = open_tab("/")
-  var typed = examples.from_lines("Test", lines.map(line => line[..]))
-  typed.policy = policy
-  tab.store(:local, "decision-table", json.encode(typed))
+  tab.store(:local, "decision-table", json.encode(table_of(lines, policy: policy)))
   tab.reload()
   tab
 }

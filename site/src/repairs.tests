@@ -3,6 +3,7 @@ import ./page_helpers {
   decided_counts, open_alarms, open_example, open_hidden_rows, open_table, open_twelve_alarms,
   setting, summary, typed_rows,
 }
+import ./written_tables { digit, digit_and_switch }
 
 with test_tabs
 
@@ -81,7 +82,7 @@ test "the key fills the gap that was picked on the map" {
 }
 
 test "if the first match wins, a merge is offered only where it changes no outcome" {
-  tab = open_table(["A | Out", "0..9", "0..2 | x", "2..6 | y", "5..9 | x"], policy: :first_wins)
+  tab = open_table(digit + ["0..2 | x", "2..6 | y", "5..9 | x"], policy: :first_wins)
   expect tab.count(css(".is-merge")) == 0
   tab.type("A, row 2", "2..4")
   tab.press("alt+m")
@@ -97,8 +98,7 @@ test "if the first match wins, a merge is offered only where it changes no outco
 test "if the first match wins, no merge passes a row whose condition is still to be mended" {
   middle = each("5..8. | stop", " | stop", "5..8. | run", "5..8. | ")
   rows: List<Text> = ["0..2 | run", middle, "3..6 | run", "- | idle"]
-  headings: List<Text> = ["A | Out", "0..9"]
-  tab = open_table(headings + rows, policy: :first_wins)
+  tab = open_table(digit + rows, policy: :first_wins)
   expect tab.count(css(".is-merge")) == 0
   tab.press("alt+m")
   tab.press("alt+shift+m")
@@ -127,17 +127,12 @@ const together: List<Text> = [
   "7..9 | - | cool",
 ]
 
-fn open_rows(rows: [Text]) -> BrowserTab {
-  headings: List<Text> = ["A | B | Out", "0..9 | off, on"]
-  open_table(headings + rows)
-}
-
 fn outcomes(tab: BrowserTab) -> Text {
   typed_rows(tab).map(row => "{row.cut_last(' ').1 else ""}").join(" ")
 }
 
 test "Merge all gathers each outcome's rows, in one step for Undo" {
-  tab = open_rows(scattered)
+  tab = open_table(digit_and_switch + scattered)
   tab.press("alt+shift+m")
   expect typed_rows(tab) == together and summary(tab) == "Complete and consistent 20 + 0 = 20"
   expect tab.is_visible(
@@ -148,7 +143,7 @@ test "Merge all gathers each outcome's rows, in one step for Undo" {
 }
 
 test "one merge gathers nothing, and Merge all gathers even if nothing merges" {
-  tab = open_rows(scattered)
+  tab = open_table(digit_and_switch + scattered)
   merged = scattered[..4].list() + ["7..9 | - | cool"]
   tab.press("alt+m")
   expect typed_rows(tab) == merged and not tab.is_visible("Merge all")
@@ -162,19 +157,19 @@ test "one merge gathers nothing, and Merge all gathers even if nothing merges" {
 }
 
 test "Merge all doesn't say that rows were moved if none was" {
-  tab = open_rows(together[..4].list() + scattered[4..])
+  tab = open_table(digit_and_switch + together[..4].list() + scattered[4..])
   tab.press("alt+shift+m")
   expect tab.is_visible("Merged 6 rows into 5. No outcome has changed.")
 }
 
 test "Merge all puts a blank row last" {
-  tab = open_rows(scattered[..2].list() + ["||"] + scattered[2..])
+  tab = open_table(digit_and_switch + scattered[..2].list() + ["||"] + scattered[2..])
   tab.press("alt+shift+m")
   expect typed_rows(tab) == together + [" |  | "]
 }
 
 test "a table with a mistake is merged, but not gathered" {
-  tab = open_rows(scattered)
+  tab = open_table(digit_and_switch + scattered)
   tab.type("A, row 1", "zz")
   merged = typed_rows(tab)[..4].list() + ["7..9 | - | cool"]
   tab.press("alt+shift+m")
@@ -183,7 +178,7 @@ test "a table with a mistake is merged, but not gathered" {
 }
 
 test "a mistake in a heading keeps every row where it is" {
-  tab = open_rows(scattered)
+  tab = open_table(digit_and_switch + scattered)
   tab.type("Values of A", "0..")
   tab.press("alt+shift+m")
   expect typed_rows(tab) == scattered
@@ -191,14 +186,14 @@ test "a mistake in a heading keeps every row where it is" {
 }
 
 test "outcomes that differ in case are gathered apart" {
-  tab = open_rows(scattered)
+  tab = open_table(digit_and_switch + scattered)
   tab.type("Out, row 4", "Heat")
   tab.press("alt+shift+m")
   expect outcomes(tab) == "heat idle idle Heat cool"
 }
 
 test "a conflict is gathered too, and is reported by its rows' new numbers" {
-  tab = open_rows(scattered)
+  tab = open_table(digit_and_switch + scattered)
   tab.type("A, row 3", "2..6")
   tab.press("alt+shift+m")
   expect outcomes(tab) == "heat heat idle idle cool"
@@ -207,7 +202,7 @@ test "a conflict is gathered too, and is reported by its rows' new numbers" {
 }
 
 test "if the first match wins, gathered rows take their counts with them" {
-  tab = open_rows(scattered)
+  tab = open_table(digit_and_switch + scattered)
   tab.click("First match wins")
   tab.press("alt+shift+m")
   expect typed_rows(tab) == together and decided_counts(tab) == ["3", "4", "3", "4", "6"]
@@ -217,7 +212,7 @@ test "rows that can only merge once they're gathered are merged, in the same ste
   rows: List<Text> = [
     "9 | on | y", "0..2 | - | x", "2..3 | on | z", "4..5 | off | y", "5..7 | - | x",
   ]
-  tab = open_rows(rows)
+  tab = open_table(digit_and_switch + rows)
   tab.click("First match wins")
   expect tab.count(css(".is-merge")) == 0
   tab.press("alt+shift+m")
@@ -274,7 +269,9 @@ test "a table with a mistake isn't spelled out" {
 }
 
 test "a merged row keeps the spelling of the row whose place it takes" {
-  tab = open_rows(["<= 2 | ON | run", "3..6 | - | stop", ">= 5 | not off | run"])
+  tab = open_table(
+    digit_and_switch + ["<= 2 | ON | run", "3..6 | - | stop", ">= 5 | not off | run"]
+  )
   tab.click("First match wins")
   expect decided_counts(tab) == ["3", "8", "3"] and summary(tab).ends_with(" 14 + 6 = 20")
   tab.press("alt+m")
@@ -306,7 +303,9 @@ test "a merge that writes a range doesn't cover numbers that are added later" {
 }
 
 test "spelling out rewrites only the cell that it trims" {
-  tab = open_rows(["≥ 7 | ON | trip", "3 to 8 | On | warn", "* | not on | idle"])
+  tab = open_table(
+    digit_and_switch + ["≥ 7 | ON | trip", "3 to 8 | On | warn", "* | not on | idle"]
+  )
   tab.click("First match wins")
   expect summary(tab) == "1 gap 17 + 3 = 20"
   tab.click("Spell out")

@@ -1,26 +1,28 @@
 import random
-import ./examples { from_lines, with_first_wins }
-import ./gathering { Drawn, sheet_of, winners }
+import ./examples { with_first_wins }
 import ./merge_search { find_merges }
-import ./reading { fan }
 import ./rules { matching, outcomes_at }
 import ./sheet { Row }
-import ./small_tables { CellPlan, RulePlan, sheet_from }
+import ./small_tables {
+  CellPlan, FinishedRows, RulePlan, finished_sheet, first_outcomes, sheet_from,
+}
 import ./typed_tables { Line, Lines, all_inputs, typed_from }
+import ./written_tables { digit, digit_and_letter, table_of }
 
 test "a merge rewrites only the cell that changes" {
-  typed = fan([["<5", "a", "on"], [">4", "-", "off"], ["0 to 4", "C", " on "]])
-  expect merge_rows(typed, 0, 2) == fan([["<5", "a, c", "on"], [">4", "-", "off"]])
+  typed = table_of(digit_and_letter + ["<5 | a | on", ">4 | - | off", "0 to 4 | C | ␣on␣"])
+  expect merge_rows(typed, 0, 2) == table_of(digit_and_letter + ["<5 | a, c | on", ">4 | - | off"])
   expect merge_rows(typed, 0, 1) is none
 }
 
-test "merging everything goes on to the merges that earlier ones allow" {
-  typed = fan([["<5", "a", "on"], [">4", "a", "on"], ["<5", "b, c", "on"], [">4", "b, c", "on"]])
-  expect merge_repeatedly(typed) == fan([["-", "-", "on"]])
+test "merging repeatedly goes on to the merges that earlier ones allow" {
+  typed =
+    table_of(digit_and_letter + ["<5 | a | on", ">4 | a | on", "<5 | b, c | on", ">4 | b, c | on"])
+  expect merge_repeatedly(typed) == table_of(digit_and_letter + ["- | - | on"])
 }
 
 test "a merge never swallows a row that's half typed" {
-  typed = fan([["-", "-", "on"], ["3..", "a", "on"], ["3", "a", ""], ["", "", ""]])
+  typed = table_of(digit_and_letter + ["- | - | on", "3.. | a | on", "3 | a |", "||"])
   expect merge_repeatedly(typed) == typed
 }
 
@@ -64,7 +66,7 @@ test "rows merge, and are offered, just when README.md says that they can" (line
   }
 }
 
-test "merging everything leaves nothing to merge, and every mistake to mend" (lines: Lines) {
+test "merging repeatedly leaves nothing to merge, and every mistake to mend" (lines: Lines) {
   typed = typed_from(lines)
   shortest = merge_repeatedly(typed)
   expect_same_outcomes(shortest, lines)
@@ -82,7 +84,7 @@ fn merged_one_by_one(typed: Sheet) -> Sheet {
   shortest
 }
 
-test "merging everything gives the text and order that merging one by one does" (lines: Lines) {
+test "merging repeatedly gives the text and order that merging one by one does" (lines: Lines) {
   for typed in [typed_from(lines), with_first_wins(typed_from(lines))] {
     expect merge_repeatedly(typed) == merged_one_by_one(typed)
   }
@@ -90,13 +92,13 @@ test "merging everything gives the text and order that merging one by one does" 
 
 // Narrow rows seldom overlap, so one merge often leads to the next, or clears its way.
 fn crowded(seed: u32) -> Sheet {
-  var rng = random.new(seed), typed = fan([])
+  var rng = random.new(seed), typed = table_of(digit_and_letter)
   for _ in 0..30 {
     low = rng.below(9)
-    heats: List<Text> = ["{low}", "{low} to {low + 1}", "= {low}", "{low}, 9"]
+    digits: List<Text> = ["{low}", "{low} to {low + 1}", "= {low}", "{low}, 9"]
     mode = if rng.below(30) == 0 { "" } else { ["a", "B", "c", "not a", "*"][rng.below(5)] }
     outcome = if rng.below(30) == 0 { "" } else { ["x", " x", "y", "z"][rng.below(4)] }
-    typed.add_row([heats[rng.below(4)], mode], outcome)
+    typed.add_row([digits[rng.below(4)], mode], outcome)
   }
 
   typed
@@ -109,43 +111,42 @@ test "so it does in a crowded table" (seed: u32) {
 }
 
 test "if the first match wins, a merge goes up, or else down, or else isn't made" {
-  for (middle, wanted) in [
-    ("2..6", [["0..2", "-", "x"], ["2..6", "-", "y"], ["5..9", "*", " x"]][..]),
-    ("2..4", [["0..2, 5..9", "-", "x"], ["2..4", "-", "y"]][..]),
-    ("3..6", [["3..6", "-", "y"], ["0..2, 5..9", "*", " x"]][..]),
-  ] {
-    typed = with_first_wins(fan([["0..2", "-", "x"], [middle, "-", "y"], ["5..9", "*", " x"]]))
-    expect merge_repeatedly(typed) == with_first_wins(fan(wanted))
+  cases: List<(Text, List<Text>)> = [
+    ("2..6", ["0..2 | - | x", "2..6 | - | y", "5..9 | * | ␣x"]),
+    ("2..4", ["0..2, 5..9 | - | x", "2..4 | - | y"]),
+    ("3..6", ["3..6 | - | y", "0..2, 5..9 | * | ␣x"]),
+  ]
+  for (middle, wanted) in cases {
+    rows: List<Text> = ["0..2 | - | x", "{middle} | - | y", "5..9 | * | ␣x"]
+    expect merge_repeatedly(table_of(digit_and_letter + rows, policy: :first_wins))
+      == table_of(digit_and_letter + wanted, policy: :first_wins)
   }
 }
 
 test "a row with no outcome is in a merge's way, and so is one that can't be read" {
-  typed = with_first_wins(fan([["0..2", "-", "x"], ["-", "a", ""], ["5..9", "-", "x"]]))
+  typed =
+    table_of(digit_and_letter + ["0..2 | - | x", "- | a |", "5..9 | - | x"], policy: :first_wins)
   expect merge_rows(typed, 0, 2) is none
-  mistyped = with_first_wins(fan([["0..2", "-", "x"], ["-", "zz", "y"], ["5..9", "-", "x"]]))
+  mistyped =
+    table_of(digit_and_letter + ["0..2 | - | x", "- | zz | y", "5..9 | - | x"], policy: :first_wins)
   expect merge_repeatedly(mistyped) == mistyped
 }
 
-fn over_digits(rows: [Str]) -> Sheet {
-  headings: List<Str> = ["A | Out", "0..9"]
-  from_lines("", headings + rows)
-}
-
 test "rows merge on one side of a mistyped row, and across it only where rows must agree" {
-  typed = over_digits(["0..1 | run", "2 | run", "5..8. | stop", "3..6 | run"])
+  typed = table_of(digit + ["0..1 | run", "2 | run", "5..8. | stop", "3..6 | run"])
   expect merge_repeatedly(with_first_wins(typed))
-    == with_first_wins(over_digits(["0..2 | run", "5..8. | stop", "3..6 | run"]))
-  expect merge_repeatedly(typed) == over_digits(["0..6 | run", "5..8. | stop"])
+    == table_of(digit + ["0..2 | run", "5..8. | stop", "3..6 | run"], policy: :first_wins)
+  expect merge_repeatedly(typed) == table_of(digit + ["0..6 | run", "5..8. | stop"])
 }
 
 test "a wholly blank row stops no merge" {
   (typed, wanted) =
-    (over_digits(["0..2 | run", "|", "3..6 | run"]), over_digits(["0..6 | run", "|"]))
+    (table_of(digit + ["0..2 | run", "|", "3..6 | run"]), table_of(digit + ["0..6 | run", "|"]))
   expect merge_repeatedly(typed) == wanted
     and merge_repeatedly(with_first_wins(typed)) == with_first_wins(wanted)
 }
 
-test "if the first match wins, merging everything changes no outcome" (lines: Lines) {
+test "if the first match wins, merging repeatedly changes no outcome" (lines: Lines) {
   shortest = read_sheet(merge_repeatedly(with_first_wins(typed_from(lines))))
   expect find_merges(shortest.rules, :first_wins).is_empty()
   for point in all_inputs() {
@@ -156,13 +157,15 @@ test "if the first match wins, merging everything changes no outcome" (lines: Li
   }
 }
 
-test "Merge all changes no winner, and leaves nothing to merge or move" (rows: Drawn) {
-  for typed in [sheet_of(rows), with_first_wins(sheet_of(rows))] {
+test "Merge all changes no winner, and leaves nothing to merge or move" (rows: FinishedRows) {
+  for typed in [finished_sheet(rows), with_first_wins(finished_sheet(rows))] {
     sheet = merge_all(typed).sheet
     after = read_sheet(sheet).rules
     expect find_merges(after, typed.policy).is_empty()
     expect merge_all(sheet) == AllMerged { sheet, has_moved_rows: false }
-    if typed.policy == :first_wins { expect winners(after) == winners(read_sheet(typed).rules) }
+    if typed.policy == :first_wins {
+      expect first_outcomes(after) == first_outcomes(read_sheet(typed).rules)
+    }
   }
 }
 
@@ -206,6 +209,7 @@ test "merging and then mending gives the winners that mending alone does" (rows:
   }
 
   for after in results {
-    expect winners(read_sheet(mended(after, meant)).rules) == winners(read_sheet(whole).rules)
+    expect first_outcomes(read_sheet(mended(after, meant)).rules)
+      == first_outcomes(read_sheet(whole).rules)
   }
 }

@@ -1,8 +1,8 @@
 import random
-import ./examples { from_lines }
 import ./reading { read_sheet }
 import ./rules { matching }
 import ./small_tables { RulePlan, all_points, rule_of, rules_from, small_space }
+import ./written_tables { table_of }
 
 test "each point is in one share, which names the first row that matches it" (
   plans: List<RulePlan>,
@@ -25,8 +25,7 @@ test "it gives no answer at all if it needs too many shares" {
 
 fn share_count(inputs: Size, values: Str, rows: [List<Text>]) -> Size? {
   headings: List<Text> = ["|".repeat(inputs), List.filled(inputs, "{values}").join("|")]
-  lines = headings + rows.map(cells => cells.join("|") + "|on")
-  meaning = read_sheet(from_lines("", lines.map(line => line[..])))
+  meaning = read_sheet(table_of(headings + rows.map(cells => cells.join("|") + "|on")))
   share_out(meaning.space().zone(), meaning.rules)?.size
 }
 

@@ -43,3 +43,27 @@ pub fn sheet_from(plans: [RulePlan]) -> Sheet {
 
   typed
 }
+
+// Rows with no mistakes, and up to four outcomes. One whose outcome is none is wholly blank.
+pub type FinishedRows = List<(CellPlan, CellPlan, Small?)> where it.size <= 10
+
+// Spaces after the outcome tell the rows apart.
+pub fn finished_sheet(rows: FinishedRows) -> Sheet {
+  var typed = sheet_from(rows.map(((a, b, _)) => RulePlan { a, b, c: :anything, is_on: none }))
+  for at, row in rows {
+    if row.2 is some(outcome) {
+      typed.set_text(at, 3, "{outcome}" + " ".repeat(at))
+    } else {
+      for column in 0..3 { typed.set_text(at, column, "") }
+    }
+  }
+
+  typed
+}
+
+// What the topmost match gives for each point. That's "?" if it has no outcome yet.
+pub fn first_outcomes(listed: [Rule]) -> List<Text> {
+  all_points().map(point => {
+    listed.first_where(rule => rule.matches(point)).map(rule => rule.outcome else "?") else "gap"
+  })
+}

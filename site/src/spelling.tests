@@ -1,12 +1,11 @@
-import ./examples { from_lines, with_first_wins }
+import ./examples { with_first_wins }
 import ./merging { join }
 import ./rules { outcomes_at }
 import ./small_tables { RulePlan, all_points, rules_from, sheet_from }
 import ./typed_tables { Lines, all_inputs, typed_from }
+import ./written_tables { digit, table_of }
 
 fn spelled(typed: Sheet) -> Sheet { spell_out(with_first_wins(typed)) }
-
-fn table_of(lines: [Text]) -> Sheet { from_lines("T", lines.map(line => line[..])) }
 
 test "spelling out changes no outcome, and is refused just for a mistake" (lines: Lines) {
   finished = lines.filter(line => line.outcome != :missing and not line.has_bad_level())
@@ -60,8 +59,8 @@ test "each row goes, stays as it was typed or is split in its place" (drawn: Lis
 }
 
 test "a row keeps its text if it overlaps another outcome only where its own wins" {
-  expect spelled(table_of(["N | Out", "0..9", "<= 4 | x", "3..6 | y", "|", "not 5..6 | x"]))
-    == table_of(["N | Out", "0..9", "<= 4 | x", "5..6 | y", "|", "not 5..6 | x"])
+  expect spelled(table_of(digit + ["<= 4 | x", "3..6 | y", "|", "not 5..6 | x"]))
+    == table_of(digit + ["<= 4 | x", "5..6 | y", "|", "not 5..6 | x"])
 }
 
 // Row n needs both of its own two inputs, so what's under n such rows falls into 2^n pieces.

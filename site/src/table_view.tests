@@ -1,5 +1,6 @@
 import test_tabs { BrowserTab, css, open_blank_tab, open_tab, wait }
 import ./page_helpers { open_example, open_table, setting, typed_rows }
+import ./written_tables { digit }
 
 with test_tabs
 
@@ -77,7 +78,7 @@ test "typing in the same field after an Undo is a new step" {
 }
 
 test "the Undo key in a “Try” field undoes the table's last change" {
-  tab = open_table(["A | Out", "0..9", "- | x"])
+  tab = open_table(digit + ["- | x"])
   tab.type("Out, row 1", "y")
   tab.type("Try A", "7")
   tab.press_in("Try A", "ctrl+z")
@@ -86,7 +87,7 @@ test "the Undo key in a “Try” field undoes the table's last change" {
 
 test "Undo keeps 200 steps" {
   set_time_limit(120s)
-  tab = open_table(["A | Out", "0..9", "- | x"])
+  tab = open_table(digit + ["- | x"])
   for step in 0..201 {
     tab.click(if step % 2 == 0 { "First match wins" } else { "Rows must agree" })
   }

@@ -1,5 +1,6 @@
 import test_tabs { BrowserTab, css, open_tab }
 import ./page_helpers { open_alarms, open_example, open_table, setting, summary, typed_rows }
+import ./written_tables { digit }
 
 with test_tabs
 
@@ -76,7 +77,7 @@ test "a broken file is explained, and leaves the table alone" {
 }
 
 test "a file that isn't UTF-8 is refused, and leaves the table alone" {
-  tab = open_table(["A | Out", "0..9", "<= 9 | v <= 1"])
+  tab = open_table(digit + ["<= 9 | v <= 1"])
   tab.add_file("old.csv", "text/csv", concat(["A: 0..9,", [u8(0xe9)], "\n"]))
   tab.type(css("input[type=file]"), "old.csv")
   expect tab.is_visible("old.csv couldn't be opened. It isn't UTF-8 text.")
@@ -84,7 +85,7 @@ test "a file that isn't UTF-8 is refused, and leaves the table alone" {
 }
 
 test "a table with no title is downloaded as table.csv, and LaTeX rewrites its outcome too" {
-  tab = open_table(["A | Out", "0..9", "<= 9 | v <= 1"])
+  tab = open_table(digit + ["<= 9 | v <= 1"])
   tab.type("Title", "")
   tab.click("Export")
   tab.click("Download as CSV")
