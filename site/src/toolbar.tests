@@ -1,32 +1,42 @@
-import test_tabs { BrowserTab, css, open_tab }
+import test_tabs { BrowserTab, TestFile, css, open_tab }
 import ./page_helpers { open_alarms, open_example, open_table, setting, summary, typed_rows }
 import ./written_tables { digit }
 
 with test_tabs
 
-test "a CSV file is opened, checked and exported again" {
-  tab = open_tab("/")
-  tab.add_file("Brakes.csv", "text/csv", "Speed: 0..9,Brake\n>3,on\n".bytes)
-  tab.type(css("input[type=file]"), "Brakes.csv")
-  expect tab.value("Title") == "Brakes" and summary(tab) == "1 gap 6 + 4 = 10"
+fn open_csv(tab: BrowserTab, name: Str, body: [u8]) {
+  tab.add_file(name, "text/csv", body)
+  tab.type(css("input[type=file]"), name)
+}
+
+fn download_csv(tab: BrowserTab) -> TestFile {
   tab.click("Export")
   tab.click("Download as CSV")
   [saved] = tab.downloads() else panic("there's one download")
-  expect saved.name == "Brakes.csv"
-  expect saved.body == "\u{feff}\"Speed: 0..9\",Brake\r\n\">3\",\"on\"\r\n".bytes
+  saved
+}
+
+fn copied_latex(tab: BrowserTab) -> Text {
   tab.click("Export")
   tab.click("Copy as LaTeX")
-  expect (tab.copied() else "").contains(`$>$3 & on \\`)
+  tab.copied() else ""
+}
+
+test "a CSV file is opened, checked and exported again" {
+  tab = open_tab("/")
+  open_csv(tab, "Brakes.csv", "Speed: 0..9,Brake\n>3,on\n")
+  expect tab.value("Title") == "Brakes" and summary(tab) == "1 gap 6 + 4 = 10"
+  saved = download_csv(tab)
+  expect saved.name == "Brakes.csv"
+  expect saved.body == "\u{feff}\"Speed: 0..9\",Brake\r\n\">3\",\"on\"\r\n".bytes
+  expect copied_latex(tab).contains(`$>$3 & on \\`)
 }
 
 test "a downloaded file opens again, though its outcomes have semicolons" {
   tab = open_table(["Level | Valve; pump", "0..9", "< 5 | open; on", "6..9 | shut; off"])
-  tab.click("Export")
-  tab.click("Download as CSV")
-  [saved] = tab.downloads() else panic("there's one download")
+  saved = download_csv(tab)
   tab.click("New")
-  tab.add_file(saved.name, "text/csv", saved.body)
-  tab.type(css("input[type=file]"), saved.name)
+  open_csv(tab, saved.name, saved.body)
   expect typed_rows(tab) == ["< 5 | open; on", "6..9 | shut; off"]
   expect summary(tab) == "1 gap 9 + 1 = 10"
 }
@@ -34,52 +44,42 @@ test "a downloaded file opens again, though its outcomes have semicolons" {
 test "a download keeps its setting, and a new table or a file that doesn't say has rows that must agree" {
   tab = open_alarms()
   rows = typed_rows(tab)
-  tab.click("Export")
-  tab.click("Download as CSV")
-  [saved] = tab.downloads() else panic("there's one download")
+  saved = download_csv(tab)
   tab.click("New")
   expect setting(tab) == "Rows must agree"
-  tab.add_file(saved.name, "text/csv", saved.body)
-  tab.type(css("input[type=file]"), saved.name)
+  open_csv(tab, saved.name, saved.body)
   tab.reload()
   expect setting(tab) == "First match wins" and typed_rows(tab) == rows
   expect tab.value("Name of the outcome") == "Action"
 
-  tab.add_file("Plain.csv", "text/csv", "Level: 0..100,Action\n> 90,trip\n-,run\n".bytes)
-  tab.type(css("input[type=file]"), "Plain.csv")
+  open_csv(tab, "Plain.csv", "Level: 0..100,Action\n> 90,trip\n-,run\n")
   tab.click("Replace it")
   expect setting(tab) == "Rows must agree" and summary(tab) == "1 conflict 101 + 0 = 101"
 }
 
 test "a file of quoted bits is complete, and its download opens the same" {
   tab = open_tab("/")
-  tab.add_file("Bits.csv", "text/csv", "\"En: '0', '1'\",Q\n'0','Z'\n'1','1'\n".bytes)
-  tab.type(css("input[type=file]"), "Bits.csv")
+  open_csv(tab, "Bits.csv", "\"En: '0', '1'\",Q\n'0','Z'\n'1','1'\n")
   expect typed_rows(tab) == ["'0' | 'Z'", "'1' | '1'"]
   expect summary(tab) == "Complete and consistent 2 + 0 = 2"
 
   tab.type("Q, row 1", "-'")
-  tab.click("Export")
-  tab.click("Download as CSV")
-  [saved] = tab.downloads() else panic("there's one download")
+  saved = download_csv(tab)
   tab.click("New")
-  tab.add_file("Again.csv", "text/csv", saved.body)
-  tab.type(css("input[type=file]"), "Again.csv")
+  open_csv(tab, "Again.csv", saved.body)
   expect typed_rows(tab) == ["'0' | -'", "'1' | '1'"]
 }
 
 test "a broken file is explained, and leaves the table alone" {
   tab = open_tab("/")
-  tab.add_file("bad.csv", "text/csv", "a,b\n1\n".bytes)
-  tab.type(css("input[type=file]"), "bad.csv")
+  open_csv(tab, "bad.csv", "a,b\n1\n")
   expect tab.is_visible("bad.csv couldn't be opened. Row 1 should have 2 cells.")
   expect typed_rows(tab).size == 8
 }
 
 test "a file that isn't UTF-8 is refused, and leaves the table alone" {
   tab = open_table(digit + ["<= 9 | v <= 1"])
-  tab.add_file("old.csv", "text/csv", concat(["A: 0..9,", [u8(0xe9)], "\n"]))
-  tab.type(css("input[type=file]"), "old.csv")
+  open_csv(tab, "old.csv", concat(["A: 0..9,", [u8(0xe9)], "\n"]))
   expect tab.is_visible("old.csv couldn't be opened. It isn't UTF-8 text.")
   expect typed_rows(tab) == ["<= 9 | v <= 1"]
 }
@@ -87,12 +87,8 @@ test "a file that isn't UTF-8 is refused, and leaves the table alone" {
 test "a table with no title is downloaded as table.csv, and LaTeX rewrites its outcome too" {
   tab = open_table(digit + ["<= 9 | v <= 1"])
   tab.type("Title", "")
-  tab.click("Export")
-  tab.click("Download as CSV")
-  expect tab.downloads().map(it => it.name) == ["table.csv"]
-  tab.click("Export")
-  tab.click("Copy as LaTeX")
-  expect (tab.copied() else "").lines().has(`  $\le$ 9 & v $\le$ 1 \\`)
+  expect download_csv(tab).name == "table.csv"
+  expect copied_latex(tab).lines().has(`  $\le$ 9 & v $\le$ 1 \\`)
 }
 
 test "a table that was never downloaded outlasts a click on New and a reload" {
@@ -106,25 +102,18 @@ test "a table that was never downloaded outlasts a click on New and a reload" {
 type Past = untouched | typed | renamed | reloaded | downloaded | typed_after_download | opened
 type Replacement = blank | example | file
 
-fn open_csv(tab: BrowserTab, name: Str) {
-  tab.add_file(name, "text/csv", "Speed: 0..9,Action\n>3,on\n".bytes)
-  tab.type(css("input[type=file]"), name)
-}
+const brakes = "Speed: 0..9,Action\n>3,on\n"
 
 fn table_after(past: Past) -> BrowserTab {
   tab = open_tab("/")
   match past {
     :untouched => {}
     :renamed => tab.type("Title", "Mine")
-    :opened => open_csv(tab, "Mine.csv")
+    :opened => open_csv(tab, "Mine.csv", brakes)
     else => tab.type("Action, row 1", "warm")
   }
 
-  if past is :downloaded | :typed_after_download {
-    tab.click("Export")
-    tab.click("Download as CSV")
-  }
-
+  if past is :downloaded | :typed_after_download { _ = download_csv(tab) }
   if past == :typed_after_download { tab.type("Action, row 1", "burn") }
   if past == :reloaded { tab.reload() }
   tab
@@ -134,7 +123,7 @@ fn start_replacing(tab: BrowserTab, way: Replacement) {
   match way {
     :blank => tab.click("New")
     :example => open_example(tab, "Two-out-of-three voter")
-    :file => open_csv(tab, "Brakes.csv")
+    :file => open_csv(tab, "Brakes.csv", brakes)
   }
 }
 
