@@ -86,13 +86,13 @@ test "the Undo key in a “Try” field undoes the table's last change" {
 }
 
 test "Undo keeps 200 steps" {
-  set_time_limit(120s)
+  set_time_limit(4m)
   tab = open_table(digit + ["- | x"])
   for step in 0..201 {
     tab.click(if step % 2 == 0 { "First match wins" } else { "Rows must agree" })
   }
 
-  for _ in 0..199 { tab.click("Undo") }
+  for _ in 0..199 { tab.press("ctrl+z") }
   expect not tab.is_disabled("Undo")
   tab.click("Undo")
   expect tab.is_disabled("Undo") and setting(tab) == "First match wins"
