@@ -41,8 +41,7 @@ fn only_difference(a: Zone, b: Zone) -> Size? {
 }
 
 // Two rules are rivals if, when the first match wins, swapping them could change an outcome. Either
-// they overlap and their outcomes differ, or one has a bad condition, and so might once it's
-// mended.
+// they overlap with different outcomes, or one has a bad condition and could come to do so.
 pub fn are_rivals(a: Rule, b: Rule) -> Bool {
   a.has_bad_condition or b.has_bad_condition or (a.outcome != b.outcome and a.zone.overlaps(b.zone))
 }
@@ -149,7 +148,7 @@ pub spec fn has_nothing_to_merge(rules: [Rule], policy: Policy) -> Bool {
   }
 }
 
-// Every merge is made here, whether it's the only one or part of Merge all.
+// Both Merge and Merge all change the rules by this.
 pub fn Merge.make(self, edit rules: List<Rule>, policy: Policy) {
   proved require @is_allowed(rules, policy)
   claim rules == @applied_to(old rules) and rules.size == (old rules).size - 1

@@ -10,9 +10,9 @@ pub fn cell_texts(zone: Zone, domains: [Domain]) -> List<Text> {
   List.filled_by(domains.size, column => domains[column].cell_text(zone.cells[column]))
 }
 
-// The same, for a row that's made from others. A cell is spelled as in the first of those sources
-// that has the same values there, so "<= 4" doesn't turn into "-20..4". There's a rule for each
-// row.
+// The same, for a row that's made from others. `sources` are their positions in `rows`, and in the
+// `rules` that those were read as. A cell is spelled as in the first source that has the same
+// values there, so "<= 4" doesn't turn into "-20..4".
 pub fn cell_texts_from(
   sources: [Size],
   zone: Zone,
