@@ -6,6 +6,28 @@ import ./page_helpers {
 
 with test_tabs
 
+test "the example in README.md runs as shown" {
+  tab = open_tab("/")
+  tab.click("New")
+  expect tab.value("Values of Level") == "0..100" and tab.value("Values of Switch") == "off, on"
+  tab.click("Level, row 1")
+  for at, cell in ["< 20", "on", "fill", "20..80", "-", "hold", ">= 80", "-", "drain"] {
+    if at > 0 { tab.press("enter") }
+    tab.type(css("input:focus"), cell)
+  }
+
+  expect summary(tab) == "1 gap and 1 conflict 182 + 20 = 202"
+  expect tab.is_visible("No row covers Level 0..19, Switch off.")
+  tab.press("alt+g")
+  tab.type(css("input:focus"), "hold")
+  expect typed_rows(tab)[3] == "0..19 | off | hold"
+
+  expect tab.texts(css(".is-conflict :is(p, .witness)"))
+    == ["Row 2 says hold, but row 3 says drain.", "Level = 80, Switch = off"]
+  tab.type("Level, row 3", "> 80")
+  expect summary(tab) == "Complete and consistent 202 + 0 = 202"
+}
+
 // Ten inputs, and rows whose ranges have nothing to do with each other.
 fn tangle(rows: Size = 150) -> List<Text> {
   var rng = random.new(1)
