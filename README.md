@@ -102,7 +102,7 @@ Writing a cell isn't proved. So the page reads its new rows back, and makes no c
 
 ## What's only tested
 
-The other rules in this file are only tested. That includes these:
+The other rules above are only tested. That includes these:
 
 - Good text isn't marked as a mistake, larger tables get an answer, gaps can be filled, and rows that can merge are offered.
 - Rows that are merged, gathered or spelled out get the places and spellings given above.
